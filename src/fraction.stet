@@ -1,0 +1,108 @@
+// Exact fractions. A gene is passed on as by the toss of a coin, so every chance in a pedigree has
+// a power of two as its denominator.
+import big { Nat, power }
+
+// The number `numerator / 2^halvings`.
+pub type Fraction { pub readonly numerator: Nat, pub readonly halvings: Size }
+  // It's in lowest terms, so `==` compares values.
+  claim @halvings == 0 or @numerator.value() % 2 == 1
+
+// How many of the 2^tosses outcomes of tossing a coin this fraction stands for. That's a whole
+// number if `tosses` is at least `halvings`, which lets claims speak of fractions exactly.
+pub spec fn Fraction.outcomes(self, tosses: Int) -> Int {
+  @numerator.value() * power(2, tosses - @halvings)
+}
+
+pub fn Fraction.zero() -> Fraction {
+  claim result.halvings == 0 and result.numerator.value() == 0
+
+  Fraction { numerator: Nat.zero(), halvings: 0 }
+}
+
+pub fn Fraction.one() -> Fraction {
+  claim result.halvings == 0 and result.numerator.value() == 1
+
+  Fraction { numerator: Nat.from_u64(1), halvings: 0 }
+}
+
+// Returns `numerator / 2^halvings`.
+pub fn Fraction.new(take numerator: Nat, halvings: Size) -> Fraction {
+  claim result.halvings <= halvings
+  claim result.outcomes(halvings) == (old numerator).value()
+
+  var top = numerator, left = halvings
+  while left > 0 and not top.is_odd() {
+    invariant left <= halvings
+    invariant top.value() * power(2, halvings - left) == (old numerator).value()
+
+    top = top.shr(1)
+    left -= 1
+  }
+
+  Fraction { numerator: top, halvings: left }
+}
+
+pub fn Fraction.is_zero(self) -> Bool { @numerator.is_zero() }
+
+// Returns the numerator that this fraction has over the denominator 2^halvings.
+fn Fraction.numerator_over(self, halvings: Size) -> Nat {
+  require halvings >= @halvings
+  claim result.value() == @outcomes(halvings)
+
+  @numerator.shl(halvings - @halvings)
+}
+
+pub fn Fraction.plus(self, other: Fraction) -> Fraction {
+  claim result.halvings <= max(@halvings, other.halvings)
+  claim every tosses: Int {
+    if tosses >= max(@halvings, other.halvings) {
+      result.outcomes(tosses) == @outcomes(tosses) + other.outcomes(tosses)
+    }
+  }
+
+  halvings = max(@halvings, other.halvings)
+  sum = Fraction(@numerator_over(halvings).add(other.numerator_over(halvings)), halvings)
+  prove every tosses: Int {
+    if tosses >= halvings {
+      sum.outcomes(tosses) == @outcomes(tosses) + other.outcomes(tosses)
+    }
+  } by {
+    more_tosses(self, halvings, tosses)
+    more_tosses(other, halvings, tosses)
+    more_tosses(sum, halvings, tosses)
+  }
+
+  sum
+}
+
+pub fn Fraction.half(self) -> Fraction {
+  claim result.halvings <= @halvings + 1
+  claim every tosses: Int {
+    if tosses > @halvings { result.outcomes(tosses) == @outcomes(tosses - 1) }
+  }
+
+  halved = Fraction(@numerator, @halvings + 1)
+  prove every tosses: Int {
+    if tosses > @halvings { halved.outcomes(tosses) == @outcomes(tosses - 1) }
+  } by {
+    more_tosses(halved, @halvings + 1, tosses)
+  }
+
+  halved
+}
+
+// Each further toss doubles the outcomes.
+proof fn more_tosses(fraction: Fraction, few: Int, many: Int) {
+  require fraction.halvings <= few <= many
+  claim fraction.outcomes(many) == fraction.outcomes(few) * power(2, many - few)
+
+  big.exponents_add(2, few - fraction.halvings, many - few)
+}
+
+// Written as "3/16", or as "0" or "1".
+pub Fraction is Shown {
+  fn text(self) -> Text {
+    if @halvings == 0 { return @numerator.decimal() }
+    "{@numerator}/{Nat.from_u64(1).shl(@halvings)}"
+  }
+}
