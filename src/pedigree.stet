@@ -1,0 +1,32 @@
+// The birds, and who their parents are.
+
+// A bird's position in its pedigree.
+pub type Id = Size
+
+pub type Sex = cock | hen
+
+// An unknown parent is none. It has no id, so it can't be taken for another bird.
+pub data Parents { father: Id? = none, mother: Id? = none }
+
+pub fn Parents.are_unknown(self) -> Bool { @father is none and @mother is none }
+
+// Returns true if each known parent has a smaller id than `limit`.
+pub fn Parents.come_before(self, limit: Size) -> Bool {
+  (if @father is some(father) { father < limit } else { true })
+    and (if @mother is some(mother) { mother < limit } else { true })
+}
+
+pub data Bird { ring: Text, name: Text = "", sex: Sex? = none, parents: Parents = Parents {} }
+
+pub type Pedigree { pub readonly birds: List<Bird> = [] }
+  // Parents come before their young, so no bird is its own ancestor.
+  claim every id, bird in @birds { bird.parents.come_before(id) }
+
+pub fn Pedigree.new() -> Pedigree { Pedigree {} }
+
+pub fn Pedigree.add(edit self, take bird: Bird) -> Id {
+  require bird.parents.come_before(@birds.size)
+
+  @birds.push(bird)
+  @birds.size - 1
+}
