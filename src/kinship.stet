@@ -9,6 +9,7 @@ import ./pedigree { Id, Parents, Pedigree }
 // If both are in one bird, a toss says whether they're the same copy, or else one from each parent.
 // Of the 2^tosses outcomes, this counts those in which they turn out to be the same copy.
 pub spec fn same_copy_outcomes(pedigree: Pedigree, one: Id?, other: Id?, tosses: Int) -> Int {
+  claim 0 <= result <= power(2, tosses)
   decreases tosses
 
   // Nothing from an unknown parent is ever the same copy as anything else.
@@ -38,6 +39,72 @@ pub spec fn is_kinship(pedigree: Pedigree, one: Id?, other: Id?, chance: Fractio
     if tosses >= enough_tosses(one, other) {
       chance.outcomes(tosses) == same_copy_outcomes(pedigree, one, other, tosses)
     }
+  }
+}
+
+// Says that `ancestor` is this bird itself, or is on record as one of its ancestors.
+pub spec fn is_in_line(pedigree: Pedigree, bird: Id?, ancestor: Id) -> Bool {
+  decreases if bird is some(known) { known + 1 } else { 0 }
+
+  id = bird else return false
+  if id >= pedigree.birds.size { return false }
+  parents = pedigree.birds[id].parents
+  id == ancestor
+    or is_in_line(pedigree, parents.father, ancestor)
+    or is_in_line(pedigree, parents.mother, ancestor)
+}
+
+// Birds with no ancestor in common on record never have the same copy, however many of their
+// parents are unknown.
+pub proof fn strangers_share_no_copy(pedigree: Pedigree, one: Id?, other: Id?, tosses: Int) {
+  require every id: Id {
+    not (is_in_line(pedigree, one, id) and is_in_line(pedigree, other, id))
+  }
+
+  claim same_copy_outcomes(pedigree, one, other, tosses) == 0
+  decreases tosses
+
+  if one is some(a) and other is some(b) and tosses > 0 and max(a, b) < pedigree.birds.size {
+    prove is_in_line(pedigree, one, a) and is_in_line(pedigree, other, b)
+    parents = pedigree.birds[max(a, b)].parents
+    strangers_share_no_copy(pedigree, parents.father, min(a, b), tosses - 1)
+    strangers_share_no_copy(pedigree, parents.mother, min(a, b), tosses - 1)
+  }
+}
+
+// Birds that have an ancestor in common on record are never passed as unrelated.
+pub proof fn relatives_share_a_copy(
+  pedigree: Pedigree,
+  one: Id?,
+  other: Id?,
+  ancestor: Id,
+  tosses: Int,
+) {
+  require is_in_line(pedigree, one, ancestor), is_in_line(pedigree, other, ancestor)
+  require tosses >= enough_tosses(one, other)
+  claim same_copy_outcomes(pedigree, one, other, tosses) > 0
+  decreases tosses
+
+  if one is some(a) and other is some(b) and a != b {
+    ancestors_come_first(pedigree, min(a, b), ancestor)
+    parents = pedigree.birds[max(a, b)].parents
+    parent = if is_in_line(pedigree, parents.father, ancestor) {
+      parents.father
+    } else {
+      parents.mother
+    }
+
+    relatives_share_a_copy(pedigree, parent, min(a, b), ancestor, tosses - 1)
+  }
+}
+
+proof fn ancestors_come_first(pedigree: Pedigree, bird: Id, ancestor: Id) {
+  claim if is_in_line(pedigree, bird, ancestor) { ancestor <= bird }
+  decreases bird
+
+  if pedigree.birds.get(bird) is some(found) {
+    if found.parents.father is some(father) { ancestors_come_first(pedigree, father, ancestor) }
+    if found.parents.mother is some(mother) { ancestors_come_first(pedigree, mother, ancestor) }
   }
 }
 
