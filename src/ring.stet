@@ -1,0 +1,37 @@
+// Ring numbers, as people write them.
+import unicode
+
+// What tells one bird's ring from another's, whichever way it was written.
+pub type RingKey { text: Text }
+
+// These are compared after spaces and punctuation are dropped, so "na" covers "N/A".
+const words_for_unknown: List<Text> = ["unknown", "unk", "notknown", "none", "null", "na", "nn"]
+
+// Returns none if the text stands for an unknown bird. A ring with a question mark in it does too,
+// since two rings that are half illegible needn't be the same.
+pub fn RingKey.read(written: Str) -> RingKey? {
+  text = without_separators(unicode.name_key(written))
+  is_placeholder = text.bytes.all(byte => byte is '0' | '-') or words_for_unknown.has(text)
+  if is_placeholder or written.has('?') { none } else { RingKey { text } }
+}
+
+// Returns true if it has a serial number in it, as a placeholder such as "stray" or "NL 00" hasn't.
+pub fn RingKey.has_number(self) -> Bool { @text.bytes.any(byte => byte is '1'..='9') }
+
+// Keeps the letters and digits. A break between two digits is kept as "-", as 1-23 isn't 12-3.
+fn without_separators(text: Str) -> Text {
+  var kept = "", follows_digit = false, follows_break = false
+  for char in text.chars {
+    is_digit = unicode.is_digit(char)
+    if is_digit or unicode.is_letter(char) {
+      if is_digit and follows_digit and follows_break { kept.push('-') }
+      kept.push_char(char)
+      follows_digit = is_digit
+      follows_break = false
+    } else {
+      follows_break = true
+    }
+  }
+
+  kept
+}
