@@ -3,7 +3,10 @@
 // A bird's position in its pedigree.
 pub type Id = Size
 
-pub type Sex = cock | hen
+pub table Sex | parent: Str {
+  cock | "father"
+  hen  | "mother"
+}
 
 // An unknown parent is none. It has no id, so it can't be taken for another bird.
 pub data Parents { father: Id? = none, mother: Id? = none }
@@ -16,7 +19,13 @@ pub fn Parents.come_before(self, limit: Size) -> Bool {
     and (if @mother is some(mother) { mother < limit } else { true })
 }
 
-pub data Bird { ring: Text, name: Text = "", sex: Sex? = none, parents: Parents = Parents {} }
+pub data Bird {
+  ring: Text,
+  name: Text = "",
+  sex: Sex? = none,
+  parents: Parents = Parents {},
+  has_row: Bool = true,  // It's false if the records only name this bird as a parent.
+}
 
 pub type Pedigree { pub readonly birds: List<Bird> = [] }
   // Parents come before their young, so no bird is its own ancestor.

@@ -1,0 +1,74 @@
+const heading = "ring,father,mother\n"
+
+// Returns the rings of a bird's parents, as in "A1 x ?".
+fn parents_of(text: Str, ring: Str) -> Text {
+  records = Records.read(text)
+  birds = records.pedigree.birds
+  parents = birds[records.find(ring) else panic("the test names a bird on record")].parents
+  [parents.father, parents.mother].map(id => id.map(at => birds[at].ring) else "?").join(" x ")
+}
+
+fn refusal(text: Str) -> Text {
+  _ = Records.read(text) catch e { return "{e.line}: {e.reason}" }
+  "accepted"
+}
+
+test "rows can come in any order, and a ring can be written in several ways" {
+  expect parents_of("{heading}C3,a 1,b-2\nB2,,\nA1\n", "c 3") == "A1 x B2"
+}
+
+test "a spreadsheet's export is read" {
+  text = "\u{feff}Colour;Dam;Sire; Ring Number \r\nred;B2;A1;C3\r\n;;;\r\n"
+  expect parents_of(text, "C3") == "A1 x B2"
+}
+
+test "a parent needs no row, and is the same bird wherever it's named" {
+  records = Records.read("{heading}B2,A1,\nC3,A1,\n")
+  expect records.pedigree.birds.map(bird => (bird.ring, bird.has_row))
+    == [("A1", false), ("B2", true), ("C3", true)]
+}
+
+test "an unknown parent never becomes a bird" {
+  unknown = each("", "?", "unknown", "0", "-", "GB 19 ?")
+  records = Records.read("{heading}A1,{unknown},{unknown}\nB2,{unknown},{unknown}\n")
+  expect records.pedigree.birds.size == 2
+  expect records.pedigree.birds.all(bird => bird.parents.are_unknown())
+}
+
+test "a word is only a parent if it has a row" {
+  expect refusal("{heading}A1,onbekend,\n")
+    == "2: onbekend isn't a ring number. Leave an unknown parent blank, or give it a row"
+  expect parents_of("{heading}A1,Old Red,\nOld Red,,\n", "A1") == "Old Red x ?"
+}
+
+test "a name is put on one line" {
+  records = Records.read("ring,father,mother,name\nA1,,,\" Old\n\u{1}Red \"\n")
+  expect records.pedigree.birds[0].name == "Old Red"
+}
+
+test "records that can't be true are refused" {
+  expect refusal("{heading}A1,,\na-1,,\n") == "3: a-1 is already on line 2"
+  expect refusal("{heading}A1,A1,\n") == "2: A1 is its own ancestor"
+  expect refusal("{heading}D4,A1,\nA1,B2,\nB2,,C3\nC3,A1,\n") == "3: A1 is its own ancestor"
+  expect refusal("{heading}B2,A1,A1\n") == "2: A1 is a mother here, but a cock elsewhere"
+  expect refusal("ring,father,mother,sex\nB2,A1,,\nA1,,,Hen\n")
+    == "2: A1 is a father here, but a hen elsewhere"
+}
+
+test "a file that can't be understood is refused" {
+  expect refusal(each("", "A1,B2,C3\n", "ring,father\n"))
+    == "1: the first row needs the headings ring, father and mother"
+  expect refusal("ring,father,sire,mother\n") == "1: there are two columns for the father"
+  expect refusal("{heading}A1,,\nB2,,\nC3,Smith, A1,B2\n")
+    == "4: there are more cells than headings"
+  expect refusal("{heading}?,A1,B2\n") == "2: a bird's own ring can't be blank or unknown"
+  expect refusal("{heading}\"A1,,\n") == "2: a quote isn't closed"
+  expect refusal("ring,father,mother,sex\nA1,,,x\n") == "2: the sex has to be cock, hen or blank"
+}
+
+test "damaged records are read or refused, and never crash" (position: u16, new_byte: Ascii?) {
+  var bytes = copy "ring,father,mother,sex\nA1,,,c\nB2,A1,?,h\n\"C3\",A1,B2,\nA2,C3,B1,\n".bytes
+  index = Int(position) % bytes.size
+  if new_byte is some(byte) { bytes[index] = byte } else { bytes.truncate(index) }
+  _ = refusal(bytes.utf8() else panic("it's all ASCII"))
+}
