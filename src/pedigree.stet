@@ -4,8 +4,8 @@
 pub type Id = Size
 
 pub table Sex | parent: Str {
-  cock | "father"
-  hen  | "mother"
+  cock        | "father"
+  hen         | "mother"
 }
 
 // An unknown parent is none. It has no id, so it can't be taken for another bird.

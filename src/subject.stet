@@ -1,0 +1,53 @@
+// Whose ancestors to draw: a bird's, or those of a chick from a proposed pair.
+import ./pedigree { Id, Parents, Pedigree, Sex }
+import ./records { Records }
+
+pub type Subject = bird(Id) | pairing(cock: Id, hen: Id)
+
+pub type BadChoice = not_found(ring: Text) | same_bird | same_sex(Sex)
+
+pub fn BadChoice.message(self) -> Text {
+  match self {
+    :not_found(ring) => "no bird on record has the ring \"{ring}\""
+    :same_bird => "a bird can't be paired with itself"
+    :same_sex(sex) => "both birds are {sex.name}s"
+  }
+}
+
+pub fn Subject.choose(records: Records, ring: Str, mate_ring: Str?) -> Subject {
+  bird = records.find(ring) else fail BadChoice.not_found(ring)
+  written = mate_ring else return :bird(bird)
+  mate = records.find(written) else fail BadChoice.not_found(written)
+  pair_up(records.pedigree, bird, mate)
+}
+
+// The birds can come in either order. If the records give neither's sex, the first is the cock.
+fn pair_up(pedigree: Pedigree, first: Id, second: Id) -> Subject {
+  require first < pedigree.birds.size, second < pedigree.birds.size
+  claim if succeeds {
+    result == :pairing(first, second) or result == :pairing(second, first)
+  }
+
+  claim if succeeds and result is :pairing(cock, hen) {
+    cock != hen and pedigree.birds[cock].sex != :hen and pedigree.birds[hen].sex != :cock
+  }
+
+  claim fails
+    == (first == second
+      or (pedigree.birds[first].sex is not none
+        and pedigree.birds[first].sex == pedigree.birds[second].sex))
+
+  if first == second { fail BadChoice.same_bird }
+  match (pedigree.birds[first].sex, pedigree.birds[second].sex) {
+    (some(one), some(other)) if one == other => fail BadChoice.same_sex(one)
+    (some(:hen), _) | (_, some(:cock)) => :pairing(second, first)
+    else => :pairing(first, second)
+  }
+}
+
+pub fn Subject.parents(self, pedigree: Pedigree) -> Parents {
+  match self {
+    :bird(id) => pedigree.birds[id].parents
+    :pairing(cock, hen) => Parents { father: cock, mother: hen }
+  }
+}
