@@ -91,6 +91,15 @@ pub fn Fraction.half(self) -> Fraction {
   halved
 }
 
+pub fn Fraction.times(self, other: Fraction) -> Fraction {
+  Fraction(@numerator.mul(other.numerator), @halvings + other.halvings)
+}
+
+pub fn Fraction.is_above(self, other: Fraction) -> Bool {
+  halvings = max(@halvings, other.halvings)
+  @numerator_over(halvings).compare(other.numerator_over(halvings)) > 0
+}
+
 // Each further toss doubles the outcomes.
 proof fn more_tosses(fraction: Fraction, few: Int, many: Int) {
   require fraction.halvings <= few <= many

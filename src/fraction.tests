@@ -15,12 +15,17 @@ test "a fraction stays exact beyond 64 bits" {
 
 type Halvings = Size where it <= 20
 
-test "a sum is that of the numerators over a common denominator" (
+test "sums, products and comparisons agree with whole numbers" (
   a: u16,
   a_halvings: Halvings,
   b: u16,
   b_halvings: Halvings,
 ) {
-  expect fraction(a, a_halvings).plus(fraction(b, b_halvings))
-    == fraction((u64(a) << b_halvings) + (u64(b) << a_halvings), a_halvings + b_halvings)
+  x = fraction(a, a_halvings)
+  y = fraction(b, b_halvings)
+  x_scaled = u64(a) << b_halvings
+  y_scaled = u64(b) << a_halvings
+  expect x.plus(y) == fraction(x_scaled + y_scaled, a_halvings + b_halvings)
+  expect x.times(y) == fraction(x_scaled * b, a_halvings + 2 * b_halvings)
+  expect x.is_above(y) == (x_scaled > y_scaled)
 }

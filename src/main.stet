@@ -4,7 +4,7 @@
 import cli
 import io
 import system
-import ./kinship { Kinships }
+import ./inbreeding { Inbreeding }
 import ./records { BadRecords, Records }
 import ./subject { BadChoice, Subject }
 
@@ -23,8 +23,8 @@ fn run(options: Options) {
     else fail BadRecords { line: first_line_not_utf8(bytes), reason: "it isn't UTF-8 text" }
   records = Records.read(text)
   subject = Subject.choose(records, options.ring, options.mate)
-  var kinships = Kinships(records.pedigree)
-  io.write_stdout("{kinships.inbreeding(subject.parents(records.pedigree))}\n")
+  inbreeding = Inbreeding.of(records.pedigree, subject.parents(records.pedigree))
+  io.write_stdout("{inbreeding.coefficient}\n")
 }
 
 fn first_line_not_utf8(bytes: [u8]) -> Size {
