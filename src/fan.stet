@@ -1,0 +1,148 @@
+// Which ancestors go in the fan, and which of them are collapsed.
+import ./pedigree { Id, Parents, Pedigree, Sex }
+
+// 1 is the parents, 2 the grandparents, and so on.
+pub type Generation = Size where it >= 1
+
+// What lies outward of a wedge. A position is one in the fan's list of wedges.
+pub type Branch =
+  | expanded(father_at: Size)  // The mother comes just after the father.
+  | repeat(first_at: Size)     // It's collapsed, since this bird has an earlier wedge.
+  | tip                        // Nothing more is known, or this is the outer ring.
+
+// One appearance of an ancestor, or of an unknown parent, whose bird is none.
+pub data Wedge {
+  bird: Id?,
+  sex: Sex,
+  generation: Generation,
+  chick_at: Size?,  // It's none in the first ring.
+  branch: Branch = :tip,
+}
+
+// The wedges go ring by ring from the inside, and each ring starts at the father's end.
+pub type Fan { pub readonly wedges: List<Wedge> }
+  claim @wedges.size >= 2 and @wedges[0].chick_at is none and @wedges[1].chick_at is none
+  claim @wedges[0].sex == :cock and @wedges[1].sex == :hen
+  claim every at in 0..@wedges.size { is_joined(@wedges, at) }
+
+// Says that an expanded wedge has a father and a mother of its own, in the next ring.
+pub spec fn is_joined(wedges: [Wedge], at: Int) -> Bool {
+  :expanded(father_at) = wedges[at].branch else return true
+  at < father_at
+    and father_at + 1 < wedges.size
+    and is_parent(wedges[father_at], :cock, at, wedges[at].generation + 1)
+    and is_parent(wedges[father_at + 1], :hen, at, wedges[at].generation + 1)
+}
+
+pub spec fn is_parent(wedge: Wedge, sex: Sex, chick_at: Int, generation: Int) -> Bool {
+  wedge.sex == sex
+    and wedge.generation == generation
+    and wedge.chick_at is some(at)
+    and at == chick_at
+}
+
+// Says that what lies outward of a wedge is true to the records.
+pub spec fn is_faithful(pedigree: Pedigree, generations: Int, wedges: [Wedge], at: Int) -> Bool {
+  wedge = wedges[at]
+  id = wedge.bird else return wedge.branch is :tip
+  if id >= pedigree.birds.size { return false }
+  parents = pedigree.birds[id].parents
+  match wedge.branch {
+    :expanded(father_at) => father_at + 1 < wedges.size
+      and wedges[father_at].bird == parents.father
+      and wedges[father_at + 1].bird == parents.mother
+    :repeat(first_at) => first_at < at
+      and wedges[first_at].bird == id
+      and wedges[first_at].branch is not :repeat(_)
+      and wedges[first_at].generation <= wedge.generation
+    :tip => wedge.generation == generations or parents.are_unknown()
+  }
+}
+
+// Says that the fan shows these parents' ancestry for that many generations.
+pub spec fn Fan.shows(self, pedigree: Pedigree, parents: Parents, generations: Int) -> Bool {
+  @wedges[0].bird == parents.father
+    and @wedges[0].generation == 1
+    and @wedges[1].bird == parents.mother
+    and @wedges[1].generation == 1
+    and every at in 0..@wedges.size { is_faithful(pedigree, generations, @wedges, at) }
+}
+
+pub fn Fan.spread(pedigree: Pedigree, parents: Parents, generations: Generation) -> Fan {
+  require parents.come_before(pedigree.birds.size)
+  claim result.shows(pedigree, parents, generations)
+  claim every wedge in result.wedges { wedge.generation <= generations }
+
+  // Each appearance of a bird after its first is collapsed.
+  claim every at, wedge in result.wedges {
+    every earlier in 0..at {
+      if wedge.bird is not none and result.wedges[earlier].bird == wedge.bird {
+        wedge.branch is :repeat(_)
+      }
+    }
+  }
+
+  var wedges = List<Wedge>(), first_wedges = Map<Id, Size>(), at = 0
+  add_parents(edit wedges, parents, 1, none)
+  while at < wedges.size {
+    invariant 0 <= at <= wedges.size and wedges.size >= 2
+    invariant wedges[0].bird == parents.father and wedges[1].bird == parents.mother
+    invariant wedges[0].generation == 1 and wedges[1].generation == 1
+    invariant wedges[0].chick_at is none and wedges[1].chick_at is none
+    invariant wedges[0].sex == :cock and wedges[1].sex == :hen
+    invariant every wedge in wedges { wedge.generation <= generations }
+    invariant every i in 0..wedges.size {
+      every j in 0..i { wedges[j].generation <= wedges[i].generation }
+    }
+
+    invariant every i in at..wedges.size {
+      wedges[i].branch is :tip and wedges[i].generation <= wedges[at].generation + 1
+    }
+
+    invariant every i in 0..at { is_joined(wedges, i) }
+    invariant every i in 0..at { is_faithful(pedigree, generations, wedges, i) }
+    invariant every id, first_at in first_wedges {
+      first_at < at and wedges[first_at].bird == id and wedges[first_at].branch is not :repeat(_)
+    }
+
+    invariant every i in 0..at {
+      if wedges[i].bird is some(id) {
+        first_wedges.has(id)
+          and (first_wedges[id] == i or (first_wedges[id] < i and wedges[i].branch is :repeat(_)))
+      }
+    }
+
+    invariant every wedge in wedges {
+      if wedge.bird is some(id) { id < pedigree.birds.size }
+    }
+
+    if wedges[at].bird is some(id) {
+      generation = wedges[at].generation
+      if first_wedges.get(id) is some(first_at) {
+        wedges[at].branch = :repeat(first_at)
+      } else {
+        first_wedges[id] = at
+        if generation < generations and not pedigree.birds[id].parents.are_unknown() {
+          wedges[at].branch = :expanded(wedges.size)
+          add_parents(edit wedges, pedigree.birds[id].parents, generation + 1, at)
+        }
+      }
+    }
+
+    at += 1
+  }
+
+  Fan { wedges }
+}
+
+fn add_parents(
+  edit wedges: List<Wedge>,
+  parents: Parents,
+  generation: Generation,
+  chick_at: Size?,
+) {
+  wedges.push(Wedge { bird: parents.father, sex: :cock, generation, chick_at })
+  wedges.push(Wedge { bird: parents.mother, sex: :hen, generation, chick_at })
+}
+
+pub fn Fan.ring_count(self) -> Generation { @wedges[@wedges.size - 1].generation }
