@@ -146,3 +146,54 @@ fn add_parents(
 }
 
 pub fn Fan.ring_count(self) -> Generation { @wedges[@wedges.size - 1].generation }
+
+// The bird that the records give for a line such as "the father's mother's mother".
+pub spec fn recorded_along(pedigree: Pedigree, parents: Parents, line: [Sex]) -> Id? {
+  sex = line.last() else return none
+  if line.size == 1 {
+    return if sex is :cock { parents.father } else { parents.mother }
+  }
+
+  id = recorded_along(pedigree, parents, line[..line.size - 1]) else return none
+  chick = pedigree.birds.get(id) else return none
+  if sex is :cock { chick.parents.father } else { chick.parents.mother }
+}
+
+// The wedge that a reader comes to by following that line outward, and crossing from each repeat to
+// the wedge that it's joined to. It's -1 if the line leaves the fan.
+pub spec fn shown_along(fan: Fan, line: [Sex]) -> Int {
+  sex = line.last() else return -1
+  var at: Int = if sex is :cock { 0 } else { 1 }
+  if line.size > 1 {
+    chick = fan.wedges.get(shown_along(fan, line[..line.size - 1])) else return -1
+    :expanded(father_at) = chick.branch else return -1
+    at += father_at
+  }
+
+  wedge = fan.wedges.get(at) else return -1
+  if wedge.branch is :repeat(first_at) { first_at } else { at }
+}
+
+// Collapsing loses no ancestor. Every recorded line of descent can be followed in the fan, and ends
+// at a wedge of the right bird that isn't collapsed, and is no further out than the line is long.
+pub proof fn every_line_can_be_followed(
+  fan: Fan,
+  pedigree: Pedigree,
+  parents: Parents,
+  generations: Int,
+  line: [Sex],
+) {
+  require fan.shows(pedigree, parents, generations), line.size <= generations
+  claim if recorded_along(pedigree, parents, line) is some(ancestor) {
+    fan.wedges.get(shown_along(fan, line)) is some(wedge)
+      and wedge.bird == ancestor
+      and wedge.branch is not :repeat(_)
+      and wedge.generation <= line.size
+  }
+
+  decreases line.size
+
+  if line.size > 1 {
+    every_line_can_be_followed(fan, pedigree, parents, generations, line[..line.size - 1])
+  }
+}
