@@ -115,3 +115,23 @@ pub Fraction is Shown {
     "{@numerator}/{Nat.from_u64(1).shl(@halvings)}"
   }
 }
+
+// Returns this as a percentage of `whole`, which isn't zero, to two places. What's rounded never
+// passes for all or for nothing.
+pub fn Fraction.percent_of(self, whole: Fraction) -> Text {
+  if @is_zero() { return "0%" }
+  if self == whole { return "100%" }
+  halvings = max(@halvings, whole.halvings)
+  scaled = @numerator_over(halvings).to_integer().mul_int(10_000)
+  hundredths = scaled.div_rounded(whole.numerator_over(halvings).to_integer(), :half_up)?.to_int()
+    else panic("the whole isn't zero, and this is a part of it")
+  match hundredths {
+    0 => "<0.01%"
+    10_000 => ">99.99%"
+    else => "{Percent.units(hundredths).text().without_trailing_zeros()}%"
+  }
+}
+
+pub fn Fraction.percent(self) -> Text { @percent_of(Fraction.one()) }
+
+type Percent = Decimal(2)

@@ -29,3 +29,12 @@ test "sums, products and comparisons agree with whole numbers" (
   expect x.times(y) == fraction(x_scaled * b, a_halvings + 2 * b_halvings)
   expect x.is_above(y) == (x_scaled > y_scaled)
 }
+
+test "a percentage is rounded, but never to all or nothing" {
+  expect [fraction(0, 0), fraction(1, 2), fraction(1, 3), fraction(1, 5)].map(x => x.percent())
+    == ["0%", "25%", "12.5%", "3.13%"]
+  expect fraction(1, 20).percent() == "<0.01%"
+  expect fraction((1 << 20) - 1, 20).percent() == ">99.99%"
+  expect fraction(1, 3).percent_of(fraction(3, 3)) == "33.33%"
+  expect fraction(3, 3).percent_of(fraction(3, 3)) == "100%"
+}

@@ -4,18 +4,23 @@
 import cli
 import io
 import system
-import ./inbreeding { Inbreeding }
+import ./chart { Chart }
+import ./fan { Generation }
+import ./page
 import ./records { BadRecords, Records }
 import ./subject { BadChoice, Subject }
 
 // Draws a pigeon's ancestors as an SVG fan, with its inbreeding coefficient.
 data Options {
-  records: cli.FileOrDash,  // a CSV file with the columns ring, father and mother
-  ring: Text,               // the bird to draw, or one of a proposed pair
-  mate: Text?,              // the other bird of the pair
+  records: cli.FileOrDash,      // a CSV file with the columns ring, father and mother
+  ring: Text,                   // the bird to draw, or one of a proposed pair
+  mate: Text?,                  // the other bird of the pair
+  generations: Generation = 6,  // how many generations to draw; the coefficient counts them all
 }
 
-Options is cli.Cli { records as "FILE", ring as "RING", mate as "MATE" }
+Options is cli.Cli {
+  records as "FILE", ring as "RING", mate as "MATE", generations as "-g --generations"
+}
 
 fn run(options: Options) {
   bytes = io.reader_or_stdin(options.records.path()).read_all()
@@ -23,8 +28,8 @@ fn run(options: Options) {
     else fail BadRecords { line: first_line_not_utf8(bytes), reason: "it isn't UTF-8 text" }
   records = Records.read(text)
   subject = Subject.choose(records, options.ring, options.mate)
-  inbreeding = Inbreeding.of(records.pedigree, subject.parents(records.pedigree))
-  io.write_stdout("{inbreeding.coefficient}\n")
+  chart = Chart(records.pedigree, subject, options.generations)
+  io.write_stdout(page.svg(chart))
 }
 
 fn first_line_not_utf8(bytes: [u8]) -> Size {

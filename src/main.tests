@@ -22,9 +22,25 @@ fn refused(exit_code: u8, message: Str) -> CommandResult {
 
 test "a bird and a proposed pair each have a coefficient" with scenarios {
   with_loft(() => {
-    expect run_command("loft.csv E5") == CommandResult { stdout: "1/4\n" }
-    expect run_command("loft.csv C3 F6") == CommandResult { stdout: "1/8\n" }
+    expect run_command("loft.csv E5").stdout.contains(">exactly 1/4<")
+    expect run_command("loft.csv C3 F6").stdout.contains(">exactly 1/8<")
     expect run_command("- E5", input: loft) == run_command("loft.csv E5")
+  })
+}
+
+test "the cock is the father, whichever bird is named first" with scenarios {
+  with_loft(() => {
+    expect run_command("loft.csv F6 C3") == run_command("loft.csv C3 F6")
+    expect run_command("loft.csv F6 E5") == run_command("loft.csv E5 F6")
+  })
+}
+
+test "fewer generations make a smaller fan with the same coefficient" with scenarios {
+  with_loft(() => {
+    expect run_command("loft.csv E5").stdout.count("class='wedge'") == 6
+    small = run_command("loft.csv E5 -g 1").stdout
+    expect small.count("class='wedge'") == 2 and small.contains(">exactly 1/4<")
+    expect run_command("loft.csv E5 -g 0").exit_code == 2
   })
 }
 

@@ -27,6 +27,11 @@ pub data Bird {
   has_row: Bool = true,  // It's false if the records only name this bird as a parent.
 }
 
+// Returns its name, if it has one, and its ring.
+pub fn Bird.title(self) -> Text {
+  if @name.is_empty() { @ring } else { "{@name} ({@ring})" }
+}
+
 pub type Pedigree { pub readonly birds: List<Bird> = [] }
   // Parents come before their young, so no bird is its own ancestor.
   claim every id, bird in @birds { bird.parents.come_before(id) }

@@ -3,4 +3,5 @@
 set -e
 
 printf 'ring,father,mother\nC3,A1,B2\nD4,A1,B2\n' > loft.csv
-test "$("$PROGRAM" loft.csv C3 D4)" = 1/4
+"$PROGRAM" loft.csv C3 D4 > fan.svg
+grep -qF '>exactly 1/4<' fan.svg

@@ -1,0 +1,23 @@
+// All that the picture shows, before any of it is drawn.
+import ./fan { Fan, Generation }
+import ./inbreeding { Inbreeding }
+import ./kinship { is_kinship }
+import ./pedigree { Pedigree }
+import ./subject { Subject }
+
+pub data Chart { pedigree: Pedigree, subject: Subject, fan: Fan, inbreeding: Inbreeding }
+
+pub fn Chart.new(pedigree: Pedigree, subject: Subject, generations: Generation) -> Chart {
+  // The coefficient comes from the whole pedigree, whatever the fan collapses or leaves out.
+  claim is_kinship(
+    pedigree,
+    subject.parents(pedigree).father,
+    subject.parents(pedigree).mother,
+    result.inbreeding.coefficient,
+  )
+  claim result.fan.shows(pedigree, subject.parents(pedigree), generations)
+
+  parents = subject.parents(pedigree)
+  fan = Fan.spread(pedigree, parents, generations)
+  Chart { pedigree, subject, fan, inbreeding: Inbreeding.of(pedigree, parents) }
+}
