@@ -2,10 +2,17 @@
 import ./fan { Fan, Generation }
 import ./inbreeding { Inbreeding }
 import ./kinship { is_kinship }
+import ./marks { Marks }
 import ./pedigree { Pedigree }
 import ./subject { Subject }
 
-pub data Chart { pedigree: Pedigree, subject: Subject, fan: Fan, inbreeding: Inbreeding }
+pub data Chart {
+  pedigree: Pedigree,
+  subject: Subject,
+  fan: Fan,
+  inbreeding: Inbreeding,
+  marks: Marks,
+}
 
 pub fn Chart.new(pedigree: Pedigree, subject: Subject, generations: Generation) -> Chart {
   // The coefficient comes from the whole pedigree, whatever the fan collapses or leaves out.
@@ -19,5 +26,7 @@ pub fn Chart.new(pedigree: Pedigree, subject: Subject, generations: Generation) 
 
   parents = subject.parents(pedigree)
   fan = Fan.spread(pedigree, parents, generations)
-  Chart { pedigree, subject, fan, inbreeding: Inbreeding.of(pedigree, parents) }
+  inbreeding = Inbreeding.of(pedigree, parents)
+  marks = Marks.of(fan, inbreeding)
+  Chart { pedigree, subject, fan, inbreeding, marks }
 }

@@ -134,4 +134,13 @@ pub fn Fraction.percent_of(self, whole: Fraction) -> Text {
 
 pub fn Fraction.percent(self) -> Text { @percent_of(Fraction.one()) }
 
+// Returns roughly this divided by `whole`, for the sizes of things in a picture.
+pub fn Fraction.ratio_to(self, whole: Fraction) -> F64 {
+  halvings = max(@halvings, whole.halvings)
+  @numerator_over(halvings)
+      .to_integer()
+      .divide_to_float(whole.numerator_over(halvings).to_integer())
+    else panic("the whole isn't zero, and this is a part of it")
+}
+
 type Percent = Decimal(2)

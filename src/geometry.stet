@@ -4,7 +4,7 @@ import ./fan { Fan, Generation }
 import ./spans
 
 pub const half_spread = 110.0
-pub const hub_radius = 190.0
+pub const hub_radius = 230.0
 pub const ring_depth = 100.0
 
 pub data Point { x: F64, y: F64 }
@@ -38,6 +38,9 @@ pub fn sectors_of(fan: Fan) -> List<Sector> {
 }
 
 pub fn Sector.middle(self) -> F64 { (@from + @to) / 2.0 }
+
+// Where a curve meets it.
+pub fn Sector.anchor(self) -> Point { Point.at(@middle(), @inner) }
 
 // The length of its inner edge, where it's narrowest.
 pub fn Sector.breadth(self) -> F64 { (@to - @from).to_radians() * @inner }

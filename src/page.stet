@@ -14,7 +14,7 @@ const margin = 50.0
 const largest_scale = 1.3
 
 // The caption's place below the fan's center, and how much of the exact fraction goes on a line.
-const caption_drop = 135.0
+const caption_drop = 140.0
 const fraction_columns = 80
 
 pub fn svg(chart: Chart) -> Text {
@@ -55,7 +55,7 @@ fn draw_caption(chart: Chart, edit y: F64) -> List<Html> {
   coefficient = chart.inbreeding.coefficient
   var lines: List<Html> = [
     caption_line(kind, y, 14.0, palette.faint_ink),
-    caption_line(title, y + 32.0, lettering.size_to_fit(title, 24.0, 800.0), palette.ink),
+    caption_line(title, y + 32.0, lettering.size_to_fit(title, 24.0, 760.0), palette.ink),
     caption_line("Inbreeding coefficient {coefficient.percent()}", y + 82.0, 38.0, palette.ink),
   ]
 

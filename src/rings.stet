@@ -5,8 +5,9 @@ import ./chart { Chart }
 import ./fan { Wedge }
 import ./geometry { Point, Sector, number }
 import ./lettering { Line }
+import ./links
+import ./marks { Mark }
 import ./palette
-import ./pedigree { Bird }
 
 const longest_name = 18
 
@@ -16,14 +17,30 @@ pub fn draw(chart: Chart) -> Html {
   for at, wedge in chart.fan.wedges {
     shapes.push(shape(chart, wedge, sectors[at]))
     labels.push(label(chart, wedge, sectors[at]))
+    if mark_of(chart, wedge) is some(mark) { labels.push(links.anchor_badge(mark, sectors[at])) }
     if has_more_beyond(chart, wedge) { shapes.push(outward_arrow(sectors[at])) }
   }
 
-  "{shapes}<g pointer-events='none'>\n{labels}</g>\n"
+  """
+    {shapes}<g pointer-events='none'>
+    <g fill='none' stroke-opacity='0.6'>
+    {links.curves(chart, sectors)}</g>
+    <g paint-order='stroke' stroke-linejoin='round'>
+    {labels}</g></g>
+
+    """
+}
+
+fn mark_of(chart: Chart, wedge: Wedge) -> read Mark? { chart.marks.by_ancestor.get(try wedge.bird) }
+
+fn fill_of(chart: Chart, wedge: Wedge) -> Text {
+  if wedge.bird is none { return palette.unknown }
+  mark = mark_of(chart, wedge) else return palette.plain(wedge.sex)
+  if wedge.branch is :repeat(_) { mark.color().repeat } else { mark.color().first }
 }
 
 fn shape(chart: Chart, wedge: Wedge, sector: Sector) -> Html {
-  fill = if wedge.bird is none { palette.unknown } else { palette.plain(wedge.sex) }
+  fill = fill_of(chart, wedge)
   gap = number(min(2.0, sector.breadth() / 10.0))
   """
     <path class='wedge' d='{sector.outline()}' fill='{fill}' stroke='{palette.paper}'
@@ -45,13 +62,25 @@ fn label(chart: Chart, wedge: Wedge, sector: Sector) -> Html {
   }
 
   bird = chart.pedigree.birds[id]
-  "{lettering.label(sector, full_label(bird), [Line { text: bird.ring, scale: 0.8 }])}\n"
-}
-
-fn full_label(bird: Bird) -> List<Line> {
   ring = Line { text: bird.ring, scale: 0.8 }
-  if bird.name.is_empty() { return [ring] }
-  [Line { text: unicode.truncate(bird.name, longest_name), scale: 1.0, is_bold: true }, ring]
+  var full: List<Line> = [ring]
+  if not bird.name.is_empty() {
+    full.insert(0, Line {
+      text: unicode.truncate(bird.name, longest_name),
+      scale: 1.0,
+      is_bold: true,
+    })
+  }
+
+  if mark_of(chart, wedge) is some(mark)
+      and not mark.amount.is_zero()
+      and wedge.branch is not :repeat(_) {
+    full.push(Line { text: "adds {mark.amount.percent()}", scale: 0.8, is_bold: true })
+  }
+
+  // An outline in the wedge's color keeps the label readable where a curve runs under it.
+  halo = number(min(4.0, sector.breadth() / 8.0))
+  "<g stroke='{fill_of(chart, wedge)}' stroke-width='{halo}'>{lettering.label(sector, full, [ring])}</g>\n"
 }
 
 // Returns true if the records go further back than this wedge in the outer ring.
