@@ -1,5 +1,6 @@
 // All that the picture shows, before any of it is drawn.
 import ./fan { Fan, Generation }
+import ./fraction { Fraction }
 import ./inbreeding { Inbreeding }
 import ./kinship { is_kinship }
 import ./marks { Marks }
@@ -29,4 +30,10 @@ pub fn Chart.new(pedigree: Pedigree, subject: Subject, generations: Generation) 
   inbreeding = Inbreeding.of(pedigree, parents)
   marks = Marks.of(fan, inbreeding)
   Chart { pedigree, subject, fan, inbreeding, marks }
+}
+
+// Returns how a contribution compares with the largest, which is 1.
+pub fn Chart.weight_of(self, amount: Fraction) -> F64 {
+  largest = @inbreeding.contributions.first() else return 0.0
+  amount.ratio_to(largest.amount)
 }

@@ -15,22 +15,17 @@ pub fn curves(chart: Chart, sectors: [Sector]) -> List<Html> {
   for at, wedge in reverse chart.fan.wedges {
     if wedge.branch is :repeat(first_at) and wedge.bird is some(id) {
       mark = chart.marks.by_ancestor[id]
-      width = min(thickness(chart, mark), sectors[at].breadth() / 3.0)
-      dashes = if mark.amount.is_zero() { "5 4" } else { "none" }
+      thickness = thinnest + (thickest - thinnest) * chart.weight_of(mark.amount)
+      width = min(thickness, sectors[at].breadth() / 3.0)
       drawn.push("""
         <path class='link' d='{curve(sectors[at], sectors[first_at])}' stroke='{mark.color().strong}'
-          stroke-width='{number(width)}' stroke-dasharray='{dashes}'/>
+          stroke-width='{number(width)}'/>
 
         """)
     }
   }
 
   drawn
-}
-
-fn thickness(chart: Chart, mark: Mark) -> F64 {
-  largest = chart.inbreeding.contributions.first() else return thinnest
-  thinnest + (thickest - thinnest) * mark.amount.ratio_to(largest.amount)
 }
 
 // From each wedge the curve runs straight inward, so that it crosses only that bird's descendants,

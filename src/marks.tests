@@ -1,4 +1,4 @@
-import ./inbreeding { total }
+import ./inbreeding { Contribution, total }
 import ./lofts { Hatch, bred, pedigree_of, sibling_line, youngest_pair }
 import ./pedigree { Parents, Pedigree }
 
@@ -16,12 +16,13 @@ test "a bird that's repeated on one side only is marked, after those that contri
 test "beyond the outer ring, only small contributions go unmarked" {
   pedigree = sibling_line(8)
   marks = marks_of(pedigree, youngest_pair(pedigree), 1)
-  expect marks.by_ancestor.size == 10 and marks.rest.size == 6
+  expect marks.by_ancestor.size == 10 and marks.rest.count == 6
 }
 
 test "the marks and the rest add up to the coefficient" (hatches: List<Hatch>) {
   pedigree = bred(hatches, 30)
   marks = marks_of(pedigree, youngest_pair(pedigree), each(1, 6))
   marked = marks.by_ancestor.map((ancestor, mark) => Contribution { ancestor, amount: mark.amount })
-  expect total(marked + marks.rest) == Inbreeding.of(pedigree, youngest_pair(pedigree)).coefficient
+  expect total(marked).plus(marks.rest.amount)
+    == Inbreeding.of(pedigree, youngest_pair(pedigree)).coefficient
 }

@@ -1,8 +1,9 @@
-// Lays out the SVG file: the fan, and below its hub the subject and the coefficient.
+// Lays out the SVG file: the fan, the subject and the coefficient below its hub, and the legend.
 import markup
 import ./chart { Chart }
 import ./fraction { Fraction }
 import ./geometry { Point, number }
+import ./legend
 import ./lettering
 import ./palette
 import ./rings
@@ -26,7 +27,9 @@ pub fn svg(chart: Chart) -> Text {
 
   var y = center.y + caption_drop
   caption = draw_caption(chart, edit y)
-  height = number(max(y, fan_bottom) + margin)
+  y = max(y, fan_bottom) + 70.0
+  contributions = legend.draw(chart, width - 2.0 * margin, edit y)
+  height = number(y + margin)
   picture: Html = """
     <svg xmlns='http://www.w3.org/2000/svg' viewBox='0 0 {width} {height}'
       font-family='Helvetica, Arial, sans-serif' fill='{palette.ink}' text-anchor='middle'>
@@ -34,7 +37,9 @@ pub fn svg(chart: Chart) -> Text {
     <rect width='{width}' height='{height}' fill='{palette.paper}'/>
     <g transform='translate({center}) scale({scale})'>
     {rings.draw(chart)}</g>
-    {caption}</svg>
+    {caption}<g transform='translate({margin} 0)' text-anchor='start'>
+    {contributions}</g>
+    </svg>
 
     """
   picture.xml()

@@ -13,18 +13,22 @@ const longest_name = 18
 
 pub fn draw(chart: Chart) -> Html {
   sectors = geometry.sectors_of(chart.fan)
-  var shapes = List<Html>(), labels = List<Html>()
+  var shapes = List<Html>(), borders = List<Html>(), labels = List<Html>()
   for at, wedge in chart.fan.wedges {
     shapes.push(shape(chart, wedge, sectors[at]))
     labels.push(label(chart, wedge, sectors[at]))
-    if mark_of(chart, wedge) is some(mark) { labels.push(links.anchor_badge(mark, sectors[at])) }
+    if mark_of(chart, wedge) is some(mark) {
+      labels.push(links.anchor_badge(mark, sectors[at]))
+      if wedge.branch is :repeat(_) { borders.push(dashed_border(mark, sectors[at])) }
+    }
+
     if has_more_beyond(chart, wedge) { shapes.push(outward_arrow(sectors[at])) }
   }
 
   """
     {shapes}<g pointer-events='none'>
     <g fill='none' stroke-opacity='0.6'>
-    {links.curves(chart, sectors)}</g>
+    {borders}{links.curves(chart, sectors)}</g>
     <g paint-order='stroke' stroke-linejoin='round'>
     {labels}</g></g>
 
@@ -45,6 +49,15 @@ fn shape(chart: Chart, wedge: Wedge, sector: Sector) -> Html {
   """
     <path class='wedge' d='{sector.outline()}' fill='{fill}' stroke='{palette.paper}'
       stroke-width='{gap}'><title>{description(chart, wedge)}</title></path>
+
+    """
+}
+
+fn dashed_border(mark: Mark, sector: Sector) -> Html {
+  width = number(min(1.8, sector.breadth() / 12.0))
+  """
+    <path d='{sector.outline()}' stroke='{mark.color().strong}' stroke-width='{width}'
+      stroke-dasharray='5 4'/>
 
     """
 }
