@@ -1,4 +1,4 @@
-// pigeon-fan FILE RING [MATE]
+// pigeon-fan FILE RING [MATE] [-g N] [-o FILE]
 //
 // Reads the records, and writes the fan of a bird or of a proposed pair.
 import cli
@@ -12,24 +12,43 @@ import ./subject { BadChoice, Subject }
 
 // Draws a pigeon's ancestors as an SVG fan, with its inbreeding coefficient.
 data Options {
-  records: cli.FileOrDash,      // a CSV file with the columns ring, father and mother
+  records: cli.File,            // a CSV file with the columns ring, father and mother
   ring: Text,                   // the bird to draw, or one of a proposed pair
   mate: Text?,                  // the other bird of the pair
   generations: Generation = 6,  // how many generations to draw; the coefficient counts them all
+  out: cli.File?,               // save the SVG here, in place of printing it
 }
 
 Options is cli.Cli {
-  records as "FILE", ring as "RING", mate as "MATE", generations as "-g --generations"
+  records as "FILE",
+  ring as "RING",
+  mate as "MATE",
+  generations as "-g --generations",
+  out as "-o --out"
 }
 
 fn run(options: Options) {
-  bytes = io.reader_or_stdin(options.records.path()).read_all()
+  bytes = io.reader(options.records.path()).read_all()
   text = bytes.utf8()
     else fail BadRecords { line: first_line_not_utf8(bytes), reason: "it isn't UTF-8 text" }
   records = Records.read(text)
   subject = Subject.choose(records, options.ring, options.mate)
   chart = Chart(records.pedigree, subject, options.generations)
-  io.write_stdout(page.svg(chart))
+  picture = page.svg(chart)
+  if options.out is some(out) {
+    save(picture, out.path(), options.records.path())
+  } else {
+    io.write_stdout(picture)
+  }
+}
+
+type WouldOverwriteRecords {}
+
+fn save(picture: Str, out: Path, records_file: Path) {
+  claim before io.save_or_print(_, _) { io.is_same_file(out, records_file) returned false }
+
+  if io.is_same_file(out, records_file) { fail WouldOverwriteRecords {} }
+  io.save_or_print(out, add => add(picture))
 }
 
 fn first_line_not_utf8(bytes: [u8]) -> Size {
@@ -48,6 +67,7 @@ fn main() -> u8 {
     return match e {
       BadRecords(bad) => report(1, "line {bad.line}: {bad.reason}")
       BadChoice(bad) => report(1, bad.message())
+      WouldOverwriteRecords(_) => report(2, "--out names the file that has the records")
       io.Error(failure) => report(2, "{failure}")
     }
   }

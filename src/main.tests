@@ -1,5 +1,5 @@
 // These tests run the real main on a simulated machine.
-import server/scenarios { CommandResult, run_command, write_file }
+import server/scenarios { CommandResult, check_all_or_nothing, read_file, run_command, write_file }
 
 // C3 and D4 are brother and sister, and E5 is their chick.
 const loft = """
@@ -24,7 +24,6 @@ test "a bird and a proposed pair each have a coefficient" with scenarios {
   with_loft(() => {
     expect run_command("loft.csv E5").stdout.contains(">exactly 1/4<")
     expect run_command("loft.csv C3 F6").stdout.contains(">exactly 1/8<")
-    expect run_command("- E5", input: loft) == run_command("loft.csv E5")
   })
 }
 
@@ -56,8 +55,8 @@ test "a pair that can't breed is refused" with scenarios {
 
 test "bad records are refused with their line" with scenarios {
   with_loft(() => {
-    expect run_command("- A1", input: "{loft}\nA1,,,")
-      == refused(1, "line 8: A1 is already on line 2")
+    write_file("twice.csv", "{loft}\nA1,,,")
+    expect run_command("twice.csv A1") == refused(1, "line 8: A1 is already on line 2")
     write_file("latin1.csv", concat(["ring,father,mother,name\nA1,,,Ren", [0xe9]]))
     expect run_command("latin1.csv A1") == refused(1, "line 2: it isn't UTF-8 text")
   })
@@ -68,5 +67,28 @@ test "a missing file or a wrong command line exits with 2" with scenarios {
     expect run_command("x A1") == refused(2, `"x": no such file or folder`)
     expect run_command("loft.csv").exit_code == 2
     expect run_command("--help").stdout.contains("usage")
+  })
+}
+
+test "--out saves what would be printed, and a refusal leaves that file alone" with scenarios {
+  with_loft(() => {
+    expect run_command("loft.csv E5 -o fan.svg") == CommandResult {}
+    expect run_command("loft.csv Z9 -o fan.svg").exit_code == 1
+    expect read_file("fan.svg") == run_command("loft.csv E5").stdout
+  })
+}
+
+test "the records are never overwritten" with scenarios {
+  with_loft(() => {
+    expect run_command("loft.csv E5 -o ./loft.csv")
+      == refused(2, "--out names the file that has the records")
+    expect read_file("loft.csv") == loft
+  })
+}
+
+test "whatever fails, the picture is the old one or the new one" with scenarios {
+  with_loft(() => {
+    write_file("fan.svg", "old")
+    check_all_or_nothing("loft.csv E5 -o fan.svg")
   })
 }
