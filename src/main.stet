@@ -7,6 +7,7 @@ import system
 import ./chart { Chart }
 import ./fan { Generation }
 import ./page
+import ./pedigree { Pedigree }
 import ./records { BadRecords, Records }
 import ./subject { BadChoice, Subject }
 
@@ -34,11 +35,24 @@ fn run(options: Options) {
   records = Records.read(text)
   subject = Subject.choose(records, options.ring, options.mate)
   chart = Chart(records.pedigree, subject, options.generations)
+  warn_of_missing_rows(records.pedigree, subject)
   picture = page.svg(chart)
   if options.out is some(out) {
     save(picture, out.path(), options.records.path())
   } else {
     io.write_stdout(picture)
+  }
+}
+
+// A mistyped ring looks like an unrelated bird, and would quietly lower the coefficient.
+fn warn_of_missing_rows(pedigree: Pedigree, subject: Subject) {
+  for id in pedigree.ancestors(subject.parents(pedigree)) {
+    bird = pedigree.birds[id]
+    if not bird.has_row {
+      Log.line(
+        "pigeon-fan: {system.unquoted_line(bird.ring)} has no row, so its parents are unknown"
+      )
+    }
   }
 }
 

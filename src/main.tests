@@ -92,3 +92,13 @@ test "whatever fails, the picture is the old one or the new one" with scenarios 
     check_all_or_nothing("loft.csv E5 -o fan.svg")
   })
 }
+
+test "an ancestor that has no row is pointed out, in case its ring was mistyped" with scenarios {
+  with_loft(() => {
+    write_file("typo.csv", "{loft}\nG7,A11,B2,\nH8,G7,D4,")
+    result = run_command("typo.csv H8 -o fan.svg")
+    expect result
+      == CommandResult { stderr: "pigeon-fan: A11 has no row, so its parents are unknown\n" }
+    expect run_command("typo.csv E5 -o fan.svg") == CommandResult {}
+  })
+}

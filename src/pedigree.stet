@@ -13,6 +13,8 @@ pub data Parents { father: Id? = none, mother: Id? = none }
 
 pub fn Parents.are_unknown(self) -> Bool { @father is none and @mother is none }
 
+fn Parents.known(self) -> List<Id> { [@father, @mother].filter_map(parent => parent) }
+
 // Returns true if each known parent has a smaller id than `limit`.
 pub fn Parents.come_before(self, limit: Size) -> Bool {
   (if @father is some(father) { father < limit } else { true })
@@ -43,4 +45,17 @@ pub fn Pedigree.add(edit self, take bird: Bird) -> Id {
 
   @birds.push(bird)
   @birds.size - 1
+}
+
+// Returns these parents and all their recorded ancestors, youngest first.
+pub fn Pedigree.ancestors(self, parents: Parents) -> List<Id> {
+  var is_ancestor = List.filled(@birds.size, false), found = List<Id>()
+  for parent in parents.known() { is_ancestor[parent] = true }
+  for id, bird in reverse @birds {
+    if not is_ancestor[id] { continue }
+    found.push(id)
+    for parent in bird.parents.known() { is_ancestor[parent] = true }
+  }
+
+  found
 }
