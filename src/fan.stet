@@ -2,7 +2,7 @@
 import ./pedigree { Id, Parents, Pedigree, Sex }
 
 // 1 is the parents, 2 the grandparents, and so on.
-pub type Generation = Size where it >= 1
+pub type Generation = Int where it >= 1
 
 // What lies outward of a wedge. A position is one in the fan's list of wedges.
 pub type Branch =
