@@ -5,13 +5,18 @@ import unicode
 pub type RingKey { text: Text }
 
 // These are compared after spaces and punctuation are dropped, so "na" covers "N/A".
-const words_for_unknown: List<Text> = ["unknown", "unk", "notknown", "none", "null", "na", "nn"]
+const words_for_unknown: List<Text> = ["unk", "none", "null", "na", "nn"]
+
+// These count anywhere in a ring, as in "Unknown cock 2019" or "GB 19 XXXXX".
+const signs_of_unknown: List<Text> = ["unknown", "notknown", "xxxx"]
 
 // Returns none if the text stands for an unknown bird. A ring with a question mark in it does too,
 // since two rings that are half illegible needn't be the same.
 pub fn RingKey.read(written: Str) -> RingKey? {
   text = without_separators(unicode.name_key(written))
-  is_placeholder = text.bytes.all(byte => byte is '0' | '-') or words_for_unknown.has(text)
+  is_placeholder = text.bytes.all(byte => byte is '0' | '-')
+    or words_for_unknown.has(text)
+    or signs_of_unknown.any(sign => text.contains(sign))
   if is_placeholder or written.has('?') { none } else { RingKey { text } }
 }
 

@@ -14,3 +14,7 @@ test "each way of writing unknown is no ring" {
   written = each("", " ", "?", "-", "—", "0", "00-000", "Unknown", "not known", "N/A", "GB 19 ????")
   expect RingKey.read(written) is none
 }
+
+test "an unknown bird stays unknown when its sex or its year is added" {
+  expect RingKey.read(each("Unknown cock", "unknown 2019", "GB 19 XXXXX")) is none
+}
