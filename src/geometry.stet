@@ -45,6 +45,9 @@ pub fn Sector.anchor(self) -> Point { Point.at(@middle(), @inner) }
 // The length of its inner edge, where it's narrowest.
 pub fn Sector.breadth(self) -> F64 { (@to - @from).to_radians() * @inner }
 
+// How far it reaches above the fan's center.
+pub fn Sector.height(self) -> F64 { -Point.at(F64(0).clamp(@from, @to), @outer).y }
+
 // Returns its outline as SVG path data.
 pub fn Sector.outline(self) -> Text {
   is_large = if @to - @from > 180.0 { 1 } else { 0 }

@@ -23,3 +23,8 @@ test "parents fill the edge of their chick's wedge, with the father on the left"
     expect is_near(mother.to, chick.to) and father.inner == chick.outer == mother.inner
   }
 }
+
+test "a sector is highest where it's nearest to straight up" {
+  expect is_near(Sector { from: -30.0, to: 80.0, inner: 10.0, outer: 20.0 }.height(), 20.0)
+  expect is_near(Sector { from: 60.0, to: 110.0, inner: 10.0, outer: 20.0 }.height(), 10.0)
+}

@@ -22,7 +22,7 @@ pub fn svg(chart: Chart) -> Text {
   full_radius = geometry.outer_radius(chart.fan.ring_count())
   scale = min(largest_scale, (width / 2.0 - margin) / full_radius)
   radius = full_radius * scale
-  center = Point { x: width / 2.0, y: margin + radius }
+  center = Point { x: width / 2.0, y: margin + scale * fan_height(chart) }
   fan_bottom = center.y + Point.at(geometry.half_spread, radius).y
 
   var y = center.y + caption_drop
@@ -31,8 +31,9 @@ pub fn svg(chart: Chart) -> Text {
   contributions = legend.draw(chart, width - 2.0 * margin, edit y)
   height = number(y + margin)
   picture: Html = """
-    <svg xmlns='http://www.w3.org/2000/svg' viewBox='0 0 {width} {height}'
-      font-family='Helvetica, Arial, sans-serif' fill='{palette.ink}' text-anchor='middle'>
+    <svg xmlns='http://www.w3.org/2000/svg' width='{width}' height='{height}'
+      viewBox='0 0 {width} {height}' font-family='Helvetica, Arial, sans-serif'
+      fill='{palette.ink}' text-anchor='middle'>
     <title>Ancestry fan of {subject_title(chart)}</title>
     <rect width='{width}' height='{height}' fill='{palette.paper}'/>
     <g transform='translate({center}) scale({scale})'>
@@ -43,6 +44,13 @@ pub fn svg(chart: Chart) -> Text {
 
     """
   picture.xml()
+}
+
+// A fan with collapsed branches may stop well short of its outer ring at the top.
+fn fan_height(chart: Chart) -> F64 {
+  var height = 0.0
+  for sector in geometry.sectors_of(chart.fan) { height = max(height, sector.height()) }
+  height
 }
 
 fn subject_title(chart: Chart) -> Text {
