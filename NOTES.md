@@ -7,14 +7,35 @@
   other usual reading credits the founders alone, which would hide the bird that was bred back to.
 - **Which appearance is expanded when two are equally close?** The one nearer the father's end.
 - **How are the records kept?** The spec doesn't say. We read a CSV file, as README.md describes.
+- **How do we know that a parent is unknown?** By the spellings below. A made-up ring that has a
+  number in it, such as "stray 1", can't be told from a real one, so it counts as one bird.
 
 ## Rules that must always hold
 1. The coefficient is the exact chance that both copies of a gene descend from the same ancestral
    copy. It's never rounded, and neither collapsing nor the number of rings drawn changes it.
-2. Unknown parents are never treated as the same bird, however I wrote "unknown".
+2. Unknown parents are never treated as the same bird.
 3. The father is always on the same side of his chick's wedge, and the mother on the other.
 4. A repeated ancestor is expanded once, at its closest appearance, and each other appearance is
    joined to that one.
 5. The ancestors' contributions add up to exactly the coefficient.
 6. Records that can't be true are refused, and never drawn as if they were.
 7. Drawing a fan never overwrites my records.
+
+## Other rules
+- Case, spaces and punctuation don't matter in a ring, except that a break between two digits does.
+- A parent is unknown if it has no letters and no digits but 0, is `unk`, `none`, `null`, `N/A` or
+  `NN`, or has `?`, `unknown`, `not known` or `xxxx` in it. A bird's own ring can't be one of those.
+- A parent with no row needs a digit from 1 to 9, or it's refused, as it may be a word for unknown.
+- The whole file is refused, with a line number, for a ring that has two rows, a bird that's its own
+  ancestor or of both sexes, a sex that can't be read, or a row with more cells than headings.
+- Cells may be separated by commas, semicolons, tabs or bars, and a row may leave off its last ones.
+- The headings may also be `ring number` or `band`, `sire` and `dam`, in any case. A sex may also be
+  `c`, `h`, `male`, `female`, `m` or `f`, and is otherwise taken from being a father or a mother.
+- Two cocks, two hens, or a bird and itself are refused as a pair. If neither bird's sex is known,
+  the first is the cock.
+- If both of an ancestor's parents are unknown, no wedges are drawn for them.
+- A wedge cuts a name to 18 columns, and shows only the ring if it's crowded.
+- The legend lists each bird in the fan that contributes or is repeated, and each one beyond the fan
+  that accounts for 1% of the coefficient or more. The other contributors are summed in one row.
+- Percentages are rounded to two places, but never to 0% or 100%. A contribution's exact fraction is
+  left to its tooltip if it has more than 40 characters.
