@@ -85,12 +85,9 @@ pub fn Fan.spread(pedigree: Pedigree, parents: Parents, generations: Generation)
   var wedges = List<Wedge>(), first_wedges = Map<Id, Size>(), at = 0
   add_parents(edit wedges, parents, 1, none)
   while at < wedges.size {
-    invariant 0 <= at <= wedges.size and wedges.size >= 2
-    invariant wedges[0].bird == parents.father and wedges[1].bird == parents.mother
-    invariant wedges[0].generation == 1 and wedges[1].generation == 1
-    invariant wedges[0].chick_at is none and wedges[1].chick_at is none
-    invariant wedges[0].sex == :cock and wedges[1].sex == :hen
     invariant every wedge in wedges { wedge.generation <= generations }
+
+    // The wedges are visited ring by ring, so a bird's first appearance is its closest.
     invariant every i in 0..wedges.size {
       every j in 0..i { wedges[j].generation <= wedges[i].generation }
     }
@@ -99,7 +96,6 @@ pub fn Fan.spread(pedigree: Pedigree, parents: Parents, generations: Generation)
       wedges[i].branch is :tip and wedges[i].generation <= wedges[at].generation + 1
     }
 
-    invariant every i in 0..at { is_joined(wedges, i) }
     invariant every i in 0..at { is_faithful(pedigree, generations, wedges, i) }
     invariant every id, first_at in first_wedges {
       first_at < at and wedges[first_at].bird == id and wedges[first_at].branch is not :repeat(_)

@@ -32,7 +32,7 @@ pub fn Fraction.new(take numerator: Nat, halvings: Size) -> Fraction {
 
   var top = numerator, left = halvings
   while left > 0 and not top.is_odd() {
-    invariant left <= halvings
+    // Halving both the numerator and the denominator keeps the value.
     invariant top.value() * power(2, halvings - left) == (old numerator).value()
 
     top = top.shr(1)
@@ -81,14 +81,7 @@ pub fn Fraction.half(self) -> Fraction {
     if tosses > @halvings { result.outcomes(tosses) == @outcomes(tosses - 1) }
   }
 
-  halved = Fraction(@numerator, @halvings + 1)
-  prove every tosses: Int {
-    if tosses > @halvings { halved.outcomes(tosses) == @outcomes(tosses - 1) }
-  } by {
-    more_tosses(halved, @halvings + 1, tosses)
-  }
-
-  halved
+  Fraction(@numerator, @halvings + 1)
 }
 
 pub fn Fraction.times(self, other: Fraction) -> Fraction {

@@ -17,8 +17,6 @@ pub fn Inbreeding.of(pedigree: Pedigree, parents: Parents) -> Inbreeding {
   var kinships = Kinships(pedigree), contributions = List<Contribution>()
   coefficient = kinships.inbreeding(parents)
   for ancestor, chance_of_meeting in first_meetings(pedigree, parents) {
-    invariant kinships.pedigree == pedigree
-
     // Two copies from one bird are the same copy half the time, and otherwise only if it's inbred.
     own_inbreeding = kinships.inbreeding(pedigree.birds[ancestor].parents)
     amount = chance_of_meeting.times(Fraction.one().plus(own_inbreeding).half())

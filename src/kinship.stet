@@ -65,7 +65,6 @@ pub proof fn strangers_share_no_copy(pedigree: Pedigree, one: Id?, other: Id?, t
   decreases tosses
 
   if one is some(a) and other is some(b) and tosses > 0 and max(a, b) < pedigree.birds.size {
-    prove is_in_line(pedigree, one, a) and is_in_line(pedigree, other, b)
     parents = pedigree.birds[max(a, b)].parents
     strangers_share_no_copy(pedigree, parents.father, min(a, b), tosses - 1)
     strangers_share_no_copy(pedigree, parents.mother, min(a, b), tosses - 1)
@@ -141,8 +140,6 @@ pub fn Kinships.inbreeding(edit self, parents: Parents) -> Fraction {
   // This is a stack and not a recursion, so that no pedigree is too deep for it.
   var waiting: List<Pair> = [wanted]
   while waiting.last() is some(pair) {
-    invariant @pedigree == old @pedigree
-
     match @attempt(pair) {
       :needs(earlier) => waiting.push(earlier)
       :found(chance) => {

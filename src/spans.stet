@@ -26,17 +26,6 @@ pub fn of(fan: Fan) -> List<Span> {
   widths = widths_of(fan)
   var spans = List<Span>()
   for at, wedge in fan.wedges {
-    invariant spans.size == at
-    invariant every done, span in spans { span.width == widths[done] }
-    invariant every done in 0..at {
-      spans[done].start
-        == (if fan.wedges[done].chick_at is some(chick_at) {
-          spans.get(chick_at)?.start else 0
-        } else {
-          0
-        }) + (if fan.wedges[done].sex is :hen { widths[done - 1] } else { 0 })
-    }
-
     invariant every done in 0..at {
       if fan.wedges[done].chick_at is some(chick_at) { chick_at < done }
     }
@@ -59,13 +48,6 @@ fn widths_of(fan: Fan) -> List<Int> {
 
   var widths = List.filled(fan.wedges.size, 1)
   for at, wedge in reverse fan.wedges {
-    invariant widths.size == fan.wedges.size and every width in widths { width > 0 }
-    invariant every done in at..widths.size {
-      if fan.wedges[done].branch is :expanded(father_at) {
-        widths[done] == widths[father_at] + widths[father_at + 1]
-      }
-    }
-
     widths[at] = match wedge.branch {
       :expanded(father_at) => widths[father_at] + widths[father_at + 1]
       :repeat(_) | :tip => room_for_label(wedge)
