@@ -28,7 +28,7 @@ Leave an unknown parent blank, or write `?` or `unknown`. A parent needs no row 
 you'll get a warning, since a mistyped ring would hide a relationship.
 
 ## How sure it is
-**Proved,** for the pedigree as it was read:
+**Proved,** for the pedigree as it was read and the parents that were picked from it:
 - The coefficient is exactly the chance that two copies of a gene, traced back by coin tosses, are
   the same copy. It doesn't depend on what the fan collapses or leaves out.
 - That chance is 0 if the parents have no recorded ancestor in common, however many ancestors are
@@ -43,9 +43,9 @@ you'll get a warning, since a mistyped ring would hide a relationship.
 **Checked on every run:** the contributions add up to the coefficient.
 
 **Only tested:** reading the records, which includes what counts as the same ring or as unknown,
-and what's refused; each ancestor's contribution, against Wright's path formula; and turning all of
-this into SVG, with its angles, curves, labels and numbers. The coefficient is also tested against
-passing genes down in every possible way.
+and what's refused; picking the parents from the rings that you name; each ancestor's contribution,
+against Wright's path formula; and turning all of this into SVG, with its angles, curves, labels and
+numbers. The coefficient is also tested against passing genes down in every possible way.
 
 There's no limit on the records' size. A closed loft of 8,000 birds over 40 years takes under a
 second, and one of 30,000 over 60 years about 15 seconds and 1.5 GB.
