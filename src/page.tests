@@ -1,5 +1,5 @@
-import ./lofts { sibling_line, youngest_pair }
-import ./pedigree { Bird, Pedigree }
+import ./lofts { pedigree_of, sibling_line, youngest_pair }
+import ./pedigree { Bird, Id, Pedigree }
 
 test "a long fraction is given in full" {
   pedigree = sibling_line(300)
@@ -18,4 +18,69 @@ test "a name can't add markup" {
 test "a bird in the outer ring is marked if the records go further back" {
   expect svg(Chart(sibling_line(2), :pairing(4, 5), 2)).count("class='more'") == 2
   expect svg(Chart(sibling_line(2), :pairing(4, 5), 3)).count("class='more'") == 0
+}
+
+// Returns the words of each line of the picture that has `sign` in it, with " | " between its
+// texts.
+fn lines_with(picture: Str, sign: Str) -> List<Text> {
+  picture.lines().filter(line => line.contains(sign)).map(line => {
+    texts = line.split('<').list().filter(tag => tag.starts_with("text "))
+    texts.filter_map(tag => tag.cut('>').1).join(" | ")
+  })
+}
+
+// R9 and R10 have the same father, R5, whose own coefficient is 1/4, so he adds 1/8 * 5/4. R9's
+// mother, R6, is also R10's grandmother, and adds 1/16. R1 and R2 are repeated only behind R5.
+fn half_siblings(generations: Size) -> Text {
+  founder: (Id?, Id?) = (none, none)
+  pedigree = pedigree_of([
+    founder,
+    founder,
+    (0, 1),
+    (0, 1),
+    (2, 3),
+    founder,
+    founder,
+    (6, 5),
+    (4, 5),
+    (4, 7),
+  ])
+  svg(Chart(pedigree, :pairing(8, 9), generations))
+}
+
+test "the caption gives the coefficient as a percentage and exactly, however many rings there are" {
+  picture = half_siblings(each(1, 2, 6))
+  expect lines_with(picture, ">Inbreeding") == ["Inbreeding coefficient 21.88%"]
+  expect lines_with(picture, ">exactly") == ["exactly 7/32"]
+}
+
+test "a contributor's first wedge says what it adds, and no other wedge does" {
+  expect lines_with(half_siblings(each(2, 6)), ">adds") == ["R5 | adds 15.63%", "R6 | adds 6.25%"]
+  expect lines_with(half_siblings(1), ">adds").is_empty()
+}
+
+// Returns the texts of each row of the legend.
+fn legend_rows(picture: Str) -> List<Text> {
+  lines_with(picture.replace("\n", "").replace("<g class", "\n<g class"), "class='row'")
+    .map(row => row.cut_text(" | Each ring").0)
+}
+
+test "each row of the legend gives its bird's share of the coefficient, and then what it adds" {
+  expect legend_rows(half_siblings(6)) == [
+    "1 | R5 | drawn twice · 71.43% of the coefficient · exactly 5/32 | 15.63%",
+    "2 | R6 | drawn twice · 28.57% of the coefficient · exactly 1/16 | 6.25%",
+    "3 | R1 | drawn twice · adds nothing itself | 0%",
+    "4 | R2 | drawn twice · adds nothing itself | 0%",
+  ]
+  expect legend_rows(half_siblings(2)) == [
+    "1 | R5 | drawn twice · 71.43% of the coefficient · exactly 5/32 | 15.63%",
+    "2 | R6 | repeated beyond the outer ring · 28.57% of the coefficient · exactly 1/16 | 6.25%",
+  ]
+}
+
+// The coefficient is 423/512. The oldest three pairs add 1/1024, 1/512 and 5/1024 for each bird.
+test "the last row gives what the other ancestors add together" {
+  rows = legend_rows(svg(Chart(sibling_line(8), :pairing(16, 17), 1)))
+  expect rows.last()
+    == "6 other ancestors | beyond the outer ring · 1.89% of the coefficient · exactly 1/64 | 1.56%"
 }

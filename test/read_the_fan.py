@@ -1,8 +1,10 @@
 #!/usr/bin/env python3
 # Runs the built program, $PROGRAM, on large lofts. It reads each SVG file as a person would, from
-# the shapes' positions alone, and compares what it shows with the records.
+# its words and the shapes' positions, and compares what it shows with the records.
 import bisect
+import collections
 import functools
+import itertools
 import math
 import os
 import random
@@ -12,6 +14,7 @@ import xml.etree.ElementTree as xml
 from fractions import Fraction
 
 SVG = "{http://www.w3.org/2000/svg}"
+HUB_RADIUS, RING_DEPTH = 230, 100
 
 
 def closed_loft(years, birds_a_year):
@@ -47,6 +50,28 @@ def kinship_in(loft):
     return kinship
 
 
+def contributions_by_paths(loft, pair):
+    """Wright's formula, over each two lines of descent that share only their last bird."""
+    kinship = kinship_in(loft)
+
+    def lines(bird):
+        parents = filter(None, loft[bird])
+        return [[bird]] + [[bird, *line] for parent in parents for line in lines(parent)]
+
+    amounts = collections.Counter()
+    for left, right in itertools.product(*map(lines, pair)):
+        if left[-1] == right[-1] and len(set(left) & set(right)) == 1:
+            amounts[left[-1]] += (1 + kinship(*loft[left[-1]])) / 2 ** (len(left) + len(right) - 1)
+    return amounts
+
+
+def percent(part):
+    if part in (0, 1):
+        return f"{100 * part}%"
+    hundredths = math.floor(10_000 * part + Fraction(1, 2))
+    return {0: "<0.01%", 10_000: ">99.99%"}.get(hundredths, f"{hundredths / 100:g}%")
+
+
 def draw(loft, pair, generations):
     with open("loft.csv", "w") as records:
         records.write("ring,father,mother\n")
@@ -56,26 +81,52 @@ def draw(loft, pair, generations):
     return xml.parse("fan.svg").getroot()
 
 
-def shown_coefficient(picture):
-    caption = "".join(line.text for line in picture.findall(f"{SVG}text"))
-    return Fraction(caption.split("exactly ")[1])
+def texts_in(element):
+    return [text.text for text in element.iter(f"{SVG}text")]
 
 
-def shown_contributions(picture):
-    rows = picture.findall(f".//{SVG}g[@class='row']/{SVG}title")
-    return sum(Fraction(row.text.split("exactly ")[1]) for row in rows)
+def check_caption(picture, coefficient):
+    _, _, rounded, *exact = [line.text for line in picture.findall(f"{SVG}text")]
+    assert rounded == f"Inbreeding coefficient {percent(coefficient)}", rounded
+    assert "".join(exact) == f"exactly {coefficient}"
+
+
+def check_legend(picture, coefficient):
+    """Returns the exact amount in each row, by the row's title."""
+    amounts = {}
+    for row in picture.findall(f".//{SVG}g[@class='row']"):
+        *_, title, note, rounded = texts_in(row)
+        assert title not in amounts, title
+        tooltip = row.find(f"{SVG}title").text
+        amount = amounts[title] = Fraction(tooltip.removeprefix(f"{title} contributes exactly "))
+        share = [f"{percent(amount / coefficient)} of the coefficient"]
+        exact = [f"exactly {amount}"] if len(str(amount)) <= 40 else []
+        assert note.split(" · ")[1:] == (share + exact if amount else ["adds nothing itself"])
+        assert rounded == percent(amount), title
+    assert sum(amounts.values()) == coefficient
+    return amounts
+
+
+def numbers_in(attribute):
+    return [float(number) for number in re.findall(r"-?[\d.]+", attribute)]
 
 
 def shown_rings(picture):
     """Returns the rings from the inside, each with its wedges as (from, to, bird, is_repeat)."""
     rings = {}
     for wedge in picture.findall(f".//{SVG}path[@class='wedge']"):
-        numbers = [float(number) for number in re.findall(r"-?[\d.]+", wedge.get("d"))]
+        numbers = numbers_in(wedge.get("d"))
         start, end = (math.atan2(numbers[at], -numbers[at + 1]) for at in (0, 7))
         title = wedge.find(f"{SVG}title").text
         bird = "" if title.startswith("Unknown") else title.split(",")[0]
         rings.setdefault(numbers[2], []).append((start, end, bird, title.endswith("repeated")))
     return [sorted(rings[radius]) for radius in sorted(rings)]
+
+
+def wedge_at(rings, x, y):
+    """Returns the wedge that a point is in, or on the inner edge of."""
+    ring = rings[int((math.hypot(x, y) + 1 - HUB_RADIUS) / RING_DEPTH)]
+    return ring[bisect.bisect(ring, (math.atan2(x, -y),)) - 1]
 
 
 def check_wedges(picture, loft, pair, generations):
@@ -95,17 +146,62 @@ def check_wedges(picture, loft, pair, generations):
     assert len(picture.findall(f".//{SVG}path[@class='link']")) == repeat_count
 
 
+def check_curves(picture):
+    """A curve leads from each repeat to the wedge where its bird isn't collapsed."""
+    rings, starts = shown_rings(picture), []
+    for curve in picture.findall(f".//{SVG}path[@class='link']"):
+        numbers = numbers_in(curve.get("d"))
+        start, end = wedge_at(rings, *numbers[:2]), wedge_at(rings, *numbers[-2:])
+        assert end[2:] == (start[2], False), start
+        starts.append(start)
+    assert sorted(starts) == sorted(wedge for ring in rings for wedge in ring if wedge[3])
+
+
+def check_labels(picture, amounts):
+    """Each label is in its bird's wedge. Returns how many of them say what the bird adds."""
+    rings, full_count = shown_rings(picture), 0
+    for label in picture.findall(f".//{SVG}g[@paint-order]/{SVG}g/{SVG}g"):
+        x, y, _ = numbers_in(label.get("transform"))
+        _, _, bird, is_repeat = wedge_at(rings, x, y)
+        lines, short = texts_in(label), [bird or "?"]
+        if lines != short:
+            assert amounts[bird] > 0 and not is_repeat, lines
+            assert lines == [bird, f"adds {percent(amounts[bird])}"], lines
+            full_count += 1
+    return full_count
+
+
 # 8,000 related birds, over 40 years.
 loft, pair = closed_loft(40, 200), ("Y39N2", "Y39N1")
 expected = kinship_in(loft)(*pair)
 assert expected > 0
 for generations in [1, 6, 1000]:
     picture = draw(loft, pair, generations)
-    assert shown_coefficient(picture) == expected == shown_contributions(picture)
+    check_caption(picture, expected)
     check_wedges(picture, loft, pair, generations)
+    check_curves(picture)
+    check_labels(picture, check_legend(picture, expected))
+
+# A loft that's small enough to follow every line of descent in.
+loft, pair = closed_loft(11, 10), ("Y10N2", "Y10N1")
+contributions = contributions_by_paths(loft, pair)
+expected = sum(contributions.values())
+for generations in [2, 4, 1000]:
+    picture = draw(loft, pair, generations)
+    check_caption(picture, expected)
+    amounts = check_legend(picture, expected)
+    drawn = {wedge[2] for ring in shown_rings(picture) for wedge in ring}
+    for bird, amount in contributions.items():
+        assert (bird in amounts) == (bird in drawn or 100 * amount >= expected), bird
+    assert all(amounts[bird] == contributions[bird] for bird in loft if bird in amounts)
+    full_count = check_labels(picture, amounts)
+    if generations <= 4:  # No wedge is crowded.
+        assert full_count == len(drawn & contributions.keys())
 
 # A very long line, which closes only at its oldest bird.
 depth = 12_000
 line = {"C1": ("", ""), "H1": ("C1", "")}
 line.update({f"C{number}": (f"C{number - 1}", "") for number in range(2, depth + 1)})
-assert shown_coefficient(draw(line, (f"C{depth}", "H1"), 6)) == Fraction(1, 2 ** (depth + 1))
+picture, expected = draw(line, (f"C{depth}", "H1"), 6), Fraction(1, 2 ** (depth + 1))
+check_caption(picture, expected)
+assert check_legend(picture, expected) == {"C1": expected}
