@@ -24,6 +24,15 @@ pub type Fan { pub readonly wedges: List<Wedge> }
   claim @wedges.size >= 2 and @wedges[0].chick_at is none and @wedges[1].chick_at is none
   claim @wedges[0].sex == :cock and @wedges[1].sex == :hen
   claim every at in 0..@wedges.size { is_joined(@wedges, at) }
+  claim every at in 2..@wedges.size { has_chick(@wedges, at) }
+  // No bird is expanded twice: each of its appearances after the first is collapsed.
+  claim every at, wedge in @wedges {
+    every earlier in 0..at {
+      if wedge.bird is not none and @wedges[earlier].bird == wedge.bird {
+        wedge.branch is :repeat(_)
+      }
+    }
+  }
 
 // Says that an expanded wedge has a father and a mother of its own, in the next ring.
 pub spec fn is_joined(wedges: [Wedge], at: Int) -> Bool {
@@ -32,6 +41,14 @@ pub spec fn is_joined(wedges: [Wedge], at: Int) -> Bool {
     and father_at + 1 < wedges.size
     and is_parent(wedges[father_at], :cock, at, wedges[at].generation + 1)
     and is_parent(wedges[father_at + 1], :hen, at, wedges[at].generation + 1)
+}
+
+// Says that a wedge is the father or the mother of an earlier one, so that no stranger is drawn.
+pub spec fn has_chick(wedges: [Wedge], at: Int) -> Bool {
+  wedges[at].chick_at is some(chick_at)
+    and chick_at < at
+    and wedges[chick_at].branch is :expanded(father_at)
+    and father_at <= at <= father_at + 1
 }
 
 pub spec fn is_parent(wedge: Wedge, sex: Sex, chick_at: Int, generation: Int) -> Bool {
@@ -55,7 +72,7 @@ pub spec fn is_faithful(pedigree: Pedigree, generations: Int, wedges: [Wedge], a
       and wedges[first_at].bird == id
       and wedges[first_at].branch is not :repeat(_)
       and wedges[first_at].generation <= wedge.generation
-    :tip => wedge.generation == generations or parents.are_unknown()
+    :tip => wedge.generation == generations or (parents.father is none and parents.mother is none)
   }
 }
 
@@ -65,22 +82,13 @@ pub spec fn Fan.shows(self, pedigree: Pedigree, parents: Parents, generations: I
     and @wedges[0].generation == 1
     and @wedges[1].bird == parents.mother
     and @wedges[1].generation == 1
+    and (every wedge in @wedges { wedge.generation <= generations })
     and every at in 0..@wedges.size { is_faithful(pedigree, generations, @wedges, at) }
 }
 
 pub fn Fan.spread(pedigree: Pedigree, parents: Parents, generations: Generation) -> Fan {
   require parents.come_before(pedigree.birds.size)
   claim result.shows(pedigree, parents, generations)
-  claim every wedge in result.wedges { wedge.generation <= generations }
-
-  // Each appearance of a bird after its first is collapsed.
-  claim every at, wedge in result.wedges {
-    every earlier in 0..at {
-      if wedge.bird is not none and result.wedges[earlier].bird == wedge.bird {
-        wedge.branch is :repeat(_)
-      }
-    }
-  }
 
   var wedges = List<Wedge>(), first_wedges = Map<Id, Size>(), at = 0
   add_parents(edit wedges, parents, 1, none)
@@ -97,6 +105,7 @@ pub fn Fan.spread(pedigree: Pedigree, parents: Parents, generations: Generation)
     }
 
     invariant every i in 0..at { is_faithful(pedigree, generations, wedges, i) }
+    invariant every i in 2..wedges.size { has_chick(wedges, i) }
     invariant every id, first_at in first_wedges {
       first_at < at and wedges[first_at].bird == id and wedges[first_at].branch is not :repeat(_)
     }
@@ -191,5 +200,28 @@ pub proof fn every_line_can_be_followed(
 
   if line.size > 1 {
     every_line_can_be_followed(fan, pedigree, parents, generations, line[..line.size - 1])
+  }
+}
+
+// A bird is expanded at its closest appearance: no line reaches it in fewer generations than any
+// wedge of its that isn't collapsed.
+pub proof fn no_line_is_shorter(
+  fan: Fan,
+  pedigree: Pedigree,
+  parents: Parents,
+  generations: Int,
+  line: [Sex],
+) {
+  require fan.shows(pedigree, parents, generations)
+  claim every wedge in fan.wedges {
+    if wedge.bird is not none
+        and wedge.bird == recorded_along(pedigree, parents, line)
+        and wedge.branch is not :repeat(_) {
+      wedge.generation <= line.size
+    }
+  }
+
+  if line.size <= generations {
+    every_line_can_be_followed(fan, pedigree, parents, generations, line)
   }
 }

@@ -45,7 +45,17 @@ fn pair_up(pedigree: Pedigree, first: Id, second: Id) -> Subject {
   }
 }
 
+// Says that these are the bird's recorded parents, or else the pair's cock and hen.
+pub spec fn Subject.has_parents(self, pedigree: Pedigree, parents: Parents) -> Bool {
+  match self {
+    :bird(id) => pedigree.birds.get(id) is some(bird) and parents == bird.parents
+    :pairing(cock, hen) => parents.father == cock and parents.mother == hen
+  }
+}
+
 pub fn Subject.parents(self, pedigree: Pedigree) -> Parents {
+  claim @has_parents(pedigree, result)
+
   match self {
     :bird(id) => pedigree.birds[id].parents
     :pairing(cock, hen) => Parents { father: cock, mother: hen }
