@@ -8,7 +8,8 @@ import ./chart { Chart }
 import ./fan { Generation }
 import ./page
 import ./pedigree { Pedigree }
-import ./records { BadRecords, Records }
+import ./records { Records }
+import ./rows { BadRecords }
 import ./subject { BadChoice, Subject }
 
 // Draws a pigeon's ancestors as an SVG fan, with its inbreeding coefficient.

@@ -1,12 +1,9 @@
-// Reads a fancier's records from CSV, and refuses those that can't be true.
+// Makes a pedigree from the rows of a fancier's records, and refuses those that can't be true.
 import csv
 import graph
-import unicode
 import ./pedigree { Bird, Id, Parents, Pedigree, Sex }
 import ./ring { RingKey }
-
-// What's wrong with the records, in words for the fancier.
-pub data BadRecords { line: Size, reason: Text }
+import ./rows { BadRecords, Row, read_rows }
 
 pub type Records { pub readonly pedigree: Pedigree, ids: Map<RingKey, Id> }
 
@@ -15,6 +12,10 @@ pub fn Records.read(text: Str) -> Records {
     fail BadRecords { line: e.line, reason: "{e.kind.message()}" }
   }
 
+  Records.of(rows)
+}
+
+fn Records.of(rows: [Row]) -> Records {
   entries = link_parents(rows)
   var pedigree = Pedigree(), ids = Map<RingKey, Id>()
   for position in oldest_first(entries) {
@@ -31,69 +32,6 @@ pub fn Records.read(text: Str) -> Records {
 }
 
 pub fn Records.find(self, ring: Str) -> Id? { try @ids.get(try RingKey.read(ring)) }
-
-table Column | headings: List<Text> {
-  ring       | ["ring", "ring number", "band"]
-  father     | ["father", "sire"]
-  mother     | ["mother", "dam"]
-  name       | ["name"]
-  sex        | ["sex"]
-}
-
-data Row { line: Size, ring: Text, father: Text, mother: Text, name: Text, sex: Text }
-
-fn read_rows(text: Str) -> List<Row> {
-  var reader = csv.reader(text, csv.guess_separator(text)), rows = List<Row>()
-  header = if reader.next() { reader.row.map(cell => unicode.name_key(cell)) } else { List<Text>() }
-  columns = find_columns(header, reader.line)
-  while reader.next() {
-    cells = reader.row.map(tidy)
-    if cells.all(cell => cell.is_empty()) { continue }
-    if cells.size > header.size {
-      fail BadRecords { line: reader.line, reason: "there are more cells than headings" }
-    }
-
-    rows.push(Row {
-      line: reader.line,
-      ring: cell_in(cells, columns.get(:ring)),
-      father: cell_in(cells, columns.get(:father)),
-      mother: cell_in(cells, columns.get(:mother)),
-      name: cell_in(cells, columns.get(:name)),
-      sex: cell_in(cells, columns.get(:sex)),
-    })
-  }
-
-  rows
-}
-
-fn find_columns(header: [Text], line: Size) -> Map<Column, Size> {
-  var columns = Map<Column, Size>()
-  for position, heading in header {
-    column = Column.all.first_where(column => column.headings.has(heading)) else continue
-    if columns.has(column) {
-      fail BadRecords { line, reason: "there are two columns for the {column.name}" }
-    }
-
-    columns[column] = position
-  }
-
-  if not (columns.has(:ring) and columns.has(:father) and columns.has(:mother)) {
-    fail BadRecords { line, reason: "the first row needs the headings ring, father and mother" }
-  }
-
-  columns
-}
-
-// A column may be missing, and a row may leave off its last cells. Both count as blank.
-fn cell_in(cells: [Text], position: Size?) -> Text {
-  if position is some(at) and at < cells.size { cells[at] } else { "" }
-}
-
-// Puts a cell on one line, with single spaces.
-fn tidy(cell: Str) -> Text {
-  parts = unicode.split_where(cell, char => char.is_space() or char.is_unsafe_to_print())
-  parts.filter(part => not part.is_empty()).join(" ")
-}
 
 // A bird before it has its place in the pedigree. Its parents are positions among the entries.
 data Entry { key: RingKey, line: Size, bird: Bird, father: Size? = none, mother: Size? = none }
