@@ -1,4 +1,6 @@
 // Makes a pedigree from the rows of a fancier's records, and refuses those that can't be true.
+part proofs/records
+
 import csv
 import graph
 import ./pedigree { Bird, Id, Parents, Pedigree, Sex }
@@ -6,8 +8,60 @@ import ./ring { RingKey }
 import ./rows { BadRecords, Row, read_rows }
 
 pub type Records { pub readonly pedigree: Pedigree, ids: Map<RingKey, Id> }
+  // A ring leads to just one bird, and no bird has a ring that stands for unknown.
+  claim every key, id in @ids { has_key(@pedigree.birds, id, key) }
+  claim every id, bird in @pedigree.birds {
+    RingKey.read(bird.ring) is some(key) and @ids.get(key) == id
+  }
+
+pub spec fn has_key(birds: [Bird], id: Id, key: RingKey) -> Bool {
+  id < birds.size and RingKey.read(birds[id].ring) == key
+}
+
+// Says that `id` is the bird whose ring is written here, or is none if that stands for unknown.
+pub spec fn Records.names(self, written: Str, id: Id?) -> Bool {
+  key = RingKey.read(written) else return id is none
+  id is some(known) and has_key(@pedigree.birds, known, key)
+}
+
+// Says that this row's bird is on record, with the father and the mother that the row gives.
+pub spec fn Records.keeps(self, row: Row) -> Bool {
+  id = @find(row.ring) else return false
+  bird = @pedigree.birds.get(id) else return false
+  is_own(bird, row)
+    and @names(row.father, bird.parents.father)
+    and @names(row.mother, bird.parents.mother)
+    and has_sex(@pedigree.birds, bird.parents.father, :cock)
+    and has_sex(@pedigree.birds, bird.parents.mother, :hen)
+}
+
+// Says that the bird has this row's ring and name, and its sex if the row gives one.
+pub spec fn is_own(bird: Bird, row: Row) -> Bool {
+  bird.has_row
+    and bird.ring == row.ring
+    and bird.name == row.name
+    and if sex_in(row.sex) is some(sex) { bird.sex == sex } else { true }
+}
+
+pub spec fn has_sex(birds: [Bird], id: Id?, sex: Sex) -> Bool {
+  known = id else return true
+  known < birds.size and birds[known].sex == sex
+}
+
+// Says that every row is kept, and that a bird with no row has been given no parents.
+pub spec fn Records.are_true_to(self, rows: [Row]) -> Bool {
+  (every row in rows { @keeps(row) }) and every bird in @pedigree.birds {
+    if bird.has_row {
+      any row in rows { row.ring == bird.ring }
+    } else {
+      bird.parents.father is none and bird.parents.mother is none
+    }
+  }
+}
 
 pub fn Records.read(text: Str) -> Records {
+  claim if succeeds { read_rows(text) returns rows and result.are_true_to(rows) }
+
   rows = read_rows(text) catch csv.ParseError(e) {
     fail BadRecords { line: e.line, reason: "{e.kind.message()}" }
   }
@@ -16,9 +70,46 @@ pub fn Records.read(text: Str) -> Records {
 }
 
 fn Records.of(rows: [Row]) -> Records {
-  entries = link_parents(rows)
+  claim if succeeds { result.are_true_to(rows) }
+
+  // A ring that has two rows is refused, even if they agree.
+  claim if succeeds { rows.all_distinct(row => RingKey.read(row.ring)) }
+
+  register = link_parents(rows)
+  records = Records.in_order(register, oldest_first(register.entries))
+  prove every entry in register.entries {
+    is_placed(register.entries, entry, records.pedigree.birds, records.ids)
+  }
+
+  prove every at, row in rows { records.keeps(row) } by {
+    row_is_kept(register.entries, records, row, at)
+  }
+
+  records
+}
+
+// Gives each entry its id, which is its place in `order`.
+fn Records.in_order(register: Register, order: [Size]) -> Records {
+  proved require order.all_distinct(position => position)
+  claim every position in order {
+    position < register.entries.size
+      and is_placed(register.entries, register.entries[position], result.pedigree.birds, result.ids)
+  }
+
+  claim result.pedigree.birds.size == order.size
+  claim every id, position in order { result.ids.get(register.entries[position].key) == id }
+
+  entries = register.entries
   var pedigree = Pedigree(), ids = Map<RingKey, Id>()
-  for position in oldest_first(entries) {
+  for done, position in order {
+    invariant pedigree.birds.size == done
+    invariant every id in 0..done {
+      order[id] < entries.size and ids.get(entries[order[id]].key) == id
+    }
+
+    invariant every key, id in ids { id < done and entries[order[id]].key == key }
+    invariant every id in 0..done { is_placed(entries, entries[order[id]], pedigree.birds, ids) }
+
     entry = entries[position]
     parents = Parents {
       father: entry.father.map(father => ids[entries[father].key]),
@@ -31,14 +122,30 @@ fn Records.of(rows: [Row]) -> Records {
   Records { pedigree, ids }
 }
 
-pub fn Records.find(self, ring: Str) -> Id? { try @ids.get(try RingKey.read(ring)) }
+pub fn Records.find(self, ring: Str) -> Id? {
+  // It finds the bird that has this ring, if there is one, and never another.
+  claim if result is not none { @names(ring, result) }
+  claim every id: Id {
+    if @names(ring, id) { result == id }
+  }
+
+  try @ids.get(try RingKey.read(ring))
+}
 
 // A bird before it has its place in the pedigree. Its parents are positions among the entries.
 data Entry { key: RingKey, line: Size, bird: Bird, father: Size? = none, mother: Size? = none }
 
 type Register { entries: List<Entry> = [], positions: Map<RingKey, Size> = Map() }
+  claim every key, position in @positions {
+    position < @entries.size and @entries[position].key == key
+  }
+  claim every position, entry in @entries {
+    @positions.get(entry.key) == position and RingKey.read(entry.bird.ring) == entry.key
+  }
 
 fn Register.add(edit self, take entry: Entry) -> Size {
+  proved require RingKey.read(entry.bird.ring) == entry.key and not @positions.has(entry.key)
+
   position = @entries.size
   @positions[entry.key] = position
   @entries.push(entry)
@@ -46,17 +153,41 @@ fn Register.add(edit self, take entry: Entry) -> Size {
 }
 
 // Returns an entry for each row, and then one for each parent that has no row.
-fn link_parents(rows: [Row]) -> List<Entry> {
+fn link_parents(rows: [Row]) -> Register {
+  claim if succeeds {
+    result.entries.size >= rows.size and every at, entry in result.entries {
+      if at < rows.size {
+        is_own(entry.bird, rows[at]) and is_linked(result.entries, entry, rows[at])
+      } else {
+        is_rowless(entry)
+      }
+    }
+  }
+
   var register = Register {}
-  for row in rows { register.add_row(row) }
+  for done, row in rows {
+    invariant register.entries.size == done
+    invariant every at in 0..done { is_own(register.entries[at].bird, rows[at]) }
+
+    register.add_row(row)
+  }
+
   for position, row in rows {
+    invariant register.entries.size >= rows.size
+    invariant every at in 0..rows.size { is_own(register.entries[at].bird, rows[at]) }
+    invariant every at in 0..position {
+      is_linked(register.entries, register.entries[at], rows[at])
+    }
+
+    invariant every at in rows.size..register.entries.size { is_rowless(register.entries[at]) }
+
     father = register.parent(row.father, :cock, row.line)
     mother = register.parent(row.mother, :hen, row.line)
     register.entries[position].father = father
     register.entries[position].mother = mother
   }
 
-  register.entries
+  register
 }
 
 fn Register.add_row(edit self, row: Row) {
@@ -71,11 +202,19 @@ fn Register.add_row(edit self, row: Row) {
 }
 
 fn read_sex(row: Row) -> Sex? {
-  match row.sex.lower_ascii() {
+  sex = sex_in(row.sex)
+  if sex is none and row.sex.lower_ascii() is not "" | "?" | "-" | "unknown" {
+    fail BadRecords { line: row.line, reason: "the sex has to be cock, hen or blank" }
+  }
+
+  sex
+}
+
+pub fn sex_in(cell: Str) -> Sex? {
+  match cell.lower_ascii() {
     "cock" | "c" | "male" | "m" => :cock
     "hen" | "h" | "female" | "f" => :hen
-    "" | "?" | "-" | "unknown" => none
-    else => fail BadRecords { line: row.line, reason: "the sex has to be cock, hen or blank" }
+    else => none
   }
 }
 
@@ -105,6 +244,11 @@ fn Register.parent(edit self, written: Str, sex: Sex, line: Size) -> Size? {
 // Orders the entries so that parents come before their young. Birds with as many generations of
 // descendants stay together, which keeps down the pairs that working out a kinship has to visit.
 fn oldest_first(entries: [Entry]) -> List<Size> {
+  claim if succeeds { result.all_distinct(position => position) }
+  claim if succeeds {
+    every position in 0..entries.size { result.has(position) }
+  }
+
   parents =
     entries.map(entry => [entry.father, entry.mother].filter_map(id => id.map(at => Int(at))))
   order = graph.Graph.of_lists(parents).reverse_toposort() catch cycle {
@@ -119,5 +263,8 @@ fn oldest_first(entries: [Entry]) -> List<Size> {
     }
   }
 
-  order.map(position => Size(position)).sorted_by(position => -generations_below[position])
+  positions = order.map(position => Size(position))
+  prove every position in 0..entries.size { positions.has(position) }
+  proof has_none_twice(positions)
+  positions.sorted_by(position => -generations_below[position])
 }

@@ -1,3 +1,6 @@
+import random
+import ./lofts { Hatch, bred }
+
 const heading = "ring,father,mother\n"
 
 // Returns the rings of a bird's parents, as in "A1 x ?".
@@ -71,4 +74,37 @@ test "damaged records are read or refused, and never crash" (position: u16, new_
   index = Int(position) % bytes.size
   if new_byte is some(byte) { bytes[index] = byte } else { bytes.truncate(index) }
   _ = refusal(bytes.utf8() else panic("it's all ASCII"))
+}
+
+// Writes a bird's ring in one of several ways, or one of the ways of saying unknown.
+fn spelled(id: Id?, edit rng: random.Rng) -> Text {
+  known = id else return ["", "?", "unknown", "0", "N/A", "R 7?"][rng.below(6)]
+  ["R{known + 1}", "r {known + 1}", " R-{known + 1} "][rng.below(3)]
+}
+
+// The claims say nothing of records that are refused, so this shows that true ones aren't.
+test "true records are accepted, in any order and spelling" (hatches: List<Hatch>, seed: u64) {
+  birds = bred(hatches, 20).birds
+  var rng = random.new(seed), lines = List<Text>()
+  for id, bird in birds {
+    father = spelled(bird.parents.father, edit rng)
+    mother = spelled(bird.parents.mother, edit rng)
+    sex = if rng.below(2) == 0 { "" } else if id % 2 == 0 { "cock" } else { "hen" }
+    lines.push("{bird.ring},{father},{mother},{sex}\n")
+  }
+
+  rng.shuffle(edit lines)
+  text = "ring,father,mother,sex\n" + lines.join("")
+  expect Records.read(text).pedigree.birds.size == birds.size
+  for bird in birds {
+    parents = [bird.parents.father, bird.parents.mother]
+    expect parents_of(text, bird.ring)
+      == parents.map(id => id.map(at => birds[at].ring) else "?").join(" x ")
+  }
+}
+
+test "each way of writing a sex is read" {
+  expect sex_in(each("cock", "C", "Male", "m")) == :cock
+  expect sex_in(each("hen", "H", "Female", "f")) == :hen
+  expect refusal("ring,father,mother,sex\nA1,,,{each("", "?", "-", "Unknown")}\n") == "accepted"
 }

@@ -13,6 +13,8 @@ const signs_of_unknown: List<Text> = ["unknown", "notknown", "xxxx"]
 // Returns none if the text stands for an unknown bird. A ring with a question mark in it does too,
 // since two rings that are half illegible needn't be the same.
 pub fn RingKey.read(written: Str) -> RingKey? {
+  claim if written.is_empty() or written.has('?') { result is none }
+
   text = without_separators(unicode.name_key(written))
   is_placeholder = text.bytes.all(byte => byte is '0' | '-')
     or words_for_unknown.has(text)

@@ -1,0 +1,62 @@
+// The terms and lemmas that follow a row through the register and into the pedigree.
+part of records
+
+// Says that an entry's parent is the one whose ring is written, and has that sex, or else that both
+// are unknown.
+spec fn is_link(entries: [Entry], written: Str, position: Size?, sex: Sex) -> Bool {
+  key = RingKey.read(written) else return position is none
+  position is some(at)
+    and at < entries.size
+    and entries[at].key == key
+    and entries[at].bird.sex == sex
+}
+
+spec fn is_linked(entries: [Entry], entry: Entry, row: Row) -> Bool {
+  is_link(entries, row.father, entry.father, :cock)
+    and is_link(entries, row.mother, entry.mother, :hen)
+}
+
+spec fn is_rowless(entry: Entry) -> Bool {
+  not entry.bird.has_row and entry.father is none and entry.mother is none
+}
+
+// Says that an entry has become a bird, and its parents' positions have become their ids.
+spec fn is_placed(entries: [Entry], entry: Entry, birds: [Bird], ids: Map<RingKey, Id>) -> Bool {
+  id = ids.get(entry.key) else return false
+  bird = birds.get(id) else return false
+  bird == Bird { ..entry.bird, parents: bird.parents }
+    and is_id_of(entries, entry.father, ids, bird.parents.father)
+    and is_id_of(entries, entry.mother, ids, bird.parents.mother)
+}
+
+spec fn is_id_of(entries: [Entry], position: Size?, ids: Map<RingKey, Id>, id: Id?) -> Bool {
+  at = position else return id is none
+  at < entries.size and id is not none and ids.get(entries[at].key) == id
+}
+
+proof fn row_is_kept(entries: [Entry], records: Records, row: Row, at: Size) {
+  require every entry in entries {
+    is_placed(entries, entry, records.pedigree.birds, records.ids)
+  }
+
+  require at < entries.size, RingKey.read(row.ring) == entries[at].key
+  require is_own(entries[at].bird, row), is_linked(entries, entries[at], row)
+  claim records.keeps(row)
+
+  if entries[at].father is some(father) {
+    prove is_placed(entries, entries[father], records.pedigree.birds, records.ids)
+  }
+
+  if entries[at].mother is some(mother) {
+    prove is_placed(entries, entries[mother], records.pedigree.birds, records.ids)
+  }
+}
+
+// A list of n positions that has each one below n has none twice.
+proof fn has_none_twice(positions: [Size]) {
+  require every position in 0..positions.size { positions.has(position) }
+  claim positions.all_distinct(position => position)
+
+  numbers = positions.map(position => Int(position))
+  pigeonhole(range_list(0, positions.size), number => number, numbers)
+}
