@@ -29,7 +29,21 @@ Options is cli.Cli {
   out as "-o --out"
 }
 
+// The only way that it changes a file is by `save`, which won't overwrite the records.
+claim never uses files except [files.read, save]
+claim never uses save except [run]
+
 fn run(options: Options) {
+  // What's drawn is the chart of the birds that were named, in the records that were read.
+  claim before page.svg(chart) {
+    last Records.read(_) returned records
+      and chart.pedigree == records.pedigree
+      and chart.subject.is_named(records, options.ring, options.mate)
+      and chart.generations == options.generations
+  }
+
+  claim before save(_, _, records_file) { records_file == options.records.path() }
+
   bytes = io.reader(options.records.path()).read_all()
   text = bytes.utf8()
     else fail BadRecords { line: first_line_not_utf8(bytes), reason: "it isn't UTF-8 text" }
@@ -61,6 +75,8 @@ type WouldOverwriteRecords {}
 
 fn save(picture: Str, out: Path, records_file: Path) {
   claim before io.save_or_print(_, _) { io.is_same_file(out, records_file) returned false }
+  claim before io.save_or_print(target, _) { target == out }
+  claim never uses files except [files.read, io.save_or_print]
 
   if io.is_same_file(out, records_file) { fail WouldOverwriteRecords {} }
   io.save_or_print(out, add => add(picture))

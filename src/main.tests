@@ -34,6 +34,24 @@ test "the cock is the father, whichever bird is named first" with scenarios {
   })
 }
 
+// Returns the picture's title, and then each wedge's tooltip.
+fn titles(command: Str) -> List<Text> {
+  parts = run_command(command).stdout.split_text("<title>").list()
+  parts[1..].map(part => part.cut('<').0 + "").filter(title => not title.contains("contributes"))
+}
+
+test "the picture names the birds that were asked for, and starts from their parents"
+    with scenarios {
+  with_loft(() => {
+    expect titles("loft.csv e-5 -g 1")
+      == ["Ancestry fan of E5", "C3, cock, generation 1", "D4, hen, generation 1"]
+    expect titles("loft.csv F6 -g 1")
+      == ["Ancestry fan of F6", "A1, cock, generation 1", "Unknown mother"]
+    expect titles("loft.csv F6 E5 -g 1")
+      == ["Ancestry fan of E5 × F6", "E5, cock, generation 1", "F6, hen, generation 1"]
+  })
+}
+
 test "fewer generations make a smaller fan with the same coefficient" with scenarios {
   with_loft(() => {
     expect run_command("loft.csv E5").stdout.count("class='wedge'") == 6
