@@ -42,7 +42,11 @@ pub fn Fraction.new(take numerator: Nat, halvings: Size) -> Fraction {
   Fraction { numerator: top, halvings: left }
 }
 
-pub fn Fraction.is_zero(self) -> Bool { @numerator.is_zero() }
+pub fn Fraction.is_zero(self) -> Bool {
+  claim result == (@numerator.value() == 0)
+
+  @numerator.is_zero()
+}
 
 // Returns the numerator that this fraction has over the denominator 2^halvings.
 fn Fraction.numerator_over(self, halvings: Size) -> Nat {
@@ -85,6 +89,9 @@ pub fn Fraction.half(self) -> Fraction {
 }
 
 pub fn Fraction.times(self, other: Fraction) -> Fraction {
+  claim result.halvings <= @halvings + other.halvings
+  claim result.outcomes(@halvings + other.halvings) == @numerator.value() * other.numerator.value()
+
   Fraction(@numerator.mul(other.numerator), @halvings + other.halvings)
 }
 
@@ -94,7 +101,7 @@ pub fn Fraction.is_above(self, other: Fraction) -> Bool {
 }
 
 // Each further toss doubles the outcomes.
-proof fn more_tosses(fraction: Fraction, few: Int, many: Int) {
+pub proof fn more_tosses(fraction: Fraction, few: Int, many: Int) {
   require fraction.halvings <= few <= many
   claim fraction.outcomes(many) == fraction.outcomes(few) * power(2, many - few)
 

@@ -1,6 +1,7 @@
 // The inbreeding coefficient, and how much of it each ancestor contributes.
 import ./fraction { Fraction }
-import ./kinship { Kinships, Pair, is_kinship }
+import ./kinship { Kinships, is_kinship }
+import ./meetings { first_meetings }
 import ./pedigree { Id, Parents, Pedigree }
 
 pub data Contribution { ancestor: Id, amount: Fraction }
@@ -16,7 +17,9 @@ pub fn Inbreeding.of(pedigree: Pedigree, parents: Parents) -> Inbreeding {
 
   var kinships = Kinships(pedigree), contributions = List<Contribution>()
   coefficient = kinships.inbreeding(parents)
-  for ancestor, chance_of_meeting in first_meetings(pedigree, parents) {
+  for ancestor, chance_of_meeting in reverse first_meetings(pedigree, parents) {
+    if chance_of_meeting.is_zero() { continue }
+
     // Two copies from one bird are the same copy half the time, and otherwise only if it's inbred.
     own_inbreeding = kinships.inbreeding(pedigree.birds[ancestor].parents)
     amount = chance_of_meeting.times(Fraction.one().plus(own_inbreeding).half())
@@ -33,32 +36,4 @@ pub fn total(contributions: [Contribution]) -> Fraction {
   var sum = Fraction.zero()
   for contribution in contributions { sum = sum.plus(contribution.amount) }
   sum
-}
-
-// Traces a copy of a gene back from each parent, and returns, for each ancestor, the chance that
-// it's the first bird that both pass through. The copy in the younger bird always moves next, so
-// the two can't pass each other unnoticed.
-fn first_meetings(pedigree: Pedigree, parents: Parents) -> Map<Id, Fraction> {
-  var meetings = Map<Id, Fraction>()
-  var reached = List.filled(pedigree.birds.size, Map<Id, Fraction>())
-  add_chance(edit reached, Pair.of(parents.father, parents.mother), Fraction.one())
-  for younger, bird in reverse pedigree.birds {
-    for older, chance in replace(edit reached[younger], Map()) {
-      if older == younger {
-        meetings[younger] = chance
-      } else {
-        add_chance(edit reached, Pair.of(bird.parents.father, older), chance.half())
-        add_chance(edit reached, Pair.of(bird.parents.mother, older), chance.half())
-      }
-    }
-  }
-
-  meetings
-}
-
-// `reached[younger][older]` is the chance that the two copies are ever in that pair of birds.
-fn add_chance(edit reached: [Map<Id, Fraction>], birds: Pair?, chance: Fraction) {
-  pair = birds else return
-  edit sum = reached[pair.younger].get_or_insert(pair.older, Fraction.zero())
-  sum = sum.plus(chance)
 }
