@@ -90,12 +90,27 @@ pub fn Fraction.half(self) -> Fraction {
 
 pub fn Fraction.times(self, other: Fraction) -> Fraction {
   claim result.halvings <= @halvings + other.halvings
-  claim result.outcomes(@halvings + other.halvings) == @numerator.value() * other.numerator.value()
+  claim every tosses: Int {
+    if tosses >= @halvings + other.halvings {
+      result.outcomes(tosses) * power(2, tosses) == @outcomes(tosses) * other.outcomes(tosses)
+    }
+  } by {
+    product_of_outcomes(self, other, result, tosses)
+  }
 
   Fraction(@numerator.mul(other.numerator), @halvings + other.halvings)
 }
 
 pub fn Fraction.is_above(self, other: Fraction) -> Bool {
+  claim every tosses: Int {
+    if tosses >= max(@halvings, other.halvings) {
+      result == (@outcomes(tosses) > other.outcomes(tosses))
+    }
+  } by {
+    more_tosses(self, max(@halvings, other.halvings), tosses)
+    more_tosses(other, max(@halvings, other.halvings), tosses)
+  }
+
   halvings = max(@halvings, other.halvings)
   @numerator_over(halvings).compare(other.numerator_over(halvings)) > 0
 }
@@ -106,6 +121,16 @@ pub proof fn more_tosses(fraction: Fraction, few: Int, many: Int) {
   claim fraction.outcomes(many) == fraction.outcomes(few) * power(2, many - few)
 
   big.exponents_add(2, few - fraction.halvings, many - few)
+}
+
+proof fn product_of_outcomes(a: Fraction, b: Fraction, product: Fraction, tosses: Int) {
+  require product.halvings <= a.halvings + b.halvings <= tosses
+  require product.outcomes(a.halvings + b.halvings) == a.numerator.value() * b.numerator.value()
+  claim product.outcomes(tosses) * power(2, tosses) == a.outcomes(tosses) * b.outcomes(tosses)
+
+  more_tosses(product, a.halvings + b.halvings, tosses)
+  big.exponents_add(2, tosses - a.halvings - b.halvings, tosses)
+  big.exponents_add(2, tosses - a.halvings, tosses - b.halvings)
 }
 
 // Written as "3/16", or as "0" or "1".

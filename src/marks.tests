@@ -1,4 +1,3 @@
-import ./inbreeding { Contribution, total }
 import ./lofts { Hatch, bred, pedigree_of, sibling_line, youngest_pair }
 import ./pedigree { Parents, Pedigree }
 
@@ -22,7 +21,7 @@ test "beyond the outer ring, only small contributions go unmarked" {
 test "the marks and the rest add up to the coefficient" (hatches: List<Hatch>) {
   pedigree = bred(hatches, 30)
   marks = marks_of(pedigree, youngest_pair(pedigree), each(1, 6))
-  marked = marks.by_ancestor.map((ancestor, mark) => Contribution { ancestor, amount: mark.amount })
-  expect total(marked).plus(marks.rest.amount)
-    == Inbreeding.of(pedigree, youngest_pair(pedigree)).coefficient
+  var total = marks.rest.amount
+  for _, mark in marks.by_ancestor { total = total.plus(mark.amount) }
+  expect total == Inbreeding.of(pedigree, youngest_pair(pedigree)).coefficient
 }
