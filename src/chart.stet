@@ -1,8 +1,9 @@
 // All that the picture shows, before any of it is drawn.
+import ./contribution { is_contribution }
 import ./fan { Fan, Generation }
 import ./fraction { Fraction }
 import ./inbreeding { Inbreeding }
-import ./kinship { is_kinship }
+import ./kinship { enough_tosses, is_kinship }
 import ./marks { Marks }
 import ./pedigree { Parents, Pedigree }
 import ./subject { Subject }
@@ -19,6 +20,18 @@ pub type Chart {
   claim @subject.has_parents(@pedigree, @parents)
   // The coefficient comes from the whole pedigree, whatever the fan collapses or leaves out.
   claim is_kinship(@pedigree, @parents.father, @parents.mother, @inbreeding.coefficient)
+  // Each amount that's shown is its bird's contribution, and a bird in the fan that has none shown
+  // contributes nothing.
+  claim every id, mark in @marks.by_ancestor {
+    is_contribution(@pedigree, @parents, id, mark.amount)
+  }
+  claim every wedge in @fan.wedges {
+    if wedge.bird is some(id) and not @marks.by_ancestor.has(id) {
+      is_contribution(@pedigree, @parents, id, Fraction.zero())
+    }
+  }
+  // The legend's amounts add up to exactly the coefficient.
+  claim @marks.add_up_to(@inbreeding.coefficient, enough_tosses(@parents.father, @parents.mother))
   claim @fan.shows(@pedigree, @parents, @generations)
   // No bird is expanded twice.
   claim every one_at, one in @fan.wedges {

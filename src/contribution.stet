@@ -12,7 +12,7 @@ pub spec fn outcomes_through(
   ancestor: Int,
   tosses: Int,
 ) -> Int {
-  claim result >= 0
+  claim result >= 0 and (result == 0 or ancestor < pedigree.birds.size)
   decreases tosses
 
   a = one else return 0

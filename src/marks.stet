@@ -2,7 +2,7 @@
 import big { Nat }
 import ./fan { Fan }
 import ./fraction { Fraction }
-import ./inbreeding { Inbreeding }
+import ./inbreeding { Contribution, Inbreeding }
 import ./palette
 import ./pedigree { Id }
 
@@ -15,16 +15,85 @@ pub data Rest { count: Size, amount: Fraction }
 // The marks are in order of their numbers.
 pub data Marks { by_ancestor: Map<Id, Mark>, rest: Rest }
 
+// What the marks and the rest add up to, as outcomes of that many tosses.
+pub spec fn Marks.outcomes(self, tosses: Int) -> Int {
+  @by_ancestor.entry_list().sum(entry => entry.value.amount.outcomes(tosses))
+    + @rest.amount.outcomes(tosses)
+}
+
+pub spec fn Marks.add_up_to(self, total: Fraction, tosses: Int) -> Bool {
+  @rest.amount.halvings <= tosses and @outcomes(tosses) == total.outcomes(tosses)
+}
+
+// Says that this amount is the one that's listed for an ancestor, or is 0 if none is.
+pub spec fn is_amount_of(listed: [Contribution], ancestor: Id, amount: Fraction) -> Bool {
+  (any part in listed { part.ancestor == ancestor and part.amount == amount })
+    or (amount.numerator.value() == 0 and every part in listed { part.ancestor != ancestor })
+}
+
 // Marks each bird in the fan that contributes or is repeated, largest contribution first. An
 // ancestor beyond the outer ring is marked too if it accounts for 1% of the coefficient or more.
 pub fn Marks.of(fan: Fan, inbreeding: Inbreeding) -> Marks {
+  proved require inbreeding.contributions.all_distinct(part => part.ancestor)
+  claim every id, mark in result.by_ancestor {
+    is_amount_of(inbreeding.contributions, id, mark.amount)
+  }
+
+  claim every id, mark in result.by_ancestor {
+    mark.appearances == fan.wedges.count(wedge => wedge.bird == id)
+  }
+
+  // Each bird in the fan that contributes or is repeated has a mark.
+  claim every wedge in fan.wedges {
+    if wedge.bird is some(id) and any part in inbreeding.contributions { part.ancestor == id } {
+      result.by_ancestor.has(id)
+    }
+  }
+
+  claim every id: Id {
+    if fan.wedges.count(wedge => wedge.bird == id) > 1 { result.by_ancestor.has(id) }
+  }
+
+  // No contribution is lost, or counted twice.
+  claim every tosses: Int {
+    if tosses >= 0 and every part in inbreeding.contributions { part.amount.halvings <= tosses } {
+      result.rest.amount.halvings <= tosses
+        and result.outcomes(tosses)
+          == inbreeding.contributions.sum(part => part.amount.outcomes(tosses))
+    }
+  }
+
   var appearances = Map<Id, Int>()
-  for wedge in fan.wedges {
+  for at, wedge in fan.wedges {
+    invariant every id: Id {
+      (appearances.get(id) else 0) == fan.wedges[..at].count(other => other.bird == id)
+    }
+
     if wedge.bird is some(id) { appearances.increment(id) }
   }
 
   var marks = Marks { by_ancestor: Map(), rest: Rest { count: 0, amount: Fraction.zero() } }
-  for contribution in inbreeding.contributions {
+  for at, contribution in inbreeding.contributions {
+    invariant every id, mark in marks.by_ancestor {
+      mark.appearances == (appearances.get(id) else 0) and any done in 0..at {
+        inbreeding.contributions[done].ancestor == id
+          and inbreeding.contributions[done].amount == mark.amount
+      }
+    }
+
+    invariant every done in 0..at {
+      marks.by_ancestor.has(inbreeding.contributions[done].ancestor)
+        or (appearances.get(inbreeding.contributions[done].ancestor) else 0) == 0
+    }
+
+    invariant every tosses: Int {
+      if tosses >= 0 and every part in inbreeding.contributions { part.amount.halvings <= tosses } {
+        marks.rest.amount.halvings <= tosses
+          and marks.outcomes(tosses)
+            == inbreeding.contributions[..at].sum(part => part.amount.outcomes(tosses))
+      }
+    }
+
     count = appearances.get(contribution.ancestor) else 0
     hundredfold = contribution.amount.times(Fraction(Nat.from_u64(100), 0))
     if count == 0 and inbreeding.coefficient.is_above(hundredfold) {
