@@ -146,15 +146,24 @@ pub Fraction is Shown {
 pub fn Fraction.percent_of(self, whole: Fraction) -> Text {
   if @is_zero() { return "0%" }
   if self == whole { return "100%" }
-  halvings = max(@halvings, whole.halvings)
-  scaled = @numerator_over(halvings).to_integer().mul_int(10_000)
-  hundredths = scaled.div_rounded(whole.numerator_over(halvings).to_integer(), :half_up)?.to_int()
-    else panic("the whole isn't zero, and this is a part of it")
+  hundredths = @hundredths_of_a_percent(whole)
   match hundredths {
     0 => "<0.01%"
     10_000 => ">99.99%"
     else => "{Percent.units(hundredths).text().without_trailing_zeros()}%"
   }
+}
+
+fn Fraction.hundredths_of_a_percent(self, whole: Fraction) -> Int {
+  // It's the nearest whole number, and a half is rounded up.
+  spec part = @outcomes(max(@halvings, whole.halvings))
+  spec all = whole.outcomes(max(@halvings, whole.halvings))
+  claim (2 * result - 1) * all <= 2 * 10_000 * part < (2 * result + 1) * all
+
+  halvings = max(@halvings, whole.halvings)
+  scaled = @numerator_over(halvings).to_integer().mul_int(10_000)
+  scaled.div_rounded(whole.numerator_over(halvings).to_integer(), :half_up)?.to_int()
+    else panic("the whole isn't zero, and this is a part of it")
 }
 
 pub fn Fraction.percent(self) -> Text { @percent_of(Fraction.one()) }

@@ -38,3 +38,20 @@ test "a percentage is rounded, but never to all or nothing" {
   expect fraction(1, 3).percent_of(fraction(3, 3)) == "33.33%"
   expect fraction(3, 3).percent_of(fraction(3, 3)) == "100%"
 }
+
+test "a percentage reads back as the nearest hundredth" (a: u16, b: u16, halvings: Halvings) {
+  (part, whole) = (u64(a), u64(a) + b)
+  if whole == 0 { return }
+  written = fraction(part, halvings).percent_of(fraction(whole, halvings))
+  exact = 100.0 * F64(part) / F64(whole)
+  match written {
+    "0%" => expect part == 0
+    "100%" => expect part == whole
+    "<0.01%" => expect 0.0 < exact < 0.005
+    ">99.99%" => expect 99.995 <= exact < 100.0
+    else => {
+      shown = written.strip_suffix("%")?.to_float() else panic("it's a percentage")
+      expect (shown - exact).abs() < 0.005_000_001
+    }
+  }
+}
