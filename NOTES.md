@@ -8,7 +8,8 @@
 - **Which appearance is expanded when two are equally close?** The one nearer the father's end.
 - **How are the records kept?** The spec doesn't say. We read a CSV file, as README.md describes.
 - **How do we know that a parent is unknown?** By the spellings below. A made-up ring that has a
-  number in it, such as "stray 1", can't be told from a real one, so it counts as one bird.
+  number in it, such as "stray 1" or "GB19N00000", can't be told from a real one, so it counts as
+  one bird. So does a ring with a mask of fewer than four characters, such as "GB 19 XXX".
 
 ## Rules that must always hold
 1. The coefficient is the exact chance that both copies of a gene descend from the same ancestral
@@ -24,7 +25,8 @@
 ## Other rules
 - Case, spaces and punctuation don't matter in a ring, except that a break between two digits does.
 - A parent is unknown if it has no letters and no digits but 0, is `unk`, `none`, `null`, `N/A` or
-  `NN`, or has `?`, `unknown`, `not known` or `xxxx` in it. A bird's own ring can't be one of those.
+  `NN`, or has `?`, `unknown`, `not known` or a mask in it: four of `x`, `*`, `.`, `_`, `-` or `#`
+  in a row. A bird's own ring can't be one of those.
 - A parent with no row needs a digit from 1 to 9, or it's refused, as it may be a word for unknown.
 - The whole file is refused, with a line number, for a ring that has two rows, a bird that's its own
   ancestor or of both sexes, a sex that can't be read, or a row with more cells than headings.

@@ -120,3 +120,10 @@ test "an ancestor that has no row is pointed out, in case its ring was mistyped"
     expect run_command("typo.csv E5 -o fan.svg") == CommandResult {}
   })
 }
+
+test "two birds whose fathers' rings are masked alike aren't related" with scenarios {
+  with_loft(() => {
+    write_file("masked.csv", "ring,father,mother\nA1,GB 19 *****,\nB2,GB 19 *****,")
+    expect run_command("masked.csv A1 B2").stdout.contains(">exactly 0<")
+  })
+}

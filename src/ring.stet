@@ -10,7 +10,11 @@ const words_for_unknown: List<Text> = ["unk", "none", "null", "na", "nn"]
 // These count anywhere in a ring, as in "Unknown cock 2019" or "GB 19 XXXXX".
 const signs_of_unknown: List<Text> = ["unknown", "notknown", "xxxx"]
 
-// Returns none if the text stands for an unknown bird. A ring with a question mark in it does too,
+// These stand for a part of a ring that isn't known. They're looked for as it was written, since
+// dropping them would make "GB 19 ****" the one bird "GB19".
+const masks: List<Text> = ["?", "？", "****", "....", "____", "----", "####"]
+
+// Returns none if the text stands for an unknown bird. A ring with a mask in it does too,
 // since two rings that are half illegible needn't be the same.
 pub fn RingKey.read(written: Str) -> RingKey? {
   claim if written.is_empty() or written.has('?') { result is none }
@@ -19,7 +23,7 @@ pub fn RingKey.read(written: Str) -> RingKey? {
   is_placeholder = text.bytes.all(byte => byte is '0' | '-')
     or words_for_unknown.has(text)
     or signs_of_unknown.any(sign => text.contains(sign))
-  if is_placeholder or written.has('?') { none } else { RingKey { text } }
+  if is_placeholder or masks.any(mask => written.contains(mask)) { none } else { RingKey { text } }
 }
 
 // Returns true if it has a serial number in it, as a placeholder such as "stray" or "NL 00" hasn't.

@@ -18,3 +18,9 @@ test "each way of writing unknown is no ring" {
 test "an unknown bird stays unknown when its sex or its year is added" {
   expect RingKey.read(each("Unknown cock", "unknown 2019", "GB 19 XXXXX")) is none
 }
+
+test "a masked ring is unknown, whatever it's masked with" {
+  expect RingKey.read("GB 19 " + each("*", ".", "_", "-", "#", "x", "？").repeat(each(4, 5)))
+    is none
+  expect RingKey.read(each("GB19N123*", "#GB19N123", "GB.19--N_123")) == RingKey.read("GB19N123")
+}
