@@ -28,3 +28,8 @@ test "a sector is highest where it's nearest to straight up" {
   expect is_near(Sector { from: -30.0, to: 80.0, inner: 10.0, outer: 20.0 }.height(), 20.0)
   expect is_near(Sector { from: 60.0, to: 110.0, inner: 10.0, outer: 20.0 }.height(), 10.0)
 }
+
+test "a sector of more than half a circle is outlined the long way round" {
+  expect Sector { from: -110.0, to: 80.0, inner: 10.0, outer: 20.0 }.outline()
+    == "M-18.79 6.84 A20 20 0 1 1 19.70 -3.47 L9.85 -1.74 A10 10 0 1 0 -9.40 3.42 Z"
+}

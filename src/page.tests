@@ -84,3 +84,12 @@ test "the last row gives what the other ancestors add together" {
   expect rows.last()
     == "6 other ancestors | beyond the outer ring · 1.89% of the coefficient · exactly 1/64 | 1.56%"
 }
+
+test "a wedge cuts a long name, and its tooltip keeps it whole" {
+  var pedigree = Pedigree()
+  cock = pedigree.add(Bird { ring: "A1", name: "The Old Red Barcelona Cock" })
+  hen = pedigree.add(Bird { ring: "B2" })
+  picture = svg(Chart(pedigree, :pairing(cock, hen), 6))
+  expect lines_with(picture, ">A1<") == ["The Old Red Barce… | A1"]
+  expect picture.contains("<title>The Old Red Barcelona Cock (A1), cock, generation 1<")
+}
