@@ -1,5 +1,5 @@
 // What it means for an ancestor to contribute to the coefficient. Only proofs use this module.
-import ./fraction { Fraction, more_tosses }
+import ./fraction { Fraction }
 import ./kinship { enough_tosses, is_in_line, same_copy_outcomes }
 import ./pedigree { Id, Parents, Pedigree }
 

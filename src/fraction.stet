@@ -116,7 +116,7 @@ pub fn Fraction.is_above(self, other: Fraction) -> Bool {
 }
 
 // Each further toss doubles the outcomes.
-pub proof fn more_tosses(fraction: Fraction, few: Int, many: Int) {
+proof fn more_tosses(fraction: Fraction, few: Int, many: Int) {
   require fraction.halvings <= few <= many
   claim fraction.outcomes(many) == fraction.outcomes(few) * power(2, many - few)
 

@@ -63,9 +63,7 @@ fn Reached.new(bird_count: Size, trial: ProofOnly<Trial>) -> Reached {
   proved require bird_count == trial.pedigree.birds.size
   claim result.trial == trial and every ancestor: Id { result.worth(ancestor) == 0 }
 
-  reached = Reached { chances: List.filled(bird_count, Map<Id, Fraction>()), trial }
-  proof nothing_is_left(reached)
-  reached
+  Reached { chances: List.filled(bird_count, Map<Id, Fraction>()), trial }
 }
 
 // Moves each copy that has reached this bird on to its parents, unless the other copy is there too.

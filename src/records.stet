@@ -210,7 +210,7 @@ fn read_sex(row: Row) -> Sex? {
   sex
 }
 
-pub fn sex_in(cell: Str) -> Sex? {
+fn sex_in(cell: Str) -> Sex? {
   match cell.lower_ascii() {
     "cock" | "c" | "male" | "m" => :cock
     "hen" | "h" | "female" | "f" => :hen
@@ -264,7 +264,6 @@ fn oldest_first(entries: [Entry]) -> List<Size> {
   }
 
   positions = order.map(position => Size(position))
-  prove every position in 0..entries.size { positions.has(position) }
   proof has_none_twice(positions)
   positions.sorted_by(position => -generations_below[position])
 }

@@ -20,6 +20,7 @@ pub fn RingKey.read(written: Str) -> RingKey? {
   claim if written.is_empty() or written.has('?') { result is none }
 
   text = without_separators(unicode.name_key(written))
+  prove if written.is_empty() { text.is_empty() }
   is_placeholder = text.bytes.all(byte => byte is '0' | '-')
     or words_for_unknown.has(text)
     or signs_of_unknown.any(sign => text.contains(sign))

@@ -44,10 +44,12 @@ proof fn row_is_kept(entries: [Entry], records: Records, row: Row, at: Size) {
   claim records.keeps(row)
 
   if entries[at].father is some(father) {
+    // The father's entry has become a bird too, with the same ring and sex.
     prove is_placed(entries, entries[father], records.pedigree.birds, records.ids)
   }
 
   if entries[at].mother is some(mother) {
+    // So has the mother's.
     prove is_placed(entries, entries[mother], records.pedigree.birds, records.ids)
   }
 }
