@@ -28,24 +28,55 @@ Leave an unknown parent blank, or write `?` or `unknown`. A parent needs no row 
 you'll get a warning, since a mistyped ring would hide a relationship.
 
 ## How sure it is
-**Proved,** for the pedigree as it was read and the parents that were picked from it:
+The proofs run from the cells of each row to the numbers and wedges that the picture is drawn from.
+They're about a run that finishes, and don't rule out a crash.
+
+**Proved of the records,** if they're accepted:
+- A row's ring, father, mother, name and sex are each taken from under their own heading.
+- Each row is one bird, whose father and mother are the birds with the rings in that row. An unknown
+  parent stays unknown, and is never a bird. A blank cell is unknown, and so is one with a `?`. A
+  parent with no row is given no parents.
+- No ring has two rows, no bird is its own ancestor, and none is both a cock and a hen.
+
+**Proved of the birds that you name:**
+- The fan and the coefficient are those of that bird's father and mother, or of that pair.
+- A pair is never put in an order that goes against a recorded sex. A bird that's on record is never
+  refused, and nor are two that aren't known to be of one sex.
+
+**Proved of the numbers:**
 - The coefficient is exactly the chance that two copies of a gene, traced back by coin tosses, are
   the same copy. It doesn't depend on what the fan collapses or leaves out.
 - That chance is 0 if the parents have no recorded ancestor in common, however many ancestors are
   unknown. It's above 0 if they have one.
+- An ancestor's contribution is exactly the part of that chance in which it's the first bird that
+  both copies are traced back to. Only a bird in both parents' lines has one.
+- Each amount that's handed to the legend is its bird's contribution, and no contributor in the fan
+  is left out. With the row for the other ancestors, they add up to exactly the coefficient.
+- A fraction is rounded to the nearest hundredth of a percent.
+
+**Proved of the fan:**
 - Every line of descent can be followed as far as the outer ring, by crossing from a repeat to its
-  bird's first wedge. Each bird has only one wedge that isn't collapsed, and no line reaches that
-  bird in fewer generations. An unknown parent is never a repeat.
+  bird's first wedge. Each wedge beyond the first ring is a recorded parent of its chick, or stands
+  for an unknown one.
+- Each bird has only one wedge that isn't collapsed, so none is expanded twice, and no line reaches
+  that bird in fewer generations. An unknown parent is never a repeat.
 - Two parents exactly fill their chick's share of the fan's width, with the father first.
-- A pair is never put in an order that goes against a recorded sex.
-- `-o` saves only after a check has said that it isn't the records' file.
 
-**Checked on every run:** the contributions add up to the coefficient.
+**Proved of files:** the only one that it changes is `-o`'s, and only after a check has said that it
+isn't the records' file.
 
-**Only tested:** reading the records, which includes what counts as the same ring or as unknown,
-and what's refused; picking the parents from the rings that you name; each ancestor's contribution,
-against Wright's path formula; and turning all of this into SVG, with its angles, curves, labels and
-numbers. The coefficient is also tested against passing genes down in every possible way.
+**Only tested:**
+- Splitting the file into rows and cells without losing any, and which words are headings and sexes.
+- Which spellings are the same ring, and which others mean unknown. The proofs above take those as
+  given, so a made-up ring that two birds share would pass them.
+- That true records are accepted, what a refusal says, and the warning about a parent with no row.
+- The legend's order, and which ancestors beyond the fan get a row of their own.
+- Turning all of this into SVG, with its angles, curves and labels, and writing each number in its
+  place. Tests compare the percentages in the caption, the wedges and the legend with ones worked
+  out by hand, and a script reads them back from the built program's fans.
+
+The two definitions by coin tosses are tested too: the coefficient against passing genes down in
+every possible way, and the contributions against Wright's path formula.
 
 There's no limit on the records' size. A closed loft of 8,000 birds over 40 years takes under a
 second, and one of 30,000 over 60 years about 15 seconds and 1.5 GB.
