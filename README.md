@@ -32,7 +32,8 @@ The proofs run from the cells of each row to the numbers and wedges that the pic
 They're about a run that finishes, and don't rule out a crash.
 
 **Proved of the records,** if they're accepted:
-- A row's ring, father, mother, name and sex are each taken from under their own heading.
+- Given the headings and a row's cells, its ring, father, mother, name and sex are each taken from
+  under their own heading.
 - Each row is one bird, whose father and mother are the birds with the rings in that row. An unknown
   parent stays unknown, and is never a bird. A blank cell is unknown, and so is one with a `?`. A
   parent with no row is given no parents.
@@ -52,7 +53,7 @@ They're about a run that finishes, and don't rule out a crash.
   both copies are traced back to. Only a bird in both parents' lines has one.
 - Each amount that's handed to the legend is its bird's contribution, and no contributor in the fan
   is left out. With the row for the other ancestors, they add up to exactly the coefficient.
-- A fraction is rounded to the nearest hundredth of a percent.
+- Rounding to a hundredth of a percent picks the nearest. Writing that out is only tested.
 
 **Proved of the fan:**
 - Every line of descent can be followed as far as the outer ring, by crossing from a repeat to its
@@ -66,7 +67,7 @@ They're about a run that finishes, and don't rule out a crash.
 isn't the records' file.
 
 **Only tested:**
-- Splitting the file into rows and cells without losing any, and which words are headings and sexes.
+- Splitting the file into rows and cells and passing each on, and the words for headings and sexes.
 - Which spellings are the same ring, and which others mean unknown. The proofs above take those as
   given, so a made-up ring that two birds share would pass them.
 - That true records are accepted, what a refusal says, and the warning about a parent with no row.

@@ -42,7 +42,9 @@ fn run(options: Options) {
       and chart.generations == options.generations
   }
 
-  claim before save(_, _, records_file) { records_file == options.records.path() }
+  claim before save(_, target, records_file) {
+    options.out is some(named) and target == named.path() and records_file == options.records.path()
+  }
 
   bytes = io.reader(options.records.path()).read_all()
   text = bytes.utf8()
