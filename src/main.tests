@@ -127,3 +127,14 @@ test "two birds whose fathers' rings are masked alike aren't related" with scena
     expect run_command("masked.csv A1 B2").stdout.contains(">exactly 0<")
   })
 }
+
+test "a father whose ring is only partly known doesn't make two birds half-siblings"
+    with scenarios {
+  father = each("GB 19 XXX", "GB19N123**", "GB 19 N …", "GB19N00000", "GB 19", "unk 2019")
+  advice = "Leave an unknown parent blank, or give it a row"
+  with_loft(() => {
+    write_file("partly.csv", "ring,father,mother\nA1,{father},\nB2,{father},\nGB19N123,,")
+    expect run_command("partly.csv A1 B2 -o fan.svg")
+      == refused(1, "line 2: {father} isn't a ring number. {advice}")
+  })
+}
