@@ -108,3 +108,68 @@ test "each way of writing a sex is read" {
   expect sex_in(each("hen", "H", "Female", "f")) == :hen
   expect refusal("ring,father,mother,sex\nA1,,,{each("", "?", "-", "Unknown")}\n") == "accepted"
 }
+
+// Returns the start of a ring in one country's style, and its serial number.
+fn drawn_ring(edit rng: random.Rng) -> (Text, Text) {
+  year = rng.below(100).zero_pad(2)
+  starts: List<Text> = [
+    "GB{year}N",
+    "GB {year} X ",
+    "NL {year}-",
+    "B.{year}/",
+    "AU 20{year} ARPU ",
+    "DV 0482-{year}-",
+  ]
+
+  (starts[rng.below(starts.size)], "{10_000 + rng.below(90_000)}")
+}
+
+// Returns true if the records are accepted, and give A1 and B2 the same bird as their father.
+fn share_a_father(one: Str, other: Str, more_rows: Str = "") -> Bool {
+  records = Records.read("{heading}A1,{one},\nB2,{other},\n{more_rows}") catch _ { return false }
+  fathers = records.pedigree.birds.filter_map(bird => bird.parents.father)
+  fathers.size == 2 and fathers[0] == fathers[1]
+}
+
+test "a whole ring is one bird without a row, whatever is noted beside it" (seed: u64) {
+  var rng = random.new(seed)
+  (start, serial) = drawn_ring(edit rng)
+  for note in ["", " ♂", " (Smith & Son)", " 'Max'", " – Old Red"] {
+    ring = "{start}{serial}{note}"
+    expect share_a_father(ring, ring)
+  }
+}
+
+test "a ring with digits masked is never one bird without a row of its own" (seed: u64) {
+  var rng = random.new(seed)
+  (start, serial) = drawn_ring(edit rng)
+  for symbol in "xXх×*＊._-—#?•●□~…\u{fffd}".chars {
+    length = 1 + rng.below(serial.size)
+    mask = List.filled(length, "{symbol}").join(["", " "][rng.below(2)])
+    legible = serial[length..]
+    ending = "{start}{legible}{mask}"
+    expect not share_a_father(ending, ending)
+    expect not share_a_father(start + legible, ending)
+
+    // A shorter mask here could be a separator, or a star beside a good bird's ring.
+    if length >= 3 {
+      inside = "{start}{mask}{legible}"
+      expect not share_a_father(inside, inside)
+      expect not share_a_father(start + legible, ending, "{start}{legible},,\n")
+    }
+  }
+}
+
+test "a year with no serial number is never one bird without a row" (seed: u64) {
+  var rng = random.new(seed)
+  year = ["", "19", "20"][rng.below(3)] + rng.below(100).zero_pad(2)
+  for word in ["GB", "unk", "N/A", "stray", "no ring", "onbekend"] {
+    written = [
+      "{word} {year}",
+      "{year} {word}",
+      "{word}{year}N",
+      "{word} {year}-{"0".repeat(1 + rng.below(7))}",
+    ][rng.below(4)]
+    expect not share_a_father(written, written)
+  }
+}
