@@ -7,9 +7,15 @@
   other usual reading credits the founders alone, which would hide the bird that was bred back to.
 - **Which appearance is expanded when two are equally close?** The one nearer the father's end.
 - **How are the records kept?** The spec doesn't say. We read a CSV file, as README.md describes.
-- **How do we know that a parent is unknown?** By the spellings below. A made-up ring that has a
-  number in it, such as "stray 1" or "GB19N00000", can't be told from a real one, so it counts as
-  one bird. So does a ring with a mask of fewer than four characters, such as "GB 19 XXX".
+- **Should a parent of several birds need a row?** We tell an unknown parent by the spellings below.
+  One that looks like a whole ring, such as "stray 1", "GB19N99999", "GB19N12X45" or "GB19N12_45",
+  counts as one bird, with a warning. Asking for a row would close that gap, but would refuse a file
+  in which bought nestmates just name their parents.
+- **Is a placeholder that has its own row one bird?** We say so, with no warning, even if it's
+  "stray" or "unk cock", since a bird may be kept by its name or by a worn ring. The alternative is
+  to ask for a whole ring in every row.
+- **Is one `*` a mask?** "GB19N123*" is the bird GB19N123 if that has a row, since a star may mark a
+  good bird. The alternative is to refuse it.
 
 ## Rules that must always hold
 1. The coefficient is the exact chance that both copies of a gene descend from the same ancestral
@@ -24,10 +30,14 @@
 
 ## Other rules
 - Case, spaces and punctuation don't matter in a ring, except that a break between two digits does.
+  So does a gap, which is `…`, `---` or any other symbol twice in a row.
 - A parent is unknown if it has no letters and no digits but 0, is `unk`, `none`, `null`, `N/A` or
   `NN`, or has `?`, `unknown`, `not known` or a mask in it: four of `x`, `*`, `.`, `_`, `-` or `#`
   in a row. A bird's own ring can't be one of those.
-- A parent with no row needs a digit from 1 to 9, or it's refused, as it may be a word for unknown.
+- A parent with no row is refused unless its ring looks whole, as it may stand for unknown. It
+  doesn't if it has no digit from 1 to 9, a number that's three or more zeros, or only letters and a
+  year ("GB 19", "stray 2019", and so "Blue 46" too). Nor does it if it has a gap, `xx` or a symbol
+  such as `*` that isn't ordinary punctuation, or ends in a dash, `.`, `_`, `#`, `/` or a digit and `x`.
 - The whole file is refused, with a line number, for a ring that has two rows, a bird that's its own
   ancestor or of both sexes, a sex that can't be read, or a row with more cells than headings.
 - Cells may be separated by commas, semicolons, tabs or bars, and a row may leave off its last ones.

@@ -4,7 +4,7 @@ part proofs/records
 import csv
 import graph
 import ./pedigree { Bird, Id, Parents, Pedigree, Sex }
-import ./ring { RingKey }
+import ./ring { RingKey, looks_whole }
 import ./rows { BadRecords, Row, read_rows }
 
 pub type Records { pub readonly pedigree: Pedigree, ids: Map<RingKey, Id> }
@@ -221,16 +221,17 @@ fn sex_in(cell: Str) -> Sex? {
 // Finds or adds the parent that a cell names, and notes its sex. Returns none if it's unknown.
 fn Register.parent(edit self, written: Str, sex: Sex, line: Size) -> Size? {
   key = try RingKey.read(written)
-  position = @positions.get(key) else {
-    // Any word may be this fancier's way of writing "unknown", and mustn't become one shared bird.
-    if not key.has_number() {
-      reason = "{written} isn't a ring number. Leave an unknown parent blank, or give it a row"
-      fail BadRecords { line, reason }
-    }
+  has_row = @positions.get(key) is some(at) and @entries[at].bird.has_row
 
-    return @add(Entry { key, line, bird: Bird { ring: written, sex, has_row: false } })
+  // Anything short of a whole ring may be this fancier's way of writing "unknown", and mustn't
+  // become one shared bird.
+  if not has_row and not looks_whole(written) {
+    reason = "{written} isn't a ring number. Leave an unknown parent blank, or give it a row"
+    fail BadRecords { line, reason }
   }
 
+  position = @positions.get(key)
+    else return @add(Entry { key, line, bird: Bird { ring: written, sex, has_row: false } })
   edit bird = @entries[position].bird
   if bird.sex is some(recorded) and recorded != sex {
     reason = "{written} is a {sex.parent} here, but a {recorded.name} elsewhere"

@@ -173,3 +173,9 @@ test "a year with no serial number is never one bird without a row" (seed: u64) 
     expect not share_a_father(written, written)
   }
 }
+
+test "a row makes one bird of a ring that doesn't look whole" {
+  ring = each("GB19N123**", "GB 19 XXX", "B19-0000000", "Blue 46", "GB19N12345*", "2.01912E+11")
+  expect not share_a_father(ring, ring)
+  expect share_a_father(ring, ring, "{ring},,\n")
+}

@@ -2,7 +2,8 @@
 import unicode
 
 // What tells one bird's ring from another's, whichever way it was written.
-pub type RingKey { text: Text }
+// `has_gap` keeps "GB19N123**" apart from "GB19N123".
+pub type RingKey { text: Text, has_gap: Bool }
 
 // These are compared after spaces and punctuation are dropped, so "na" covers "N/A".
 const words_for_unknown: List<Text> = ["unk", "none", "null", "na", "nn"]
@@ -24,11 +25,57 @@ pub fn RingKey.read(written: Str) -> RingKey? {
   is_placeholder = text.bytes.all(byte => byte is '0' | '-')
     or words_for_unknown.has(text)
     or signs_of_unknown.any(sign => text.contains(sign))
-  if is_placeholder or masks.any(mask => written.contains(mask)) { none } else { RingKey { text } }
+  if is_placeholder or masks.any(mask => written.contains(mask)) { return none }
+  RingKey { text, has_gap: has_gap(written) }
 }
 
-// Returns true if it has a serial number in it, as a placeholder such as "stray" or "NL 00" hasn't.
-pub fn RingKey.has_number(self) -> Bool { @text.bytes.any(byte => byte is '1'..='9') }
+// Returns true if a symbol is repeated, as it is where digits are missing. "--" may be one dash.
+fn has_gap(written: Str) -> Bool {
+  runs = written.char_list().filter(char => not char.is_space()).chunks_by(char => char)
+  written.contains("…")
+    or runs.any(run => is_symbol(run[0]) and run.size > (if run[0] == '-' { 2 } else { 1 }))
+}
+
+// Returns false if this may be only part of a ring, or a note such as "stray 2019", which could be
+// written for more than one bird.
+pub fn looks_whole(written: Str) -> Bool {
+  key = RingKey.read(written) else return false
+  key.has_serial_number()
+    and not key.has_gap
+    and not key.has_x_for_a_digit()
+    and written.char_list().all(char => not is_symbol(char) or punctuation.contains("{char}"))
+    and written.char_list().last() is not some('-' | '–' | '—' | '.' | '_' | '#' | '/')
+}
+
+// What may go between a ring's parts, or in a note beside it. Any other symbol may hide a digit.
+const punctuation = "-‐‑–—._#/\\,:;&()[]'\"‘’“”°№♂♀"
+
+fn is_symbol(char: Char) -> Bool {
+  not (unicode.is_letter(char) or unicode.is_digit(char) or char.is_space())
+}
+
+// Zeros aren't a serial number, and nor is what could be the year in "GB 19" or "stray 2019".
+fn RingKey.has_serial_number(self) -> Bool {
+  numbers = unicode.split_where(@text, char => not char.is_digit())
+  if numbers.any(number => number.size >= 3 and is_zero(number)) { return false }
+  match numbers.filter(number => not is_zero(number)) {
+    [] => false
+    [only] => not (could_be_year(only) and @text.char_list().count(unicode.is_letter) >= 2)
+    else => true
+  }
+}
+
+fn is_zero(digits: Str) -> Bool { digits.bytes.all(digit => digit == '0') }
+
+fn could_be_year(digits: Str) -> Bool {
+  digits.size == 2 or (digits.size == 4 and digits.to_int() is some(1900..=2099))
+}
+
+// One x between two numbers is a region's letter, as in GB19X12345.
+fn RingKey.has_x_for_a_digit(self) -> Bool {
+  text = @text.replace("\u{445}", "x")  // The Cyrillic letter looks the same.
+  text.contains("xx") or text.strip_suffix("x")?.bytes.last() is some('0'..='9')
+}
 
 // Keeps the letters and digits. A break between two digits is kept as "-", as 1-23 isn't 12-3.
 fn without_separators(text: Str) -> Text {
