@@ -138,3 +138,10 @@ test "a father whose ring is only partly known doesn't make two birds half-sibli
       == refused(1, "line 2: {father} isn't a ring number. {advice}")
   })
 }
+
+test "an invisible character in a pasted ring doesn't hide a relationship" with scenarios {
+  with_loft(() => {
+    write_file("pasted.csv", "ring,father,mother\nA1,GB19N12345,\nB2,GB19N12\u{200e}345,")
+    expect run_command("pasted.csv A1 B2").stdout.contains(">exactly 1/8<")
+  })
+}
