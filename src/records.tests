@@ -179,3 +179,14 @@ test "a row makes one bird of a ring that doesn't look whole" {
   expect not share_a_father(ring, ring)
   expect share_a_father(ring, ring, "{ring},,\n")
 }
+
+test "characters that can't be seen never change who a bird's parents are" (seed: u64) {
+  invisible = "\u{ad}\u{200b}\u{200d}\u{200e}\u{202a}\u{202c}\u{2060}\u{2066}\u{fe0f}\u{feff}"
+  var rng = random.new(seed)
+  for char in invisible.chars {
+    var rows = "A11,GB19N12345,GB 19 ****\nB22,GB19N12345,NL 20-7654\nC33,A11,B22"
+    rows.insert(rng.below(rows.size + 1), "{char}")
+    birds = Records.read(heading + rows).pedigree.birds
+    expect birds.size == 5 and birds.count(bird => bird.parents.mother is not none) == 2
+  }
+}
