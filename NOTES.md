@@ -30,7 +30,8 @@
 
 ## Other rules
 - Case, spaces and punctuation don't matter in a ring, except that a break between two digits does.
-  So does a gap, which is `…`, `---` or any other symbol twice in a row.
+  So does a gap, which is `…`, `---` or any other symbol twice in a row. Invisible characters are
+  ignored.
 - A parent is unknown if it has no letters and no digits but 0, is `unk`, `none`, `null`, `N/A` or
   `NN`, or has `?`, `unknown`, `not known` or a mask in it: four of `x`, `*`, `.`, `_`, `-` or `#`
   in a row. A bird's own ring can't be one of those.

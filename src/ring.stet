@@ -13,20 +13,27 @@ const signs_of_unknown: List<Text> = ["unknown", "notknown", "xxxx"]
 
 // These stand for a part of a ring that isn't known. They're looked for as it was written, since
 // dropping them would make "GB 19 ****" the one bird "GB19".
-const masks: List<Text> = ["?", "？", "****", "....", "____", "----", "####"]
+const masks: List<Text> = ["？", "****", "....", "____", "----", "####"]
 
 // Returns none if the text stands for an unknown bird. A ring with a mask in it does too,
 // since two rings that are half illegible needn't be the same.
 pub fn RingKey.read(written: Str) -> RingKey? {
   claim if written.is_empty() or written.has('?') { result is none }
 
-  text = without_separators(unicode.name_key(written))
-  prove if written.is_empty() { text.is_empty() }
+  if written.is_empty() or written.has('?') { return none }
+
+  shown = visible(written)
+  text = without_separators(unicode.name_key(shown))
   is_placeholder = text.bytes.all(byte => byte is '0' | '-')
     or words_for_unknown.has(text)
     or signs_of_unknown.any(sign => text.contains(sign))
-  if is_placeholder or masks.any(mask => written.contains(mask)) { return none }
-  RingKey { text, has_gap: has_gap(written) }
+  if is_placeholder or masks.any(mask => shown.contains(mask)) { return none }
+  RingKey { text, has_gap: has_gap(shown) }
+}
+
+// Drops what can't be seen, such as a soft hyphen in a ring that was pasted from a web page.
+fn visible(written: Str) -> Text {
+  unicode.split_where(written, unicode.is_default_ignorable).join("")
 }
 
 // Returns true if a symbol is repeated, as it is where digits are missing. "--" may be one dash.
@@ -40,11 +47,12 @@ fn has_gap(written: Str) -> Bool {
 // written for more than one bird.
 pub fn looks_whole(written: Str) -> Bool {
   key = RingKey.read(written) else return false
+  chars = visible(written).trim().char_list()
   key.has_serial_number()
     and not key.has_gap
     and not key.has_x_for_a_digit()
-    and written.char_list().all(char => not is_symbol(char) or punctuation.contains("{char}"))
-    and written.char_list().last() is not some('-' | '–' | '—' | '.' | '_' | '#' | '/')
+    and chars.all(char => not is_symbol(char) or punctuation.contains("{char}"))
+    and chars.last() is not some('-' | '–' | '—' | '.' | '_' | '#' | '/')
 }
 
 // What may go between a ring's parts, or in a note beside it. Any other symbol may hide a digit.

@@ -101,8 +101,14 @@ fn cell_in(cells: [Text], position: Size?) -> Text {
   if position is some(at) and at < cells.size { cells[at] } else { "" }
 }
 
-// Puts a cell on one line, with single spaces.
+// Puts a cell on one line, with single spaces. A direction mark takes no room, so it leaves no
+// space.
 fn tidy(cell: Str) -> Text {
-  parts = unicode.split_where(cell, char => char.is_space() or char.is_unsafe_to_print())
+  text = unicode.split_where(cell, is_direction_mark).join("")
+  parts = unicode.split_where(text, char => char.is_space() or char.is_unsafe_to_print())
   parts.filter(part => not part.is_empty()).join(" ")
+}
+
+fn is_direction_mark(char: Char) -> Bool {
+  char.is_unsafe_to_print() and unicode.is_default_ignorable(char)
 }
