@@ -145,3 +145,11 @@ test "an invisible character in a pasted ring doesn't hide a relationship" with 
     expect run_command("pasted.csv A1 B2").stdout.contains(">exactly 1/8<")
   })
 }
+
+test "a bird that has no row is pointed out when it's drawn alone" with scenarios {
+  with_loft(() => {
+    write_file("typo.csv", "{loft}\nG7,E55,B2,")
+    expect run_command("typo.csv E55 -o fan.svg")
+      == CommandResult { stderr: "pigeon-fan: E55 has no row, so its parents are unknown\n" }
+  })
+}
