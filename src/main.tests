@@ -153,3 +153,19 @@ test "a bird that has no row is pointed out when it's drawn alone" with scenario
       == CommandResult { stderr: "pigeon-fan: E55 has no row, so its parents are unknown\n" }
   })
 }
+
+test "whoever is named, the warnings are for just the rowless birds in their lines" with scenarios {
+  // Each bird is followed by the birds with no row among itself and its ancestors.
+  (cock, behind_cock) =
+    each(("A1", "A1"), ("C3", "A1 B2"), ("E5", "A1 B2 D4"), ("G7", ""), ("", ""))
+  (hen, behind_hen) = each(("B2", "B2"), ("D4", "D4"), ("F6", "A1"), ("", ""))
+  if cock.is_empty() and hen.is_empty() { return }
+  with_loft(() => {
+    write_file("gaps.csv", "ring,father,mother\nC3,A1,B2\nE5,C3,D4\nF6,A1,\nG7,,")
+    warnings = run_command("gaps.csv {cock} {hen} -g 1").stderr
+    for ring in "A1 B2 C3 D4 E5 F6 G7".words() {
+      is_behind = behind_cock.contains(ring) or behind_hen.contains(ring)
+      expect warnings.count("{ring} has no row") == (if is_behind { 1 } else { 0 })
+    }
+  })
+}
