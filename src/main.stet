@@ -63,7 +63,9 @@ fn run(options: Options) {
 
 // A mistyped ring looks like an unrelated bird, and would quietly lower the coefficient.
 fn warn_of_missing_rows(pedigree: Pedigree, subject: Subject) {
-  for id in pedigree.ancestors(subject.parents(pedigree)) {
+  var ids = pedigree.ancestors(subject.parents(pedigree))
+  if subject is :bird(id) { ids.push(id) }
+  for id in ids {
     bird = pedigree.birds[id]
     if not bird.has_row {
       Log.line(
