@@ -38,6 +38,7 @@ They're about a run that finishes, and don't rule out a crash.
   parent stays unknown, and is never a bird. A blank cell is unknown, and so is one with a `?`. A
   parent with no row is given no parents.
 - No ring has two rows, no bird is its own ancestor, and none is both a cock and a hen.
+- A bird has a sex only if its row gives it, or it's named as a father or a mother.
 
 **Proved of the birds that you name:**
 - The fan and the coefficient are those of that bird's father and mother, or of that pair.

@@ -59,8 +59,28 @@ pub spec fn Records.are_true_to(self, rows: [Row]) -> Bool {
   }
 }
 
+// Says that the bird's sex, if it has one, is given by its own row or by its being a parent.
+pub spec fn has_sex_from(rows: [Row], bird: Bird) -> Bool {
+  sex = bird.sex else return true
+  gives_sex(rows, RingKey.read(bird.ring), sex)
+}
+
+pub spec fn gives_sex(rows: [Row], key: RingKey?, sex: Sex) -> Bool {
+  opaque
+
+  any row in rows {
+    (RingKey.read(row.ring) == key and sex_in(row.sex) == sex)
+      or (RingKey.read(row.father) == key and sex == :cock)
+      or (RingKey.read(row.mother) == key and sex == :hen)
+  }
+}
+
 pub fn Records.read(text: Str) -> Records {
-  claim if succeeds { read_rows(text) returns rows and result.are_true_to(rows) }
+  claim if succeeds {
+    read_rows(text) returns rows
+      and result.are_true_to(rows)
+      and every bird in result.pedigree.birds { has_sex_from(rows, bird) }
+  }
 
   rows = read_rows(text) catch csv.ParseError(e) {
     fail BadRecords { line: e.line, reason: "{e.kind.message()}" }
@@ -71,6 +91,9 @@ pub fn Records.read(text: Str) -> Records {
 
 fn Records.of(rows: [Row]) -> Records {
   claim if succeeds { result.are_true_to(rows) }
+  claim if succeeds {
+    every bird in result.pedigree.birds { has_sex_from(rows, bird) }
+  }
 
   // A ring that has two rows is refused, even if they agree.
   claim if succeeds { rows.all_distinct(row => RingKey.read(row.ring)) }
@@ -164,15 +187,22 @@ fn link_parents(rows: [Row]) -> Register {
     }
   }
 
+  claim if succeeds {
+    every entry in result.entries { has_sex_from(rows, entry.bird) }
+  }
+
   var register = Register {}
   for done, row in rows {
+    invariant every entry in register.entries { has_sex_from(rows, entry.bird) }
     invariant register.entries.size == done
     invariant every at in 0..done { is_own(register.entries[at].bird, rows[at]) }
 
     register.add_row(row)
+    prove if sex_in(row.sex) is some(sex) { gives_sex(rows, RingKey.read(row.ring), sex) }
   }
 
   for position, row in rows {
+    invariant every entry in register.entries { has_sex_from(rows, entry.bird) }
     invariant register.entries.size >= rows.size
     invariant every at in 0..rows.size { is_own(register.entries[at].bird, rows[at]) }
     invariant every at in 0..position {
@@ -182,7 +212,11 @@ fn link_parents(rows: [Row]) -> Register {
     invariant every at in rows.size..register.entries.size { is_rowless(register.entries[at]) }
 
     father = register.parent(row.father, :cock, row.line)
+    prove gives_sex(rows, RingKey.read(row.father), :cock)
+    prove every entry in register.entries { has_sex_from(rows, entry.bird) }
     mother = register.parent(row.mother, :hen, row.line)
+    prove gives_sex(rows, RingKey.read(row.mother), :hen)
+    prove every entry in register.entries { has_sex_from(rows, entry.bird) }
     register.entries[position].father = father
     register.entries[position].mother = mother
   }
@@ -220,6 +254,19 @@ fn sex_in(cell: Str) -> Sex? {
 
 // Finds or adds the parent that a cell names, and notes its sex. Returns none if it's unknown.
 fn Register.parent(edit self, written: Str, sex: Sex, line: Size) -> Size? {
+  claim if succeeds { is_link(@entries, written, result, sex) }
+
+  // It changes only that parent's sex, and adds no other bird.
+  claim if succeeds {
+    @entries.size >= old @entries.size and every at, entry in @entries {
+      if (old @entries).get(at) is some(was) {
+        entry == if result == at { Entry { ..was, bird: Bird { ..was.bird, sex } } } else { was }
+      } else {
+        result == at and is_rowless(entry)
+      }
+    }
+  }
+
   key = try RingKey.read(written)
   has_row = @positions.get(key) is some(at) and @entries[at].bird.has_row
 
