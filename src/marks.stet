@@ -21,8 +21,11 @@ pub spec fn Marks.outcomes(self, tosses: Int) -> Int {
     + @rest.amount.outcomes(tosses)
 }
 
+// The rest only gets a row if it counts someone, so otherwise it has to be 0.
 pub spec fn Marks.add_up_to(self, total: Fraction, tosses: Int) -> Bool {
-  @rest.amount.halvings <= tosses and @outcomes(tosses) == total.outcomes(tosses)
+  (@rest.count > 0 or @rest.amount.numerator.value() == 0)
+    and @rest.amount.halvings <= tosses
+    and @outcomes(tosses) == total.outcomes(tosses)
 }
 
 // Says that this amount is the one that's listed for an ancestor, or is 0 if none is.
@@ -55,6 +58,7 @@ pub fn Marks.of(fan: Fan, inbreeding: Inbreeding) -> Marks {
   }
 
   // No contribution is lost, or counted twice.
+  claim result.rest.count > 0 or result.rest.amount.numerator.value() == 0
   claim every tosses: Int {
     if tosses >= 0 and every part in inbreeding.contributions { part.amount.halvings <= tosses } {
       result.rest.amount.halvings <= tosses
@@ -74,6 +78,7 @@ pub fn Marks.of(fan: Fan, inbreeding: Inbreeding) -> Marks {
 
   var marks = Marks { by_ancestor: Map(), rest: Rest { count: 0, amount: Fraction.zero() } }
   for at, contribution in inbreeding.contributions {
+    invariant marks.rest.count > 0 or marks.rest.amount.numerator.value() == 0
     invariant every id, mark in marks.by_ancestor {
       mark.appearances == (appearances.get(id) else 0) and any done in 0..at {
         inbreeding.contributions[done].ancestor == id
