@@ -63,6 +63,8 @@ They're about a run that finishes, and don't rule out a crash.
 - Each bird has only one wedge that isn't collapsed, so none is expanded twice, and no line reaches
   that bird in fewer generations. An unknown parent is never a repeat.
 - Two parents exactly fill their chick's share of the fan's width, with the father first.
+- A repeat keeps no room for its ancestors: its share is no more than that of a bird in its ring
+  whose parents are unknown.
 
 **Proved of files:** the only one that it changes is `-o`'s, and only after a check has said that it
 isn't the records' file.

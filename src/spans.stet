@@ -13,6 +13,14 @@ pub spec fn are_halves(father: Span, mother: Span, chick: Span) -> Bool {
     and father.width + mother.width == chick.width
 }
 
+// Says that these are a repeat, and a bird in the same ring that has no parents drawn.
+pub spec fn is_repeat_and_tip(repeat: Wedge, tip: Wedge) -> Bool {
+  repeat.branch is :repeat(_)
+    and tip.branch is :tip
+    and tip.bird is not none
+    and tip.generation == repeat.generation
+}
+
 // Returns a span for each wedge.
 pub fn of(fan: Fan) -> List<Span> {
   claim result.size == fan.wedges.size and every span in result { span.width > 0 }
@@ -20,6 +28,13 @@ pub fn of(fan: Fan) -> List<Span> {
   claim every at, wedge in fan.wedges {
     if wedge.branch is :expanded(father_at) {
       are_halves(result[father_at], result[father_at + 1], result[at])
+    }
+  }
+
+  // A repeat keeps no room for its ancestors.
+  claim every at, wedge in fan.wedges {
+    every other_at, other in fan.wedges {
+      if is_repeat_and_tip(wedge, other) { result[at].width <= result[other_at].width }
     }
   }
 
@@ -43,6 +58,8 @@ fn widths_of(fan: Fan) -> List<Int> {
   claim every at, wedge in fan.wedges {
     if wedge.branch is :expanded(father_at) {
       result[at] == result[father_at] + result[father_at + 1]
+    } else {
+      result[at] == room_for_label(wedge)
     }
   }
 
