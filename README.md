@@ -25,7 +25,8 @@ They're a CSV file in UTF-8, with a row for each bird, in any order. It needs th
     GB07N41120,Mealy Queen,hen,,
 
 Leave an unknown parent blank, or write `?` or `unknown`. A parent needs no row of its own, but
-you'll get a warning, since a mistyped ring would hide a relationship.
+you'll get a warning, since a mistyped ring would hide a relationship. One that isn't written as a
+whole ring, such as `Old Red`, `GB 19 XXX` or `stray 2019`, does need a row, to say that it's one bird.
 
 ## How sure it is
 The proofs run from the cells of each row to the numbers and wedges that the picture is drawn from.
@@ -71,13 +72,14 @@ isn't the records' file.
 
 **Only tested:**
 - Splitting the file into rows and cells and passing each on, and the words for headings and sexes.
-- Which spellings are the same ring, and which others mean unknown. The proofs above take those as
-  given, so a made-up ring that two birds share would pass them.
+- Which spellings are the same ring, which others mean unknown, and which need a row. The proofs
+  above take those as given, so a made-up ring that two birds share would pass them.
 - That true records are accepted, what a refusal says, and the warning about a parent with no row.
 - The legend's order, and which ancestors beyond the fan get a row of their own.
 - Turning all of this into SVG, with its angles, curves and labels, and writing each number in its
   place. Tests compare the percentages in the caption, the wedges and the legend with ones worked
   out by hand, and a script reads them back from the built program's fans.
+- That the whole picture is what's printed or saved, and that a failed save leaves the old one.
 
 The two definitions by coin tosses are tested too: the coefficient against passing genes down in
 every possible way, and the contributions against Wright's path formula.
