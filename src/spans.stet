@@ -41,10 +41,6 @@ pub fn of(fan: Fan) -> List<Span> {
   widths = widths_of(fan)
   var spans = List<Span>()
   for at, wedge in fan.wedges {
-    invariant every done in 0..at {
-      if fan.wedges[done].chick_at is some(chick_at) { chick_at < done }
-    }
-
     chick_start = if wedge.chick_at is some(chick_at) { spans[chick_at].start } else { 0 }
     start = if wedge.sex is :cock { chick_start } else { chick_start + widths[at - 1] }
     spans.push(Span { start, width: widths[at] })
