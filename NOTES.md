@@ -16,6 +16,11 @@
   to ask for a whole ring in every row.
 - **Is one `*` a mask?** "GB19N123*" is the bird GB19N123 if that has a row, since a star may mark a
   good bird. The alternative is to refuse it.
+- **Should a ditto mark or a doubted ring be pointed out?** A parent that's written `"` or
+  "GB19N12345?" is unknown, with no warning, which may hide a relationship. The alternative is to
+  warn, or to refuse it.
+- **Are "NL19-1234567" and "NL191234567" one ring?** We say they're two, as 1-23 isn't 12-3, and so
+  are "0482" and "482". The alternative is to know each country's style of ring.
 
 ## Rules that must always hold
 1. The coefficient is the exact chance that both copies of a gene descend from the same ancestral
@@ -38,7 +43,8 @@
 - A parent with no row is refused unless its ring looks whole, as it may stand for unknown. It
   doesn't if it has no digit from 1 to 9, a number that's three or more zeros, or only letters and a
   year ("GB 19", "stray 2019", and so "Blue 46" too). Nor does it if it has a gap, `xx` or a symbol
-  such as `*` that isn't ordinary punctuation, or ends in a dash, `.`, `_`, `#`, `/` or a digit and `x`.
+  such as `*` that isn't ordinary punctuation, or ends in a dash, `.`, `_`, `#`, `/` or a digit
+  and `x`.
 - The whole file is refused, with a line number, for a ring that has two rows, a bird that's its own
   ancestor or of both sexes, a sex that can't be read, or a row with more cells than headings.
 - Cells may be separated by commas, semicolons, tabs or bars, and a row may leave off its last ones.

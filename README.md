@@ -26,7 +26,8 @@ They're a CSV file in UTF-8, with a row for each bird, in any order. It needs th
 
 Leave an unknown parent blank, or write `?` or `unknown`. A parent needs no row of its own, but
 you'll get a warning, since a mistyped ring would hide a relationship. One that isn't written as a
-whole ring, such as `Old Red`, `GB 19 XXX` or `stray 2019`, does need a row, to say that it's one bird.
+whole ring, such as `Old Red`, `GB 19 XXX` or `stray 2019`, does need a row, to say that it's one
+bird.
 
 ## How sure it is
 The proofs run from the cells of each row to the numbers and wedges that the picture is drawn from.
