@@ -1,26 +1,9 @@
 # Notes
 
 ## Open questions about the spec
-- **What is an ancestor's contribution?** We use Wright's: the part of the coefficient in which the
-  father's and the mother's lines first meet in that ancestor, raised by its own inbreeding. So a
-  bird that's repeated on one side only, or only behind another common ancestor, contributes 0. The
-  other usual reading credits the founders alone, which would hide the bird that was bred back to.
-- **Which appearance is expanded when two are equally close?** The one nearer the father's end.
-- **How are the records kept?** The spec doesn't say. We read a CSV file, as README.md describes.
-- **Should a parent of several birds need a row?** We tell an unknown parent by the spellings below.
-  One that looks like a whole ring, such as "stray 1", "GB19N99999", "GB19N12X45" or "GB19N12_45",
-  counts as one bird, with a warning. Asking for a row would close that gap, but would refuse a file
-  in which bought nestmates just name their parents.
-- **Is a placeholder that has its own row one bird?** We say so, with no warning, even if it's
-  "stray" or "unk cock", since a bird may be kept by its name or by a worn ring. The alternative is
-  to ask for a whole ring in every row.
-- **Is one `*` a mask?** "GB19N123*" is the bird GB19N123 if that has a row, since a star may mark a
-  good bird. The alternative is to refuse it.
 - **Should a ditto mark or a doubted ring be pointed out?** A parent that's written `"` or
   "GB19N12345?" is unknown, with no warning, which may hide a relationship. The alternative is to
   warn, or to refuse it.
-- **Are "NL19-1234567" and "NL191234567" one ring?** We say they're two, as 1-23 isn't 12-3, and so
-  are "0482" and "482". The alternative is to know each country's style of ring.
 
 ## Rules that must always hold
 1. The coefficient is the exact chance that both copies of a gene descend from the same ancestral
@@ -34,9 +17,14 @@
 7. Drawing a fan never overwrites my records.
 
 ## Other rules
+- An ancestor's contribution is Wright's: the part of the coefficient in which the father's and the
+  mother's lines first meet in that ancestor, raised by its own inbreeding. So a bird that's
+  repeated on one side only, or only behind another common ancestor, contributes 0.
+- Of two appearances that are equally close, the one nearer the father's end is expanded.
 - Case, spaces and punctuation don't matter in a ring, except that a break between two digits does.
   So does a gap, which is `…`, `---` or any other symbol twice in a row. Invisible characters are
-  ignored.
+  ignored. "NL19-1234567" and "NL191234567" are two rings, and so are "0482" and "482".
+- One `*` is no mask, so "GB19N123*" is the bird GB19N123 if that has a row.
 - A parent is unknown if it has no letters and no digits but 0, is `unk`, `none`, `null`, `N/A` or
   `NN`, or has `?`, `unknown`, `not known` or a mask in it: four of `x`, `*`, `.`, `_`, `-` or `#`
   in a row. A bird's own ring can't be one of those.

@@ -29,6 +29,9 @@ you'll get a warning, since a mistyped ring would hide a relationship. One that 
 whole ring, such as `Old Red`, `GB 19 XXX` or `stray 2019`, does need a row, to say that it's one
 bird.
 
+The records can't show whether a ring is made up. So `stray 1`, `GB19N99999`, or `unk cock` with a
+row of its own, counts as one bird wherever it's written. Dashes or dots mean unknown, never ditto.
+
 ## How sure it is
 The proofs run from the cells of each row to the numbers and wedges that the picture is drawn from.
 They're about a run that finishes, and don't rule out a crash.
