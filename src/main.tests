@@ -169,3 +169,51 @@ test "whoever is named, the warnings are for just the rowless birds in their lin
     }
   })
 }
+
+// A cock, a hen and their son. The next row is on line 5.
+const nest = """
+  ring,sex,father,mother
+  GB19N12345,cock,,
+  GB19N22222,hen,,
+  GB21N30001,cock,GB19N12345,GB19N22222
+  """
+
+test "ditto marks don't make nestmates strangers" with scenarios {
+  advice = "isn't a ring number. Write the parent's ring in full, or leave it blank"
+  (cells, mark) = each((`"""",""""`, `"`), (`","`, ","))
+  with_loft(() => {
+    write_file("ditto.csv", "{nest}\nGB21N30002,hen,{cells}\n")
+    expect run_command("ditto.csv GB21N30001 GB21N30002 -o fan.svg")
+      == refused(1, "line 5: {mark} {advice}")
+    expect read_file("fan.svg") is none
+  })
+}
+
+test "a ditto mark is refused even in the row of a bird that isn't drawn" with scenarios {
+  with_loft(() => {
+    write_file(
+      "ditto.csv",
+      "{nest}\nGB21N30002,hen,GB19N12345,GB19N22222\nGB22N40001,hen,GB19N12345,\u{3003}\n",
+    )
+    expect run_command("ditto.csv GB21N30001 -o fan.svg") == refused(
+      1,
+      "line 6: \u{3003} isn't a ring number. Write the parent's ring in full, or leave it blank",
+    )
+  })
+}
+
+test "dashes, dots, a star and a bare question mark are unknown, with no warning" with scenarios {
+  records = """
+    ring,sex,father,mother
+    GB19N12345,cock,-,—
+    GB19N22222,hen,...,(?)
+    GB19N33333,cock,- -,*
+    GB21N30001,cock,GB19N12345,?
+    GB21N30002,hen,GB19N33333,GB19N22222
+    """
+  with_loft(() => {
+    write_file("blanks.csv", records)
+    expect run_command("blanks.csv GB21N30001 GB21N30002 -o fan.svg") == CommandResult {}
+    expect read_file("fan.svg") is some(picture) and picture.contains(">Inbreeding coefficient 0%<")
+  })
+}
