@@ -190,3 +190,43 @@ test "characters that can't be seen never change who a bird's parents are" (seed
     expect birds.size == 5 and birds.count(bird => bird.parents.mother is not none) == 2
   }
 }
+
+// Symbols that mean unknown, and ones that can't be seen.
+const blank_symbols = " \u{a0}\u{3000}-\u{2010}–—\u{2212}\u{ff0d}.…*_#\u{ad}\u{200b}\u{3164}"
+
+// The rest of ASCII's punctuation but "?", and what other keyboards have for ditto.
+const other_symbols = `!"$%&'()+,/:;<=>@[\]^{|}~` + "`\u{3003}“”„’\u{2033}\u{ff02}»↑×•½"
+
+fn drawn_symbols(symbols: Str, count: Int, edit rng: random.Rng) -> List<Text> {
+  chars = symbols.char_list()
+  List.filled_by(count, _ => "{chars[rng.below(chars.size)]}")
+}
+
+// Writes the symbols in some order, in a quoted cell.
+fn jumbled_cell(take symbols: List<Text>, edit rng: random.Rng) -> Text {
+  rng.shuffle(edit symbols)
+  "\"{symbols.join("").replace("\"", "\"\"")}\""
+}
+
+test "a parent that's only symbols is unknown if they're all blanks, or else is refused" (
+  seed: u64,
+) {
+  var rng = random.new(seed)
+  (before, after) = each(("A1,", ",C3"), ("A1,C3,", ""))
+  blanks = drawn_symbols(blank_symbols, rng.below(7), edit rng)
+  cell = jumbled_cell(blanks, edit rng)
+  expect Records.read("{heading}B2,,\n{before}{cell}{after}").pedigree.birds.size == 3
+
+  others = drawn_symbols(other_symbols, 1 + rng.below(2), edit rng)
+  mark = jumbled_cell(blanks + others, edit rng)
+  reason = refusal("{heading}B2,,\n{before}{mark}{after}")
+  expect reason.starts_with("3: ")
+  expect reason.ends_with("isn't a ring number. Write the parent's ring in full, or leave it blank")
+}
+
+test "no symbol can be a bird's own ring" (seed: u64) {
+  var rng = random.new(seed)
+  symbols = drawn_symbols(blank_symbols + other_symbols, 1 + rng.below(4), edit rng)
+  expect refusal("{heading}{jumbled_cell(symbols, edit rng)},A1,B2")
+    == "2: a bird's own ring can't be blank or unknown"
+}
