@@ -1,9 +1,8 @@
 # Notes
 
 ## Open questions about the spec
-- **Should a ditto mark or a doubted ring be pointed out?** A parent that's written `"` or
-  "GB19N12345?" is unknown, with no warning, which may hide a relationship. The alternative is to
-  warn, or to refuse it.
+- **Should a doubted ring be pointed out?** A parent that's written "GB19N12345?" is unknown, with
+  no warning, which may hide a relationship. The alternative is to warn, or to refuse it.
 
 ## Rules that must always hold
 1. The coefficient is the exact chance that both copies of a gene descend from the same ancestral
@@ -15,6 +14,7 @@
 5. The ancestors' contributions add up to exactly the coefficient.
 6. Records that can't be true are refused, and never drawn as if they were.
 7. Drawing a fan never overwrites my records.
+8. A ditto mark never lowers a coefficient without my being told.
 
 ## Other rules
 - An ancestor's contribution is Wright's: the part of the coefficient in which the father's and the
@@ -25,9 +25,11 @@
   So does a gap, which is `…`, `---` or any other symbol twice in a row. Invisible characters are
   ignored. "NL19-1234567" and "NL191234567" are two rings, and so are "0482" and "482".
 - One `*` is no mask, so "GB19N123*" is the bird GB19N123 if that has a row.
-- A parent is unknown if it has no letters and no digits but 0, is `unk`, `none`, `null`, `N/A` or
-  `NN`, or has `?`, `unknown`, `not known` or a mask in it: four of `x`, `*`, `.`, `_`, `-` or `#`
-  in a row. A bird's own ring can't be one of those.
+- A parent with no letter, digit or question mark is unknown if it holds nothing but spaces, dashes
+  (or minus signs), `.`, `…`, `*`, `_` and `#`. Any other may be ditto, and refuses the whole file.
+- A parent is also unknown if it has no letters and its digits are all 0, is `unk`, `none`, `null`,
+  `N/A` or `NN`, or has `?`, `？`, `unknown`, `not known` or a mask in it: four of `x`, `*`, `.`,
+  `_`, `-` or `#` in a row. A bird's own ring can't be unknown, or symbols alone.
 - A parent with no row is refused unless its ring looks whole, as it may stand for unknown. It
   doesn't if it has no digit from 1 to 9, a number that's three or more zeros, or only letters and a
   year ("GB 19", "stray 2019", and so "Blue 46" too). Nor does it if it has a gap, `xx` or a symbol

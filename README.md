@@ -27,7 +27,7 @@ They're a CSV file in UTF-8, with a row for each bird, in any order. It needs th
 Leave an unknown parent blank, or write `?` or `unknown`. A parent needs no row of its own, but
 you'll get a warning, since a mistyped ring would hide a relationship. One that isn't written as a
 whole ring, such as `Old Red`, `GB 19 XXX` or `stray 2019`, does need a row, to say that it's one
-bird.
+bird. Write each parent in full, since a ditto mark such as `"`, `,,` or `^` refuses the whole file.
 
 The records can't show whether a ring is made up. So `stray 1`, `GB19N99999`, or `unk cock` with a
 row of its own, counts as one bird wherever it's written. Dashes or dots mean unknown, never ditto.

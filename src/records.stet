@@ -4,7 +4,7 @@ part proofs/records
 import csv
 import graph
 import ./pedigree { Bird, Id, Parents, Pedigree, Sex }
-import ./ring { RingKey, looks_whole }
+import ./ring { RingKey, looks_whole, may_be_ditto }
 import ./rows { BadRecords, Row, read_rows }
 
 pub type Records { pub readonly pedigree: Pedigree, ids: Map<RingKey, Id> }
@@ -265,6 +265,12 @@ fn Register.parent(edit self, written: Str, sex: Sex, line: Size) -> Size? {
         result == at and is_rowless(entry)
       }
     }
+  }
+
+  // Taking this for unknown would make strangers of nestmates.
+  if may_be_ditto(written) {
+    reason = "{written} isn't a ring number. Write the parent's ring in full, or leave it blank"
+    fail BadRecords { line, reason }
   }
 
   key = try RingKey.read(written)

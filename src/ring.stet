@@ -31,6 +31,22 @@ pub fn RingKey.read(written: Str) -> RingKey? {
   RingKey { text, has_gap: has_gap(shown) }
 }
 
+// Returns true for symbols alone, unless they're a way of leaving a cell blank or have a question
+// mark. Ditto is written in too many ways to list.
+pub fn may_be_ditto(written: Str) -> Bool {
+  chars = visible(written).char_list()
+  not (chars.any(is_letter_or_digit) or chars.any(is_question_mark) or chars.all(is_filler))
+}
+
+fn is_letter_or_digit(char: Char) -> Bool { unicode.is_letter(char) or unicode.is_digit(char) }
+
+fn is_question_mark(char: Char) -> Bool { char is '?' | '？' }
+
+fn is_filler(char: Char) -> Bool {
+  is_dash = unicode.category(char) is :dash_punctuation or char == '\u{2212}'  // Or a minus sign.
+  is_dash or char.is_space() or char is '.' | '…' | '*' | '_' | '#'
+}
+
 // Drops what can't be seen, such as a soft hyphen in a ring that was pasted from a web page.
 fn visible(written: Str) -> Text {
   unicode.split_where(written, unicode.is_default_ignorable).join("")
@@ -58,9 +74,7 @@ pub fn looks_whole(written: Str) -> Bool {
 // What may go between a ring's parts, or in a note beside it. Any other symbol may hide a digit.
 const punctuation = "-‐‑–—._#/\\,:;&()[]'\"‘’“”°№♂♀"
 
-fn is_symbol(char: Char) -> Bool {
-  not (unicode.is_letter(char) or unicode.is_digit(char) or char.is_space())
-}
+fn is_symbol(char: Char) -> Bool { not (is_letter_or_digit(char) or char.is_space()) }
 
 // Zeros aren't a serial number, and nor is what could be the year in "GB 19" or "stray 2019".
 fn RingKey.has_serial_number(self) -> Bool {
