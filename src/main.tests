@@ -217,3 +217,19 @@ test "dashes, dots, a star and a bare question mark are unknown, with no warning
     expect read_file("fan.svg") is some(picture) and picture.contains(">Inbreeding coefficient 0%<")
   })
 }
+
+test "a bare quote for ditto doesn't make strangers by running cells together" with scenarios {
+  records = each(
+    "ring\tfather\tmother\nC3\tA1\tB2\nD4\t\"\t\"\nA1\nB2\n",
+    "ring,father,mother\nC3,A1,unknown\nD4,\",unknown\nE5,\",unknown\nA1\n",
+    "ring,colour,father,mother\nC3,red,A1,B2\nD4,\",A1,B2\nE5,\",,\nA1\nB2\n",
+    "ring,colour,year,father,mother\nC3,red,2019,A1,B2\nD4,\",\",\",\"\nA1\nB2\n",
+  )
+  with_loft(() => {
+    write_file("bare.csv", records)
+    expect run_command("bare.csv C3 D4 -o fan.svg") == refused(
+      1,
+      `line 3: a " for ditto runs cells together. Write each in full, or leave it blank`,
+    )
+  })
+}
