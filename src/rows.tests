@@ -1,4 +1,5 @@
 import random
+import ./ring { may_be_ditto }
 
 fn cells_of(text: Str) -> List<Text> {
   read_rows(text)
@@ -25,4 +26,33 @@ test "each cell is read from under its heading, whatever the order of the column
 test "only an empty row is skipped, and a short one ends in blanks" {
   expect cells_of("ring,father,mother\nA1\n\n, ,\nB2,A1\n,,B2\nC3,A1,B2")
     == ["2: A1||||", "5: B2|A1|||", "6: ||B2||", "7: C3|A1|B2||"]
+}
+
+test "bare quotes for ditto are refused, or leave each bird with its own parents" (seed: u64) {
+  var rng = random.new(seed)
+  separator = each(",", ";", "\t", "|")
+  var headings: List<Text> = ["ring", "father", "mother", "name", "colour", "year"]
+  rng.shuffle(edit headings)
+  var lines: List<List<Text>> = [headings]
+  for bird in 1..=3 { lines.push(headings.map(heading => "{heading}{bird}")) }
+  for _ in 0..2 + rng.below(3) {
+    at = rng.below(headings.size)
+    if headings[at] != "ring" {
+      lines[1 + rng.below(3)][at] = ["\"", "\"", "\" "][rng.below(3)]
+    }
+  }
+
+  text = lines.map(line => line.join(separator)).join(["\n", "\r\n"][rng.below(2)])
+  rows = read_rows(text) catch _ { return }
+
+  // The records refuse a ditto mark that gets as far as a parent's cell.
+  if rows.any(row => may_be_ditto(row.father) or may_be_ditto(row.mother)) { return }
+  expect rows.map(row => "{row.ring} {row.father} {row.mother}")
+    == ["ring1 father1 mother1", "ring2 father2 mother2", "ring3 father3 mother3"]
+}
+
+test "a quoted cell can still have separators and line breaks in it" {
+  colour = each(`",,"`, `"red, pied,"`, "\"\nred\n\"", "\",red\npied\"", `""""`)
+  expect cells_of("ring,colour,father,mother\nC3,{colour},A1,B2") == ["2: C3|A1|B2||"]
+  expect cells_of("ring,father,mother,colour,year\nC3,A1,B2,{colour}") == ["2: C3|A1|B2||"]
 }
