@@ -38,6 +38,8 @@
 - The whole file is refused, with a line number, for a ring that has two rows, a bird that's its own
   ancestor or of both sexes, a sex that can't be read, or a row with more cells than headings.
 - Cells may be separated by commas, semicolons, tabs or bars, and a row may leave off its last ones.
+- Two bare `"` marks, in any columns, refuse the file if they'd join rows or move a ring out of its
+  column, since CSV reads all that's between them as one cell.
 - The headings may also be `ring number` or `band`, `sire` and `dam`, in any case. A sex may also be
   `c`, `h`, `male`, `female`, `m` or `f`, and is otherwise taken from being a father or a mother.
 - Two cocks, two hens, or a bird and itself are refused as a pair. If neither bird's sex is known,

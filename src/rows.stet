@@ -1,6 +1,7 @@
 // Reads the rows of a fancier's CSV file, and finds each one's cells by the headings.
 import csv
 import unicode
+import ./ring { may_be_ditto }
 
 // What's wrong with the records, in words for the fancier.
 pub data BadRecords { line: Size, reason: Text }
@@ -15,10 +16,14 @@ table Column | headings: List<Text> {
 
 pub data Row { line: Size, ring: Text, father: Text, mother: Text, name: Text, sex: Text }
 
+pub fn Row.has_ditto_parent(self) -> Bool { may_be_ditto(@father) or may_be_ditto(@mother) }
+
 pub fn read_rows(text: Str) -> List<Row> {
-  var reader = csv.reader(text, csv.guess_separator(text)), rows = List<Row>()
+  separator = csv.guess_separator(text)
+  var reader = csv.reader(text, separator), rows = List<Row>()
   header = if reader.next() { reader.row.map(cell => unicode.name_key(cell)) } else { List<Text>() }
   columns = find_columns(header, reader.line)
+  last_needed = max(columns[:ring], max(columns[:father], columns[:mother]))
   while reader.next() {
     cells = reader.row.map(tidy)
     if cells.all(cell => cell.is_empty()) { continue }
@@ -26,10 +31,32 @@ pub fn read_rows(text: Str) -> List<Row> {
       fail BadRecords { line: reader.line, reason: "there are more cells than headings" }
     }
 
-    rows.push(Row.of(cells, columns, reader.line))
+    row = Row.of(cells, columns, reader.line)
+
+    // Cells that were run together matter if they span rows, or have moved a ring from its column.
+    // A parent that still looks like ditto gets a refusal of its own.
+    for at, cell in reader.row {
+      would_matter = cell.has('\n') or (cells.size < header.size and at <= last_needed)
+      if would_matter and is_between_dittos(cell, separator) and not row.has_ditto_parent() {
+        reason = `a " for ditto runs cells together. Write each in full, or leave it blank`
+        fail BadRecords { line: row.line, reason }
+      }
+    }
+
+    rows.push(row)
   }
 
   rows
+}
+
+// A bare quote opens a quoted cell, which runs on to the next one. Returns true if both of this
+// cell's quotes stood alone, as ditto marks do.
+fn is_between_dittos(cell: Str, separator: csv.Separator) -> Bool {
+  inside = cell.trim_chars(" ").bytes
+  first = inside.first() else return false
+  last = inside[inside.size - 1]
+  (first == separator and (last == separator or last == '\n'))
+    or (first is '\r' | '\n' and last == separator)
 }
 
 // Says that this is the cell in that column, or is blank if the row has none there.

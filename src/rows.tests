@@ -1,5 +1,4 @@
 import random
-import ./ring { may_be_ditto }
 
 fn cells_of(text: Str) -> List<Text> {
   read_rows(text)
@@ -46,7 +45,7 @@ test "bare quotes for ditto are refused, or leave each bird with its own parents
   rows = read_rows(text) catch _ { return }
 
   // The records refuse a ditto mark that gets as far as a parent's cell.
-  if rows.any(row => may_be_ditto(row.father) or may_be_ditto(row.mother)) { return }
+  if rows.any(row => row.has_ditto_parent()) { return }
   expect rows.map(row => "{row.ring} {row.father} {row.mother}")
     == ["ring1 father1 mother1", "ring2 father2 mother2", "ring3 father3 mother3"]
 }
