@@ -233,3 +233,43 @@ test "a bare quote for ditto doesn't make strangers by running cells together" w
     )
   })
 }
+
+fn in_doubt(line: Int, written: Str) -> Text {
+  "pigeon-fan: line {line}: {written} is in doubt, so it counts as unknown\n"
+}
+
+test "a doubted father is pointed out, and is drawn as unknown" with scenarios {
+  with_loft(() => {
+    write_file("doubt.csv", "{nest}\nGB21N30002,hen,GB19N12345?,\n")
+    write_file("blank.csv", "{nest}\nGB21N30002,hen,,\n")
+    expect run_command("doubt.csv GB21N30001 GB21N30002 -o fan.svg")
+      == CommandResult { stderr: in_doubt(5, "GB19N12345?") }
+    expect read_file("fan.svg") == run_command("blank.csv GB21N30001 GB21N30002").stdout
+  })
+}
+
+test "a doubt beyond the outer ring is pointed out, and one in another line isn't" with scenarios {
+  records = """
+    ring,sex,father,mother
+    Old Red,cock,,
+    GB19N12345,cock,Old Red (?),
+    GB21N30001,cock,GB19N12345,
+    GB21N30002,hen,GB19N12345?,
+    GB23N50001,hen,GB21N30001,
+    """
+  with_loft(() => {
+    write_file("doubt.csv", records)
+    expect run_command("doubt.csv GB23N50001 -g 1 -o fan.svg")
+      == CommandResult { stderr: in_doubt(3, "Old Red (?)") }
+  })
+}
+
+test "parents that are doubted in the same words are each pointed out, and aren't one bird"
+    with scenarios {
+  with_loft(() => {
+    write_file("doubt.csv", "ring,mother,father\nC3,B2?,A1?\nD4,A1?,A1?\nA1\nB2")
+    result = run_command("doubt.csv D4 C3")
+    expect result.stdout.contains(">exactly 0<")
+    expect result.stderr == in_doubt(2, "A1?") + in_doubt(2, "B2?") + in_doubt(3, "A1?").repeat(2)
+  })
+}
