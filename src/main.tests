@@ -1,5 +1,8 @@
 // These tests run the real main on a simulated machine.
+import random
 import server/scenarios { CommandResult, check_all_or_nothing, read_file, run_command, write_file }
+import ./lofts { Hatch, bred }
+import ./pedigree { Id }
 
 // C3 and D4 are brother and sister, and E5 is their chick.
 const loft = """
@@ -271,5 +274,75 @@ test "parents that are doubted in the same words are each pointed out, and aren'
     result = run_command("doubt.csv D4 C3")
     expect result.stdout.contains(">exactly 0<")
     expect result.stderr == in_doubt(2, "A1?") + in_doubt(2, "B2?") + in_doubt(3, "A1?").repeat(2)
+  })
+}
+
+// A parent's cell, and what it stands for.
+type Cell = bird(Id) | doubted(Text) | unknown(Text) | rowless(Text)
+
+fn drawn_cell(parent: Id?, spare_ring: Str, edit rng: random.Rng) -> Cell {
+  id = parent else {
+    if rng.below(3) == 0 { return :rowless(spare_ring) }
+    return :unknown(["", "?", "(?)", "??", "？", "-?-", "?\u{3164}", "unknown", "0"][rng.below(9)])
+  }
+
+  if rng.below(4) > 0 { return :bird(id) }
+  ring = "R{id + 1}"
+  ways: List<Text> = [
+    "{ring}?",
+    "? {ring}",
+    "{ring} (？)",
+    "Roodé?",
+    "0?",
+    "GB ????",
+    "\u{3003}?",
+    "^ (?)",
+  ]
+  :doubted(ways[rng.below(ways.size)])
+}
+
+fn Cell.written(self) -> Text {
+  match self {
+    :bird(id) => "R{id + 1}"
+    :doubted(text) | :unknown(text) | :rowless(text) => text
+  }
+}
+
+fn is_in_line(parents: [List<Cell>], young: Id, id: Id) -> Bool {
+  young == id or parents[young].any(cell => cell is :bird(at) and is_in_line(parents, at, id))
+}
+
+test "each doubt in the named birds' lines is told once, and changes nothing else" (
+  hatches: List<Hatch>,
+  seed: u64,
+) with scenarios {
+  var rng = random.new(seed), parents = List<List<Cell>>()
+  for id, bird in bred(hatches, 10).birds {
+    father = drawn_cell(bird.parents.father, "F{id + 1}", edit rng)
+    parents.push([father, drawn_cell(bird.parents.mother, "M{id + 1}", edit rng)])
+  }
+
+  var order = List.filled_by(parents.size, id => Size(id))
+  rng.shuffle(edit order)
+  named = List.filled_by(1 + rng.below(2), at => Size(parents.size - 1 - at))
+  var doubted = "ring,father,mother", blanked = "ring,father,mother", warnings = ""
+  for at, id in order {
+    doubted.add("\nR{id + 1}")
+    blanked.add("\nR{id + 1}")
+    for cell in parents[id] {
+      doubted.add(",{cell.written()}")
+      blanked.add(if cell is :doubted(_) { "," } else { ",{cell.written()}" })
+      if cell is :doubted(text) and named.any(young => is_in_line(parents, young, id)) {
+        warnings.add(in_doubt(at + 2, text))
+      }
+    }
+  }
+
+  arguments = "{named.map(id => "R{id + 1}").join(" ")} -g {1 + rng.below(3)}"
+  scenarios.run(main, autostart: false, files: [("a.csv", doubted), ("b.csv", blanked)], () => {
+    plain = run_command("b.csv {arguments}")
+    expect not plain.stderr.contains("in doubt")
+    expect run_command("a.csv {arguments}")
+      == CommandResult { stdout: plain.stdout, stderr: plain.stderr + warnings }
   })
 }
