@@ -1,20 +1,21 @@
 # Notes
 
 ## Open questions about the spec
-- **Should a doubted ring be pointed out?** A parent that's written "GB19N12345?" is unknown, with
-  no warning, which may hide a relationship. The alternative is to warn, or to refuse it.
+- **Is a ditto mark with a question mark, such as `"?` or `^ (?)`, in doubt?** It has no letter or
+  digit, but saying nothing would break rule 8. So we warn if a quote, an apostrophe, `〃`, `,` or
+  `^` is beside the question mark. The alternatives are to refuse it, or to treat it as `(?)`.
 
 ## Rules that must always hold
 1. The coefficient is the exact chance that both copies of a gene descend from the same ancestral
    copy. It's never rounded, and neither collapsing nor the number of rings drawn changes it.
-2. Unknown parents are never treated as the same bird.
+2. Unknown parents are never treated as the same bird, even if they're doubted in the same words.
 3. The father is always on the same side of his chick's wedge, and the mother on the other.
 4. A repeated ancestor is expanded once, at its closest appearance, and each other appearance is
    joined to that one.
 5. The ancestors' contributions add up to exactly the coefficient.
 6. Records that can't be true are refused, and never drawn as if they were.
 7. Drawing a fan never overwrites my records.
-8. A ditto mark never lowers a coefficient without my being told.
+8. A ditto mark or a doubted ring never lowers a coefficient without my being told.
 
 ## Other rules
 - An ancestor's contribution is Wright's: the part of the coefficient in which the father's and the
@@ -30,6 +31,9 @@
 - A parent is also unknown if it has no letters and its digits are all 0, is `unk`, `none`, `null`,
   `N/A` or `NN`, or has `?`, `？`, `unknown`, `not known` or a mask in it: four of `x`, `*`, `.`,
   `_`, `-` or `#` in a row. A bird's own ring can't be unknown, or symbols alone.
+- A parent is doubted if it has `?` or `？` and also a letter or a digit. Each such cell gets one
+  warning, if it's in the row of a named bird or of any of its ancestors, drawn or not. These come
+  after the warnings about missing rows, in the file's order, with the father first.
 - A parent with no row is refused unless its ring looks whole, as it may stand for unknown. It
   doesn't if it has no digit from 1 to 9, a number that's three or more zeros, or only letters and a
   year ("GB 19", "stray 2019", and so "Blue 46" too). Nor does it if it has a gap, `xx` or a symbol

@@ -29,6 +29,9 @@ you'll get a warning, since a mistyped ring would hide a relationship. One that 
 whole ring, such as `Old Red`, `GB 19 XXX` or `stray 2019`, does need a row, to say that it's one
 bird. Write each parent in full, since a ditto mark such as `"`, `,,` or `^` refuses the whole file.
 
+A doubted parent, such as `GB19N12345?`, counts as unknown. You'll get a warning with its line, if
+it's in the row of a bird that you name or of any of its ancestors.
+
 The records can't show whether a ring is made up. So `stray 1`, `GB19N99999`, or `unk cock` with a
 row of its own, counts as one bird wherever it's written. Dashes or dots mean unknown, never ditto.
 

@@ -7,7 +7,6 @@ import system
 import ./chart { Chart }
 import ./fan { Generation }
 import ./page
-import ./pedigree { Pedigree }
 import ./records { Records }
 import ./rows { BadRecords }
 import ./subject { BadChoice, Subject }
@@ -52,7 +51,7 @@ fn run(options: Options) {
   records = Records.read(text)
   subject = Subject.choose(records, options.ring, options.mate)
   chart = Chart(records.pedigree, subject, options.generations)
-  warn_of_missing_rows(records.pedigree, subject)
+  warn_of_broken_lines(records, subject)
   picture = page.svg(chart)
   if options.out is some(out) {
     save(picture, out.path(), options.records.path())
@@ -61,8 +60,10 @@ fn run(options: Options) {
   }
 }
 
-// A mistyped ring looks like an unrelated bird, and would quietly lower the coefficient.
-fn warn_of_missing_rows(pedigree: Pedigree, subject: Subject) {
+// A mistyped ring looks like an unrelated bird, and a doubted one is unknown. Either would quietly
+// lower the coefficient.
+fn warn_of_broken_lines(records: Records, subject: Subject) {
+  pedigree = records.pedigree
   var ids = pedigree.ancestors(subject.parents(pedigree))
   if subject is :bird(id) { ids.push(id) }
   for id in ids {
@@ -72,6 +73,11 @@ fn warn_of_missing_rows(pedigree: Pedigree, subject: Subject) {
         "pigeon-fan: {system.unquoted_line(bird.ring)} has no row, so its parents are unknown"
       )
     }
+  }
+
+  for doubt in records.doubts_of(Set.of(ids)) {
+    written = system.unquoted_line(doubt.written)
+    Log.line("pigeon-fan: line {doubt.line}: {written} is in doubt, so it counts as unknown")
   }
 }
 

@@ -4,10 +4,13 @@ part proofs/records
 import csv
 import graph
 import ./pedigree { Bird, Id, Parents, Pedigree, Sex }
-import ./ring { RingKey, looks_whole, may_be_ditto }
+import ./ring { RingKey, is_doubted, looks_whole, may_be_ditto }
 import ./rows { BadRecords, Row, read_rows }
 
-pub type Records { pub readonly pedigree: Pedigree, ids: Map<RingKey, Id> }
+// A parent that's written as a guess, and so is unknown. `chick` is the ring in that row.
+pub data Doubt { line: Size, chick: Text, written: Text }
+
+pub type Records { pub readonly pedigree: Pedigree, ids: Map<RingKey, Id>, doubts: List<Doubt> }
   // A ring leads to just one bird, and no bird has a ring that stands for unknown.
   claim every key, id in @ids { has_key(@pedigree.birds, id, key) }
   claim every id, bird in @pedigree.birds {
@@ -99,7 +102,7 @@ fn Records.of(rows: [Row]) -> Records {
   claim if succeeds { rows.all_distinct(row => RingKey.read(row.ring)) }
 
   register = link_parents(rows)
-  records = Records.in_order(register, oldest_first(register.entries))
+  records = Records.in_order(register, oldest_first(register.entries), find_doubts(rows))
   prove every entry in register.entries {
     is_placed(register.entries, entry, records.pedigree.birds, records.ids)
   }
@@ -111,8 +114,22 @@ fn Records.of(rows: [Row]) -> Records {
   records
 }
 
+// Returns them in the file's order, with the father's first.
+fn find_doubts(rows: [Row]) -> List<Doubt> {
+  var doubts = List<Doubt>()
+  for row in rows {
+    for written in [row.father, row.mother] {
+      if is_doubted(written) {
+        doubts.push(Doubt { line: row.line, chick: row.ring, written })
+      }
+    }
+  }
+
+  doubts
+}
+
 // Gives each entry its id, which is its place in `order`.
-fn Records.in_order(register: Register, order: [Size]) -> Records {
+fn Records.in_order(register: Register, order: [Size], take doubts: List<Doubt>) -> Records {
   proved require order.all_distinct(position => position)
   claim every position in order {
     position < register.entries.size
@@ -142,7 +159,7 @@ fn Records.in_order(register: Register, order: [Size]) -> Records {
     ids[entry.key] = pedigree.add(Bird { ..entry.bird, parents })
   }
 
-  Records { pedigree, ids }
+  Records { pedigree, ids, doubts }
 }
 
 pub fn Records.find(self, ring: Str) -> Id? {
@@ -153,6 +170,11 @@ pub fn Records.find(self, ring: Str) -> Id? {
   }
 
   try @ids.get(try RingKey.read(ring))
+}
+
+// Returns the doubts in these birds' rows.
+pub fn Records.doubts_of(self, birds: Set<Id>) -> List<Doubt> {
+  @doubts.filter(doubt => @find(doubt.chick) is some(id) and birds.has(id))
 }
 
 // A bird before it has its place in the pedigree. Its parents are positions among the entries.

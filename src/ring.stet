@@ -38,6 +38,15 @@ pub fn may_be_ditto(written: Str) -> Bool {
   not (chars.any(is_letter_or_digit) or chars.any(is_question_mark) or chars.all(is_filler))
 }
 
+// Returns true for a guess at a bird, such as "GB19N12345?". A ditto mark can be that guess too.
+pub fn is_doubted(written: Str) -> Bool {
+  chars = visible(written).char_list()
+  chars.any(is_question_mark)
+    and chars.any(char => is_letter_or_digit(char) or ditto_marks.contains("{char}"))
+}
+
+const ditto_marks = "\"“”„\u{2033}\u{ff02}\u{3003}'‘’,^"
+
 fn is_letter_or_digit(char: Char) -> Bool { unicode.is_letter(char) or unicode.is_digit(char) }
 
 fn is_question_mark(char: Char) -> Bool { char is '?' | '？' }
