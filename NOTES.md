@@ -16,6 +16,7 @@
 6. Records that can't be true are refused, and never drawn as if they were.
 7. Drawing a fan never overwrites my records.
 8. A ditto mark or a doubted ring never lowers a coefficient without my being told.
+9. The numbers, curves and bars in the picture agree with the contributions.
 
 ## Other rules
 - An ancestor's contribution is Wright's: the part of the coefficient in which the father's and the

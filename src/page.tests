@@ -1,5 +1,7 @@
-import ./lofts { pedigree_of, sibling_line, youngest_pair }
+import ./lofts { Hatch, bred, pedigree_of, sibling_line, youngest_pair }
 import ./pedigree { Bird, Id, Pedigree }
+import ./records { Records }
+import ./subject { Subject }
 
 test "a long fraction is given in full" {
   pedigree = sibling_line(300)
@@ -92,4 +94,65 @@ test "a wedge cuts a long name, and its tooltip keeps it whole" {
   picture = svg(Chart(pedigree, :pairing(cock, hen), 6))
   expect lines_with(picture, ">A1<") == ["The Old Red Barce… | A1"]
   expect picture.contains("<title>The Old Red Barcelona Cock (A1), cock, generation 1<")
+}
+
+// A1 adds 1/8, and B2 adds 1/16.
+fn two_contributors() -> Chart {
+  rows = "A1,cock,,\nB2,hen,,\nC3,cock,A1,B2\nD4,hen,,B2\nE5,hen,A1,D4\n"
+  loft = Records.read("ring,sex,father,mother\n{rows}")
+  Chart(loft.pedigree, Subject.choose(loft, "C3", "E5"), 6)
+}
+
+fn bred_chart(hatches: [Hatch], generations: Size) -> Chart {
+  pedigree = bred(hatches, 24)
+  pair = youngest_pair(pedigree)
+  subject = Subject.pairing(pair.father else panic("known"), pair.mother else panic("known"))
+  Chart(pedigree, subject, generations)
+}
+
+fn between(text: Str, start: Str, end: Str) -> Text {
+  (text.cut_text(start).1 else panic("the picture has this part")).cut_text(end).0
+}
+
+// Returns what follows each `start`, as far as the next.
+fn parts_after(text: Str, start: Str) -> List<Text> {
+  text.split_text(start).list()[1..].map(part => part + "")
+}
+
+// Returns each wedge's ring and the number that's on it, if there is one.
+fn wedge_numbers(chart: Chart) -> List<(Text, Text)> {
+  picture = svg(chart)
+  sectors = geometry.sectors_of(chart.fan)
+  var numbers = List<(Text, Text)>()
+  for at, wedge in chart.fan.wedges {
+    ring = wedge.bird.map(id => chart.pedigree.birds[id].ring) else "?"
+    for badge in parts_after(picture, "translate({sectors[at].anchor()})'><circle") {
+      numbers.push((ring, between(badge, "'middle'>", "<")))
+    }
+  }
+
+  numbers
+}
+
+test "both wedges of each contributor show the number of its row" {
+  chart = two_contributors()
+  expect wedge_numbers(chart) == [("A1", "1"), ("B2", "2"), ("A1", "1"), ("B2", "2")]
+  expect legend_rows(svg(chart)) == [
+    "1 | A1 | drawn twice · 66.67% of the coefficient · exactly 1/8 | 12.5%",
+    "2 | B2 | drawn twice · 33.33% of the coefficient · exactly 1/16 | 6.25%",
+  ]
+}
+
+test "a wedge's number is that of its bird's row, in any pedigree" (hatches: List<Hatch>) {
+  chart = bred_chart(hatches, each(2, 6))
+  var row_numbers = Map<Text, Text>()
+  for at, row in legend_rows(svg(chart)) {
+    if row.contains("other ancestor") { continue }
+    expect row.starts_with("{at + 1} | ")
+    row_numbers[between(row, " | ", " | ")] = "{at + 1}"
+  }
+
+  drawn = chart.fan.wedges.filter_map(wedge => wedge.bird).map(id => chart.pedigree.birds[id].ring)
+  expect wedge_numbers(chart)
+    == drawn.filter(ring => row_numbers.has(ring)).map(ring => (ring, row_numbers[ring]))
 }

@@ -171,6 +171,20 @@ def check_labels(picture, amounts):
     return full_count
 
 
+def check_numbers(picture):
+    """Each wedge of a bird that has a row in the legend shows that row's number, once."""
+    rows = [texts_in(row) for row in picture.findall(f".//{SVG}g[@class='row']")]
+    numbers = {texts[1]: texts[0] for texts in rows if len(texts) == 4}
+    assert list(numbers.values()) == [str(at + 1) for at in range(len(numbers))]
+    rings = shown_rings(picture)
+    shown = [
+        (wedge_at(rings, *numbers_in(badge.get("transform"))), *texts_in(badge))
+        for badge in picture.findall(f".//{SVG}g[@paint-order]/{SVG}g[{SVG}circle]")
+    ]
+    wedges = [wedge for ring in rings for wedge in ring if wedge[2] in numbers]
+    assert sorted(shown) == sorted((wedge, numbers[wedge[2]]) for wedge in wedges)
+
+
 # 8,000 related birds, over 40 years.
 loft, pair = closed_loft(40, 200), ("Y39N2", "Y39N1")
 expected = kinship_in(loft)(*pair)
@@ -180,6 +194,7 @@ for generations in [1, 6, 1000]:
     check_caption(picture, expected)
     check_wedges(picture, loft, pair, generations)
     check_curves(picture)
+    check_numbers(picture)
     check_labels(picture, check_legend(picture, expected))
 
 # A loft that's small enough to follow every line of descent in.
