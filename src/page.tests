@@ -156,3 +156,48 @@ test "a wedge's number is that of its bird's row, in any pedigree" (hatches: Lis
   expect wedge_numbers(chart)
     == drawn.filter(ring => row_numbers.has(ring)).map(ring => (ring, row_numbers[ring]))
 }
+
+fn size_in(element: Str, attribute: Str) -> F64 {
+  between(element, " {attribute}='", "'").to_float() else panic("it's a number")
+}
+
+// A curve may be up to a third as wide as the wedge that it starts from, which is its `room`.
+data Curve { ring: Text, amount: F64, width: F64, room: F64 }
+
+const widest_curve = 9.0
+
+fn curves_in(chart: Chart) -> List<Curve> {
+  sectors = geometry.sectors_of(chart.fan)
+  parts_after(svg(chart), "class='link'").map(path => {
+    at = sectors.find_where(sector => path.starts_with(" d='M{sector.anchor()} L"))
+      else panic("it starts from a wedge")
+    id = chart.fan.wedges[at].bird else panic("only a known bird is repeated")
+    part = chart.inbreeding.contributions.first_where(part => part.ancestor == id)
+    Curve {
+      ring: chart.pedigree.birds[id].ring,
+      amount: part?.amount.ratio_to(chart.inbreeding.coefficient) else 0.0,
+      width: size_in(path, "stroke-width"),
+      room: sectors[at].breadth() / 3.0,
+    }
+  })
+}
+
+test "the larger contributor has the thicker curve" {
+  curves = curves_in(two_contributors()).sorted_by(curve => curve.ring)
+  expect curves.map(curve => curve.ring) == ["A1", "B2"]
+  expect curves[0].width > curves[1].width
+}
+
+// Widths are written to two places, so they can't show a smaller difference.
+test "a curve is thicker the more its bird contributes, in any pedigree" (hatches: List<Hatch>) {
+  curves = curves_in(bred_chart(hatches, each(2, 6)))
+  for one in curves {
+    expect 0.0 < one.width <= one.room + 0.005
+    for other in curves {
+      has_room = one.room >= min(other.width + 0.02, widest_curve)
+      if not has_room { continue }
+      if one.amount >= other.amount { expect one.width >= other.width }
+      if one.amount >= other.amount + 0.01 { expect one.width > other.width }
+    }
+  }
+}
