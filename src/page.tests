@@ -201,3 +201,25 @@ test "a curve is thicker the more its bird contributes, in any pedigree" (hatche
     }
   }
 }
+
+// Returns the amount in each row of the legend, and the length of its bar.
+fn bars_in(chart: Chart) -> List<(F64, F64)> {
+  parts_after(svg(chart), "class='row'").map(row => {
+    exact = between(row, "contributes exactly ", "<")
+    terms = exact.split('/').map(term => term.to_float() else panic("it's a fraction"))
+    (terms[0] / (terms.get(1) else 1.0), size_in(between(row, "<rect", "/>"), "width"))
+  })
+}
+
+test "twice the amount has twice the bar" {
+  expect bars_in(two_contributors()) == [(0.125, 150.0), (0.0625, 75.0)]
+}
+
+test "the bars are in proportion to their amounts, in any pedigree" (hatches: List<Hatch>) {
+  bars = bars_in(bred_chart(hatches, each(1, 6)))
+  (largest, _) = bars.max_by(bar => bar.0) else return
+  for (amount, length) in bars {
+    expected = if amount == 0.0 { 0.0 } else { 150.0 * amount / largest }
+    expect (length - expected).abs() < 0.006  // Lengths are written to two places.
+  }
+}

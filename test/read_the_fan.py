@@ -14,7 +14,7 @@ import xml.etree.ElementTree as xml
 from fractions import Fraction
 
 SVG = "{http://www.w3.org/2000/svg}"
-HUB_RADIUS, RING_DEPTH = 230, 100
+HUB_RADIUS, RING_DEPTH, LONGEST_BAR = 230, 100, 150
 
 
 def closed_loft(years, birds_a_year):
@@ -93,7 +93,7 @@ def check_caption(picture, coefficient):
 
 def check_legend(picture, coefficient):
     """Returns the exact amount in each row, by the row's title."""
-    amounts = {}
+    amounts, bars = {}, {}
     for row in picture.findall(f".//{SVG}g[@class='row']"):
         *_, title, note, rounded = texts_in(row)
         assert title not in amounts, title
@@ -103,7 +103,11 @@ def check_legend(picture, coefficient):
         exact = [f"exactly {amount}"] if len(str(amount)) <= 40 else []
         assert note.split(" · ")[1:] == (share + exact if amount else ["adds nothing itself"])
         assert rounded == percent(amount), title
+        bars[title] = Fraction(row.find(f"{SVG}rect").get("width"))
     assert sum(amounts.values()) == coefficient
+    largest = max(amounts.values())  # In a large loft, that may be the other ancestors' row.
+    for title, bar in bars.items():
+        assert abs(bar - LONGEST_BAR * amounts[title] / largest) < 0.006, title
     return amounts
 
 
