@@ -46,6 +46,8 @@ They're about a run that finishes, and don't rule out a crash.
   parent stays unknown, and is never a bird. A blank cell is unknown, and so is one with a `?`. A
   parent with no row is given no parents.
 - No ring has two rows, no bird is its own ancestor, and none is both a cock and a hen.
+- No parent is a cell that's recognized as a ditto mark. Each one that's recognized as doubted is
+  noted with its line, and is handed over for a warning whenever its row's bird is asked about.
 - A bird has a sex only if its row gives it, or it's named as a father or a mother.
 
 **Proved of the birds that you name:**
@@ -78,14 +80,19 @@ They're about a run that finishes, and don't rule out a crash.
 isn't the records' file.
 
 **Only tested:**
-- Splitting the file into rows and cells and passing each on, and the words for headings and sexes.
-- Which spellings are the same ring, which others mean unknown, and which need a row. The proofs
-  above take those as given, so a made-up ring that two birds share would pass them.
-- That true records are accepted, what a refusal says, and the warning about a parent with no row.
+- Splitting the file into rows and cells and passing each on, noticing bare quotes that run cells
+  together, and the words for headings and sexes.
+- Which spellings are the same ring, which others mean unknown, ditto or doubt, and which need a
+  row. The proofs above take those as given, so a made-up ring that two birds share would pass them.
+- That true records are accepted, and what a refusal says.
+- The warnings about missing rows and doubted parents: whose lines are looked at, and what's printed
+  in what order.
 - The legend's order, and which ancestors beyond the fan get a row of their own.
 - Turning all of this into SVG, with its angles, curves and labels, and writing each number in its
   place. Tests compare the percentages in the caption, the wedges and the legend with ones worked
   out by hand, and a script reads them back from the built program's fans.
+- That a wedge has the number of its bird's row, that a curve with room is thicker the more its bird
+  contributes, and that the bars are in proportion. Tests read these back from generated pedigrees.
 - That the whole picture is what's printed or saved, and that a failed save leaves the old one.
 
 The two definitions by coin tosses are tested too: the coefficient against passing genes down in

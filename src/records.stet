@@ -10,7 +10,11 @@ import ./rows { BadRecords, Row, read_rows }
 // A parent that's written as a guess, and so is unknown. `chick` is the ring in that row.
 pub data Doubt { line: Size, chick: Text, written: Text }
 
-pub type Records { pub readonly pedigree: Pedigree, ids: Map<RingKey, Id>, doubts: List<Doubt> }
+pub type Records {
+  pub readonly pedigree: Pedigree,
+  ids: Map<RingKey, Id>,
+  pub readonly doubts: List<Doubt>,
+}
   // A ring leads to just one bird, and no bird has a ring that stands for unknown.
   claim every key, id in @ids { has_key(@pedigree.birds, id, key) }
   claim every id, bird in @pedigree.birds {
@@ -78,10 +82,21 @@ pub spec fn gives_sex(rows: [Row], key: RingKey?, sex: Sex) -> Bool {
   }
 }
 
+// Says that each of this row's doubted parents is among the doubts, with its line.
+pub spec fn has_doubts_of(doubts: [Doubt], row: Row) -> Bool {
+  (not is_doubted(row.father)
+      or doubts.has(Doubt { line: row.line, chick: row.ring, written: row.father }))
+    and (not is_doubted(row.mother)
+      or doubts.has(Doubt { line: row.line, chick: row.ring, written: row.mother }))
+}
+
 pub fn Records.read(text: Str) -> Records {
   claim if succeeds {
     read_rows(text) returns rows
       and result.are_true_to(rows)
+      and (every row in rows {
+        not row.has_ditto_parent() and has_doubts_of(result.doubts, row)
+      })
       and every bird in result.pedigree.birds { has_sex_from(rows, bird) }
   }
 
@@ -96,6 +111,12 @@ fn Records.of(rows: [Row]) -> Records {
   claim if succeeds { result.are_true_to(rows) }
   claim if succeeds {
     every bird in result.pedigree.birds { has_sex_from(rows, bird) }
+  }
+
+  claim if succeeds {
+    every row in rows {
+      not row.has_ditto_parent() and has_doubts_of(result.doubts, row)
+    }
   }
 
   // A ring that has two rows is refused, even if they agree.
@@ -116,6 +137,8 @@ fn Records.of(rows: [Row]) -> Records {
 
 // Returns them in the file's order, with the father's first.
 fn find_doubts(rows: [Row]) -> List<Doubt> {
+  claim every row in rows { has_doubts_of(result, row) }
+
   var doubts = List<Doubt>()
   for row in rows {
     for written in [row.father, row.mother] {
@@ -136,7 +159,7 @@ fn Records.in_order(register: Register, order: [Size], take doubts: List<Doubt>)
       and is_placed(register.entries, register.entries[position], result.pedigree.birds, result.ids)
   }
 
-  claim result.pedigree.birds.size == order.size
+  claim result.pedigree.birds.size == order.size and result.doubts == old doubts
   claim every id, position in order { result.ids.get(register.entries[position].key) == id }
 
   entries = register.entries
@@ -174,6 +197,12 @@ pub fn Records.find(self, ring: Str) -> Id? {
 
 // Returns the doubts in these birds' rows.
 pub fn Records.doubts_of(self, birds: Set<Id>) -> List<Doubt> {
+  claim every doubt in @doubts {
+    every id: Id {
+      if @names(doubt.chick, id) and birds.has(id) { result.has(doubt) }
+    }
+  }
+
   @doubts.filter(doubt => @find(doubt.chick) is some(id) and birds.has(id))
 }
 
@@ -213,6 +242,10 @@ fn link_parents(rows: [Row]) -> Register {
     every entry in result.entries { has_sex_from(rows, entry.bird) }
   }
 
+  claim if succeeds {
+    every row in rows { not row.has_ditto_parent() }
+  }
+
   var register = Register {}
   for done, row in rows {
     invariant every entry in register.entries { has_sex_from(rows, entry.bird) }
@@ -232,6 +265,7 @@ fn link_parents(rows: [Row]) -> Register {
     }
 
     invariant every at in rows.size..register.entries.size { is_rowless(register.entries[at]) }
+    invariant every at in 0..position { not rows[at].has_ditto_parent() }
 
     father = register.parent(row.father, :cock, row.line)
     prove gives_sex(rows, RingKey.read(row.father), :cock)
@@ -276,7 +310,9 @@ fn sex_in(cell: Str) -> Sex? {
 
 // Finds or adds the parent that a cell names, and notes its sex. Returns none if it's unknown.
 fn Register.parent(edit self, written: Str, sex: Sex, line: Size) -> Size? {
-  claim if succeeds { is_link(@entries, written, result, sex) }
+  claim if succeeds {
+    is_link(@entries, written, result, sex) and not may_be_ditto(written)
+  }
 
   // It changes only that parent's sex, and adds no other bird.
   claim if succeeds {
