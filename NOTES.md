@@ -1,9 +1,12 @@
 # Notes
 
 ## Open questions about the spec
-- **Is a ditto mark with a question mark, such as `"?` or `^ (?)`, in doubt?** It has no letter or
-  digit, but saying nothing would break rule 8. So we warn if a quote, an apostrophe, `〃`, `,` or
-  `^` is beside the question mark. The alternatives are to refuse it, or to treat it as `(?)`.
+- **Does a kept pair settle a bird's sex when mates are ranked?** We go by the records alone, since
+  the cock of two unsexed birds is only a guess. So an unsexed bird is refused as RING and is never
+  listed as a mate, even if it's kept. The alternative is to give it its part in the kept pair.
+- **Is a `mate` of `-`, `?` or `none` blank?** We refuse it as a bird that isn't on record, as we do
+  in a proposed pair, since it may stand for a mate that's to be kept. The alternative is to read it
+  as an unknown parent is read, and pair the bird afresh.
 
 ## Rules that must always hold
 1. The coefficient is the exact chance that both copies of a gene descend from the same ancestral
@@ -14,9 +17,12 @@
    joined to that one.
 5. The ancestors' contributions add up to exactly the coefficient.
 6. Records that can't be true are refused, and never drawn as if they were.
-7. Drawing a fan never overwrites my records.
+7. Neither my records nor my stock list is ever overwritten.
 8. A ditto mark or a doubted ring never lowers a coefficient without my being told.
 9. The numbers, curves and bars in the picture agree with the contributions.
+10. No bird is in two pairs, and no plan that respects my kept pairs and my limit has more pairs, or
+    as many with a lower total.
+11. Each pair's coefficient, in a plan or a ranking, is exactly its fan's.
 
 ## Other rules
 - An ancestor's contribution is Wright's: the part of the coefficient in which the father's and the
@@ -32,9 +38,10 @@
 - A parent is also unknown if it has no letters and its digits are all 0, is `unk`, `none`, `null`,
   `N/A` or `NN`, or has `?`, `？`, `unknown`, `not known` or a mask in it: four of `x`, `*`, `.`,
   `_`, `-` or `#` in a row. A bird's own ring can't be unknown, or symbols alone.
-- A parent is doubted if it has `?` or `？` and also a letter or a digit. Each such cell gets one
-  warning, if it's in the row of a named bird or of any of its ancestors, drawn or not. These come
-  after the warnings about missing rows, in the file's order, with the father first.
+- A parent is doubted if it has `?` or `？` and also a letter, a digit or a ditto mark (a quote, an
+  apostrophe, `〃`, `,` or `^`), as `"?` does. Each such cell gets one warning, if it's in the row of
+  a named bird or of any of its ancestors, drawn or not. These come after the warnings about missing
+  rows, in the file's order, with the father first. Every stock bird counts as named.
 - A parent with no row is refused unless its ring looks whole, as it may stand for unknown. It
   doesn't if it has no digit from 1 to 9, a number that's three or more zeros, or only letters and a
   year ("GB 19", "stray 2019", and so "Blue 46" too). Nor does it if it has a gap, `xx` or a symbol
@@ -55,3 +62,17 @@
   that accounts for 1% of the coefficient or more. The other contributors are summed in one row.
 - Percentages are rounded to two places, but never to 0% or 100%. A contribution's exact fraction is
   left to its tooltip if it has more than 40 characters.
+- Stock order is the order in which the stock list first names its birds, ring before mate. A kept
+  mate needs no row, but may have one, blank or naming its partner. If neither bird of a kept pair
+  has a known sex, the cock is the `ring` of the first row that pairs them.
+- A stock list is refused, at the first line with any trouble, if it's malformed, has a row with no
+  ring, names a bird that isn't on record, gives a bird two rows or two mates, or keeps an
+  impossible pair. Bad records are reported before that, and a bad RING after it.
+- Of equally good plans, the one chosen has the earliest hen in stock order for the first cock, then
+  for the second, and so on. Having no hen comes last.
+- A plan lists its pairs in their cocks' stock order, then its spare birds in stock order, and then
+  the average of all pairs, if there are any. So a stock list with no birds gives no lines.
+- A ranking has the cock first in each line, even if RING is the hen. Ties are in stock order.
+- "Known" counts a repeated ancestor in each of its places, and counts a parent that has no row.
+- PERCENT is digits with at most one point, and perhaps `%`. It's from 0 to 100, and is compared
+  exactly, however many places it has.
