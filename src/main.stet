@@ -8,7 +8,7 @@ import ./chart { Chart }
 import ./fan { Generation }
 import ./page
 import ./records { Records }
-import ./rows { BadRecords }
+import ./rows { BadRecords, as_text }
 import ./subject { BadChoice, Subject }
 
 // Draws a pigeon's ancestors as an SVG fan, with its inbreeding coefficient.
@@ -46,9 +46,7 @@ fn run(options: Options) {
   }
 
   bytes = io.reader(options.records.path()).read_all()
-  text = bytes.utf8()
-    else fail BadRecords { line: first_line_not_utf8(bytes), reason: "it isn't UTF-8 text" }
-  records = Records.read(text)
+  records = Records.read(as_text(bytes))
   subject = Subject.choose(records, options.ring, options.mate)
   chart = Chart(records.pedigree, subject, options.generations)
   warn_of_broken_lines(records, subject)
@@ -90,12 +88,6 @@ fn save(picture: Str, out: Path, records_file: Path) {
 
   if io.is_same_file(out, records_file) { fail WouldOverwriteRecords {} }
   io.save_or_print(out, add => add(picture))
-}
-
-fn first_line_not_utf8(bytes: [u8]) -> Size {
-  1
-    + (bytes.split('\n').list().find_where(line => line.utf8() is none)
-      else panic("one line isn't"))
 }
 
 fn report(exit_code: u8, message: Str) -> u8 {

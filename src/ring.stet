@@ -31,6 +31,9 @@ pub fn RingKey.read(written: Str) -> RingKey? {
   RingKey { text, has_gap: has_gap(shown) }
 }
 
+// Returns true if there's nothing to see.
+pub fn is_blank(written: Str) -> Bool { visible(written).is_blank() }
+
 // Returns true for symbols alone, unless they're a way of leaving a cell blank or have a question
 // mark. Ditto is written in too many ways to list.
 pub fn may_be_ditto(written: Str) -> Bool {

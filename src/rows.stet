@@ -3,8 +3,19 @@ import csv
 import unicode
 import ./ring { may_be_ditto }
 
-// What's wrong with the records, in words for the fancier.
+// What's wrong with the records or the stock list, in words for the fancier.
 pub data BadRecords { line: Size, reason: Text }
+
+pub fn as_text(bytes: [u8]) -> Str {
+  bytes.utf8()
+    else fail BadRecords { line: first_line_not_utf8(bytes), reason: "it isn't UTF-8 text" }
+}
+
+fn first_line_not_utf8(bytes: [u8]) -> Size {
+  1
+    + (bytes.split('\n').list().find_where(line => line.utf8() is none)
+      else panic("one line isn't"))
+}
 
 table Column | headings: List<Text> {
   ring       | ["ring", "ring number", "band"]
@@ -12,18 +23,57 @@ table Column | headings: List<Text> {
   mother     | ["mother", "dam"]
   name       | ["name"]
   sex        | ["sex"]
+  mate       | ["mate"]
 }
 
-pub data Row { line: Size, ring: Text, father: Text, mother: Text, name: Text, sex: Text }
+// The two kinds of file. Each ignores any column that isn't one of its own.
+table Sheet | columns: List<Column>                  | needed: List<Column> {
+  records   | [:ring, :father, :mother, :name, :sex] | [:ring, :father, :mother]
+  stock     | [:ring, :mate]                         | [:ring]
+}
+
+pub data Row {
+  line: Size,
+  ring: Text,
+  father: Text,
+  mother: Text,
+  name: Text,
+  sex: Text,
+  mate: Text,
+}
 
 pub fn Row.has_ditto_parent(self) -> Bool { may_be_ditto(@father) or may_be_ditto(@mother) }
 
 pub fn read_rows(text: Str) -> List<Row> {
-  separator = csv.guess_separator(text)
-  var reader = csv.reader(text, separator), rows = List<Row>()
-  header = if reader.next() { reader.row.map(cell => unicode.name_key(cell)) } else { List<Text>() }
-  columns = find_columns(header, reader.line)
-  last_needed = max(columns[:ring], max(columns[:father], columns[:mother]))
+  var rows = List<Row>()
+  each_row(text, :records, csv.guess_separator(text), row => rows.push(row))
+  rows
+}
+
+// Hands over each row before it reads the next, so that the first trouble is the one that's found.
+pub fn each_stock_row<E>(text: Str, handle: fn(Row) fails E) {
+  // The guess can go wrong if many rows hold just a ring, so the headings have the last word.
+  guess = csv.guess_separator(text)
+  separators: List<csv.Separator> = [guess, ',', ';', '\t', '|']
+  separator = separators.first_where(separator => has_ring_heading(text, separator)) else guess
+  each_row(text, :stock, separator, handle)
+}
+
+fn has_ring_heading(text: Str, separator: csv.Separator) -> Bool {
+  var reader = csv.reader(text, separator)
+  header = read_header(edit reader) catch _ { return false }
+  header.any(heading => Column.ring.headings.has(heading))
+}
+
+fn read_header(edit reader: csv.Reader) -> List<Text> {
+  if reader.next() { reader.row.map(cell => unicode.name_key(cell)) } else { List<Text>() }
+}
+
+fn each_row<E>(text: Str, sheet: Sheet, separator: csv.Separator, handle: fn(Row) fails E) {
+  var reader = csv.reader(text, separator)
+  header = read_header(edit reader)
+  columns = find_columns(header, sheet, reader.line)
+  with_rings: List<Column> = [:ring, :father, :mother, :mate]
   while reader.next() {
     cells = reader.row.map(tidy)
     if cells.all(cell => cell.is_empty()) { continue }
@@ -36,17 +86,16 @@ pub fn read_rows(text: Str) -> List<Row> {
     // Cells that were run together matter if they span rows, or have moved a ring from its column.
     // A parent that still looks like ditto gets a refusal of its own.
     for at, cell in reader.row {
-      would_matter = cell.has('\n') or (cells.size < header.size and at <= last_needed)
+      is_before_a_ring = with_rings.any(column => columns.get(column) is some(own) and at <= own)
+      would_matter = cell.has('\n') or (cells.size < header.size and is_before_a_ring)
       if would_matter and is_between_dittos(cell, separator) and not row.has_ditto_parent() {
         reason = `a " for ditto runs cells together. Write each in full, or leave it blank`
         fail BadRecords { line: row.line, reason }
       }
     }
 
-    rows.push(row)
+    handle(row)
   }
-
-  rows
 }
 
 // A bare quote opens a quoted cell, which runs on to the next one. Returns true if both of this
@@ -74,6 +123,7 @@ fn Row.of(cells: [Text], columns: Map<Column, Size>, line: Size) -> Row {
   claim is_cell(result.mother, cells, columns.get(:mother))
   claim is_cell(result.name, cells, columns.get(:name))
   claim is_cell(result.sex, cells, columns.get(:sex))
+  claim is_cell(result.mate, cells, columns.get(:mate))
 
   Row {
     line,
@@ -82,12 +132,13 @@ fn Row.of(cells: [Text], columns: Map<Column, Size>, line: Size) -> Row {
     mother: cell_in(cells, columns.get(:mother)),
     name: cell_in(cells, columns.get(:name)),
     sex: cell_in(cells, columns.get(:sex)),
+    mate: cell_in(cells, columns.get(:mate)),
   }
 }
 
-fn find_columns(header: [Text], line: Size) -> Map<Column, Size> {
+fn find_columns(header: [Text], sheet: Sheet, line: Size) -> Map<Column, Size> {
   claim if succeeds {
-    result.has(:ring) and result.has(:father) and result.has(:mother)
+    result.has(:ring) and (sheet is :stock or (result.has(:father) and result.has(:mother)))
   }
 
   // Each column is taken from under one of its own headings.
@@ -100,7 +151,7 @@ fn find_columns(header: [Text], line: Size) -> Map<Column, Size> {
   // No heading that it knows is passed over.
   claim if succeeds {
     every position, heading in header {
-      every column: Column {
+      every column in sheet.columns {
         if column.headings.has(heading) { result.get(column) == position }
       }
     }
@@ -108,7 +159,7 @@ fn find_columns(header: [Text], line: Size) -> Map<Column, Size> {
 
   var columns = Map<Column, Size>()
   for position, heading in header {
-    column = Column.all.first_where(column => column.headings.has(heading)) else continue
+    column = sheet.columns.first_where(column => column.headings.has(heading)) else continue
     if columns.has(column) {
       fail BadRecords { line, reason: "there are two columns for the {column.name}" }
     }
@@ -116,8 +167,13 @@ fn find_columns(header: [Text], line: Size) -> Map<Column, Size> {
     columns[column] = position
   }
 
-  if not (columns.has(:ring) and columns.has(:father) and columns.has(:mother)) {
-    fail BadRecords { line, reason: "the first row needs the headings ring, father and mother" }
+  if not sheet.needed.all(column => columns.has(column)) {
+    headings = match sheet {
+      :records => "headings ring, father and mother"
+      :stock => "heading ring"
+    }
+
+    fail BadRecords { line, reason: "the first row needs the {headings}" }
   }
 
   columns

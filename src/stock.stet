@@ -1,0 +1,81 @@
+// The fancier's list of breeding birds, and the pairs that he wants to keep.
+import csv
+import ./pedigree { Id }
+import ./records { Records }
+import ./ring { is_blank }
+import ./rows { BadRecords, Row, as_text, each_stock_row }
+import ./subject { BadChoice, Subject }
+
+pub data BadStock { line: Size, reason: Text }
+
+pub data Couple { cock: Id, hen: Id }
+
+pub type Stock {
+  pub readonly birds: List<Id> = [],           // They're in stock order.
+  pub readonly kept: Map<Id, Couple> = Map(),  // Each kept pair is under both of its birds.
+  row_lines: Map<Id, Size> = Map(),
+}
+
+pub fn Stock.read(bytes: [u8], records: Records) -> Stock {
+  text = as_text(bytes) catch not_utf8 {
+    // An earlier line may have trouble of its own.
+    _ = Stock.of(bytes.utf8_lossy(), records) catch bad {
+      if bad.line < not_utf8.line { fail bad }
+    }
+
+    fail BadStock { line: not_utf8.line, reason: not_utf8.reason }
+  }
+
+  Stock.of(text, records)
+}
+
+fn Stock.of(text: Str, records: Records) -> Stock {
+  var stock = Stock {}
+  each_stock_row(text, row => stock.add_row(row, records)) catch e {
+    match e {
+      BadStock(bad) => fail bad
+      BadRecords(bad) => fail BadStock { line: bad.line, reason: bad.reason }
+      csv.ParseError(bad) => fail BadStock { line: bad.line, reason: "{bad.kind.message()}" }
+    }
+  }
+
+  stock
+}
+
+fn Stock.add_row(edit self, row: Row, records: Records) {
+  line = row.line
+  if is_blank(row.ring) { fail BadStock { line, reason: "the ring can't be blank" } }
+  bird = records.find(row.ring)
+    else fail BadStock { line, reason: BadChoice.not_found(row.ring).message() }
+  if @row_lines.get(bird) is some(earlier) {
+    fail BadStock { line, reason: "{row.ring} is already on line {earlier}" }
+  }
+
+  @row_lines[bird] = line
+  @birds.push_unique(bird)
+  if is_blank(row.mate) { return }
+
+  chosen = Subject.choose(records, row.ring, row.mate) catch bad {
+    fail BadStock { line, reason: bad.message() }
+  }
+
+  :pairing(cock, hen) = chosen else panic("two rings make a pair")
+  @keep(Couple { cock, hen }, records, line)
+}
+
+fn Stock.keep(edit self, couple: Couple, records: Records, line: Size) {
+  for (bird, mate) in [(couple.cock, couple.hen), (couple.hen, couple.cock)] {
+    earlier = @kept.get(bird) else continue
+    partner = if earlier.cock == bird { earlier.hen } else { earlier.cock }
+
+    // If neither bird has a sex, the row that first paired them has said which is the cock.
+    if partner == mate { return }
+    birds = records.pedigree.birds
+    fail BadStock { line, reason: "{birds[bird].ring} is already kept with {birds[partner].ring}" }
+  }
+
+  for bird in [couple.cock, couple.hen] {
+    @birds.push_unique(bird)
+    @kept[bird] = couple
+  }
+}
