@@ -1,34 +1,43 @@
 // pigeon-fan FILE RING [MATE] [-g N] [-o FILE]
+// pigeon-fan FILE RING --stock STOCK [-o FILE]
 //
-// Reads the records, and writes the fan of a bird or of a proposed pair.
+// Reads the records, and writes the fan of a bird or of a proposed pair. With a stock list, it
+// ranks a bird's mates.
 import cli
 import io
 import system
 import ./chart { Chart }
 import ./fan { Generation }
+import ./mates { rank_mates }
 import ./page
+import ./pedigree { Id }
 import ./records { Records }
+import ./report { ranking_text }
 import ./rows { BadRecords, as_text }
+import ./stock { BadStock, Stock }
 import ./subject { BadChoice, Subject }
 
 // Draws a pigeon's ancestors as an SVG fan, with its inbreeding coefficient.
 data Options {
-  records: cli.File,            // a CSV file with the columns ring, father and mother
-  ring: Text,                   // the bird to draw, or one of a proposed pair
-  mate: Text?,                  // the other bird of the pair
+  records: cli.File,  // a CSV file with the columns ring, father and mother
+  ring: Text,  // the bird to draw or to rank mates for, or one of a proposed pair
+  mate: Text?,  // the other bird of the pair
   generations: Generation = 6,  // how many generations to draw; the coefficient counts them all
-  out: cli.File?,               // save the SVG here, in place of printing it
-}
+  stock: cli.File?,  // a CSV file of breeding birds, with the columns ring and perhaps mate
+  out: cli.File?,  // save the SVG or the text here, in place of printing it
+} where stock is none or mate is none, "--stock takes one ring at most"
 
 Options is cli.Cli {
   records as "FILE",
   ring as "RING",
   mate as "MATE",
   generations as "-g --generations",
+  stock as "--stock STOCK",
   out as "-o --out"
 }
 
-// The only way that it changes a file is by `save`, which won't overwrite the records.
+// The only way that it changes a file is by `save`, which won't overwrite the records or the stock
+// list.
 claim never uses files except [files.read, save]
 claim never uses save except [run]
 
@@ -41,29 +50,48 @@ fn run(options: Options) {
       and chart.generations == options.generations
   }
 
-  claim before save(_, target, records_file) {
-    options.out is some(named) and target == named.path() and records_file == options.records.path()
+  claim before save(_, target, records_file, stock_file) {
+    options.out is some(named)
+      and target == named.path()
+      and records_file == options.records.path()
+      and if options.stock is some(list) {
+        stock_file is some(path) and path == list.path()
+      } else {
+        true
+      }
   }
 
   bytes = io.reader(options.records.path()).read_all()
   records = Records.read(as_text(bytes))
-  subject = Subject.choose(records, options.ring, options.mate)
-  chart = Chart(records.pedigree, subject, options.generations)
-  warn_of_broken_lines(records, subject)
-  picture = page.svg(chart)
-  if options.out is some(out) {
-    save(picture, out.path(), options.records.path())
+  output = if options.stock is some(list) {
+    stock = Stock.read(io.reader(list.path()).read_all(), records)
+    rank(records, stock, options.ring)
   } else {
-    io.write_stdout(picture)
+    subject = Subject.choose(records, options.ring, options.mate)
+    chart = Chart(records.pedigree, subject, options.generations)
+    warn_of_broken_lines(records, subject.birds())
+    page.svg(chart)
   }
+
+  if options.out is some(out) {
+    save(output, out.path(), options.records.path(), options.stock?.path())
+  } else {
+    io.write_stdout(output)
+  }
+}
+
+fn rank(records: Records, stock: Stock, ring: Str) -> Text {
+  bird = records.find(ring) else fail BadChoice.not_found(ring)
+  matings = rank_mates(records.pedigree, stock, bird)
+  warn_of_broken_lines(records, stock.birds + [bird])
+  ranking_text(records.pedigree, matings)
 }
 
 // A mistyped ring looks like an unrelated bird, and a doubted one is unknown. Either would quietly
 // lower the coefficient.
-fn warn_of_broken_lines(records: Records, subject: Subject) {
+fn warn_of_broken_lines(records: Records, named: [Id]) {
   pedigree = records.pedigree
-  var ids = pedigree.ancestors(subject.parents(pedigree))
-  if subject is :bird(id) { ids.push(id) }
+  ids = pedigree.ancestors(named)
   for id in ids {
     bird = pedigree.birds[id]
     if not bird.has_row {
@@ -79,15 +107,20 @@ fn warn_of_broken_lines(records: Records, subject: Subject) {
   }
 }
 
-type WouldOverwriteRecords {}
+type WouldOverwrite = records | stock
 
-fn save(picture: Str, out: Path, records_file: Path) {
+fn save(output: Str, out: Path, records_file: Path, stock_file: Path?) {
   claim before io.save_or_print(_, _) { io.is_same_file(out, records_file) returned false }
+  claim before io.save_or_print(_, _) {
+    if stock_file is some(list) { io.is_same_file(out, list) returned false }
+  }
+
   claim before io.save_or_print(target, _) { target == out }
   claim never uses files except [files.read, io.save_or_print]
 
-  if io.is_same_file(out, records_file) { fail WouldOverwriteRecords {} }
-  io.save_or_print(out, add => add(picture))
+  if io.is_same_file(out, records_file) { fail WouldOverwrite.records }
+  if stock_file is some(list) and io.is_same_file(out, list) { fail WouldOverwrite.stock }
+  io.save_or_print(out, add => add(output))
 }
 
 fn report(exit_code: u8, message: Str) -> u8 {
@@ -99,8 +132,9 @@ fn main() -> u8 {
   run(options) catch e {
     return match e {
       BadRecords(bad) => report(1, "line {bad.line}: {bad.reason}")
+      BadStock(bad) => report(1, "stock line {bad.line}: {bad.reason}")
       BadChoice(bad) => report(1, bad.message())
-      WouldOverwriteRecords(_) => report(2, "--out names the file that has the records")
+      WouldOverwrite(file) => report(2, "--out names the file that has the {file.name}")
       io.Error(failure) => report(2, "{failure}")
     }
   }

@@ -346,3 +346,86 @@ test "each doubt in the named birds' lines is told once, and changes nothing els
       == CommandResult { stdout: plain.stdout, stderr: plain.stderr + warnings }
   })
 }
+
+const season = """
+  ring,name,sex,father,mother
+  A1,Old Red,cock,,
+  B2,,hen,,
+  C3,,cock,,
+  D4,,hen,,
+  E5,,cock,,
+  M6,,hen,C3,D4
+  K1,Blue Boy,cock,A1,B2
+  K2,,cock,A1,D4
+  H1,,hen,E5,M6
+  H2,,hen,A1,D4
+  H3,,hen,,H1
+  H4,Snowdrop,hen,,H3
+  Y7,,,K2,H2
+  K3,,cock,K2,H2
+  """
+
+// Any further rows of the records start on line 16.
+fn with_stock(stock: Str, more_rows: Str, scene: fn()) {
+  records = "{season}\n{more_rows}"
+  scenarios.run(main, autostart: false, files: [("loft.csv", records), ("stock.csv", stock)], scene)
+}
+
+fn printed(lines: Str) -> CommandResult { CommandResult { stdout: "{lines}\n" } }
+
+test "a hen's mates come lowest first, cock first, and in stock order if they tie" with scenarios {
+  with_stock("ring,mate\nK3,\nH1,K1\nY7,\nE5,\nC3,\n", "", () => {
+    expect run_command("loft.csv h-2 --stock stock.csv") == printed("""
+      E5 x H2: 0%, 4 of 62 known, exactly 0
+      C3 x H2: 0%, 4 of 62 known, exactly 0
+      K1 (Blue Boy) x H2: 12.5%, 6 of 62 known, exactly 1/8
+      K3 x H2: 37.5%, 10 of 62 known, exactly 3/8
+      """)
+  })
+}
+
+test "a bird has no mate if the records give no stock bird the other sex" with scenarios {
+  with_stock("ring,mate\nK1,Y7\nK2,\n", "", () => {
+    expect run_command("loft.csv K2 --stock stock.csv") == printed("no mate")
+  })
+}
+
+test "mates aren't ranked for a bird that's unsexed or isn't on record" with scenarios {
+  with_stock("ring,mate\nK1,Y7\nH1,\n", "", () => {
+    expect run_command("loft.csv y7 --stock stock.csv")
+      == refused(1, "the records don't say whether Y7 is a cock or a hen")
+    expect run_command("loft.csv Z9 --stock stock.csv")
+      == refused(1, `no bird on record has the ring "Z9"`)
+  })
+}
+
+test "a ranking warns once of each gap behind the bird or any stock bird" with scenarios {
+  rows = "K4,,cock,A1?,\nK5,,cock,K4,N123\nY8,,,K4,B2?\nH5,,hen,N456,H1?\nH6,,hen,N789,D4?"
+  with_stock("ring\nK4\nK5\nY8\nN123\n", rows, () => {
+    lines = run_command("loft.csv H5 --stock stock.csv").stderr.lines().map(line => "{line}\n")
+    expect lines[..2].sorted()
+      == ["N123", "N456"].map(ring => "pigeon-fan: {ring} has no row, so its parents are unknown\n")
+    expect lines[2..] == [in_doubt(16, "A1?"), in_doubt(18, "B2?"), in_doubt(19, "H1?")]
+  })
+}
+
+test "a ranking is saved, but never over the records or the stock list" with scenarios {
+  with_stock("ring\nH1\n", "", () => {
+    command = "loft.csv K1 --stock stock.csv"
+    expect run_command("{command} -o ./stock.csv")
+      == refused(2, "--out names the file that has the stock")
+    expect run_command("{command} -o ./loft.csv")
+      == refused(2, "--out names the file that has the records")
+    expect read_file("stock.csv") == "ring\nH1\n" and read_file("loft.csv") == "{season}\n"
+    expect run_command("{command} -o mates.txt") == CommandResult {}
+    expect read_file("mates.txt") == run_command(command).stdout
+  })
+}
+
+test "a missing stock list, or two rings with one, exits with 2" with scenarios {
+  with_stock("ring\nH1\n", "", () => {
+    expect run_command("loft.csv K1 --stock x") == refused(2, `"x": no such file or folder`)
+    expect run_command("loft.csv K1 H1 --stock stock.csv")
+      == refused(2, "--stock takes one ring at most (see --help)")
+  })
+}

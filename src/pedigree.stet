@@ -47,10 +47,10 @@ pub fn Pedigree.add(edit self, take bird: Bird) -> Id {
   @birds.size - 1
 }
 
-// Returns these parents and all their recorded ancestors, youngest first.
-pub fn Pedigree.ancestors(self, parents: Parents) -> List<Id> {
+// Returns these birds and all their recorded ancestors, youngest first.
+pub fn Pedigree.ancestors(self, young: [Id]) -> List<Id> {
   var is_ancestor = List.filled(@birds.size, false), found = List<Id>()
-  for parent in parents.known() { is_ancestor[parent] = true }
+  for id in young { is_ancestor[id] = true }
   for id, bird in reverse @birds {
     if not is_ancestor[id] { continue }
     found.push(id)

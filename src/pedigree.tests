@@ -12,6 +12,6 @@ test "the ancestors are the birds that some line leads back to" (hatches: List<H
   pedigree = bred(hatches, 12)
   parents = youngest_pair(pedigree)
   all = List.filled_by(pedigree.birds.size, id => Size(id))
-  expect pedigree.ancestors(parents)
+  expect pedigree.ancestors(parents.known())
     == all.filter(id => is_behind(pedigree, parents, id)).reversed()
 }

@@ -4,13 +4,14 @@ import ./records { Records }
 
 pub type Subject = bird(Id) | pairing(cock: Id, hen: Id)
 
-pub type BadChoice = not_found(ring: Text) | same_bird | same_sex(Sex)
+pub type BadChoice = not_found(ring: Text) | same_bird | same_sex(Sex) | unsexed(ring: Text)
 
 pub fn BadChoice.message(self) -> Text {
   match self {
     :not_found(ring) => "no bird on record has the ring \"{ring}\""
     :same_bird => "a bird can't be paired with itself"
     :same_sex(sex) => "both birds are {sex.name}s"
+    :unsexed(ring) => "the records don't say whether {ring} is a cock or a hen"
   }
 }
 
@@ -74,6 +75,13 @@ fn pair_up(pedigree: Pedigree, first: Id, second: Id) -> Subject {
     (some(one), some(other)) if one == other => fail BadChoice.same_sex(one)
     (some(:hen), _) | (_, some(:cock)) => :pairing(second, first)
     else => :pairing(first, second)
+  }
+}
+
+pub fn Subject.birds(self) -> List<Id> {
+  match self {
+    :bird(id) => [id]
+    :pairing(cock, hen) => [cock, hen]
   }
 }
 
