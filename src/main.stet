@@ -1,5 +1,5 @@
 // pigeon-fan FILE RING [MATE] [-g N] [-o FILE]
-// pigeon-fan FILE RING --stock STOCK [-o FILE]
+// pigeon-fan FILE RING --stock STOCK [--max PERCENT] [-o FILE]
 //
 // Reads the records, and writes the fan of a bird or of a proposed pair. With a stock list, it
 // ranks a bird's mates.
@@ -8,6 +8,7 @@ import io
 import system
 import ./chart { Chart }
 import ./fan { Generation }
+import ./limit { Limit }
 import ./mates { rank_mates }
 import ./page
 import ./pedigree { Id }
@@ -24,8 +25,13 @@ data Options {
   mate: Text?,  // the other bird of the pair
   generations: Generation = 6,  // how many generations to draw; the coefficient counts them all
   stock: cli.File?,  // a CSV file of breeding birds, with the columns ring and perhaps mate
+  max: Percent?,  // the highest coefficient to accept with --stock (100 by default)
   out: cli.File?,  // save the SVG or the text here, in place of printing it
-} where stock is none or mate is none, "--stock takes one ring at most"
+}
+  where stock is none or mate is none, "--stock takes one ring at most",
+    stock is not none or max is none, "--max needs --stock"
+
+type Percent = Text where Limit.read(it) is not none, "has to be a decimal from 0 to 100"
 
 Options is cli.Cli {
   records as "FILE",
@@ -33,6 +39,7 @@ Options is cli.Cli {
   mate as "MATE",
   generations as "-g --generations",
   stock as "--stock STOCK",
+  max as "--max PERCENT",
   out as "-o --out"
 }
 
@@ -65,7 +72,8 @@ fn run(options: Options) {
   records = Records.read(as_text(bytes))
   output = if options.stock is some(list) {
     stock = Stock.read(io.reader(list.path()).read_all(), records)
-    rank(records, stock, options.ring)
+    limit = Limit.read(options.max else "100") else panic("the command line has been checked")
+    rank(records, stock, options.ring, limit)
   } else {
     subject = Subject.choose(records, options.ring, options.mate)
     chart = Chart(records.pedigree, subject, options.generations)
@@ -80,9 +88,9 @@ fn run(options: Options) {
   }
 }
 
-fn rank(records: Records, stock: Stock, ring: Str) -> Text {
+fn rank(records: Records, stock: Stock, ring: Str, limit: Limit) -> Text {
   bird = records.find(ring) else fail BadChoice.not_found(ring)
-  matings = rank_mates(records.pedigree, stock, bird)
+  matings = rank_mates(records.pedigree, stock, bird, limit)
   warn_of_broken_lines(records, stock.birds + [bird])
   ranking_text(records.pedigree, matings)
 }

@@ -429,3 +429,28 @@ test "a missing stock list, or two rings with one, exits with 2" with scenarios 
       == refused(2, "--stock takes one ring at most (see --help)")
   })
 }
+
+test "mates above the limit are left out, and -g changes nothing" with scenarios {
+  with_stock("ring,mate\nH2,\nH3,K1\nY7,\nH1,\nH4,\nB2,\nH5,\n", "H5,,hen,,H4\n", () => {
+    expect run_command("loft.csv K2 --stock stock.csv --max 3.125 -g 1") == printed("""
+      K2 x B2: 0%, 4 of 62 known, exactly 0
+      K2 x H5: 0.78%, 9 of 62 known, exactly 1/128
+      K2 x H4 (Snowdrop): 1.56%, 10 of 62 known, exactly 1/64
+      K2 x H3: 3.13%, 9 of 62 known, exactly 1/32
+      """)
+  })
+}
+
+test "a bird has no mate if all are above the limit" with scenarios {
+  with_stock("ring\nK1\nK2\nK3\nH2\n", "", () => {
+    expect run_command("loft.csv H2 --stock stock.csv --max 0") == printed("no mate")
+  })
+}
+
+test "a bad limit, or one with no stock list, exits with 2" with scenarios {
+  with_stock("ring\nH1\n", "", () => {
+    expect run_command("loft.csv K1 --stock stock.csv --max {each("-1", "100.5", "low")}")
+      == refused(2, "--max: has to be a decimal from 0 to 100 (see --help)")
+    expect run_command("loft.csv K1 --max 100") == refused(2, "--max needs --stock (see --help)")
+  })
+}

@@ -1,6 +1,7 @@
 // A pair's coefficient, and one bird's mates in order of theirs.
 import ./fraction { Fraction }
 import ./kinship { Kinships }
+import ./limit { Limit }
 import ./pedigree { Id, Parents, Pedigree }
 import ./stock { Stock }
 import ./subject { BadChoice }
@@ -12,8 +13,9 @@ pub fn Mating.of(edit kinships: Kinships, cock: Id, hen: Id) -> Mating {
   Mating { cock, hen, coefficient: kinships.inbreeding(Parents { father: cock, mother: hen }) }
 }
 
-// Pairs the bird with each stock bird of the other sex, lowest coefficient first.
-pub fn rank_mates(pedigree: Pedigree, stock: Stock, bird: Id) -> List<Mating> {
+// Pairs the bird with each stock bird of the other sex that the limit allows, lowest coefficient
+// first.
+pub fn rank_mates(pedigree: Pedigree, stock: Stock, bird: Id, limit: Limit) -> List<Mating> {
   sex = pedigree.birds[bird].sex else fail BadChoice.unsexed(pedigree.birds[bird].ring)
   var kinships = Kinships(pedigree), matings = List<Mating>()
   for mate in stock.birds {
@@ -23,7 +25,8 @@ pub fn rank_mates(pedigree: Pedigree, stock: Stock, bird: Id) -> List<Mating> {
       else => continue
     }
 
-    matings.push(Mating.of(edit kinships, cock, hen))
+    mating = Mating.of(edit kinships, cock, hen)
+    if limit.allows(mating.coefficient) { matings.push(mating) }
   }
 
   // The sort is stable, so ties stay in stock order.
