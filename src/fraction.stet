@@ -49,7 +49,7 @@ pub fn Fraction.is_zero(self) -> Bool {
 }
 
 // Returns the numerator that this fraction has over the denominator 2^halvings.
-fn Fraction.numerator_over(self, halvings: Size) -> Nat {
+pub fn Fraction.numerator_over(self, halvings: Size) -> Nat {
   require halvings >= @halvings
   claim result.value() == @outcomes(halvings)
 
