@@ -1,8 +1,8 @@
 // pigeon-fan FILE RING [MATE] [-g N] [-o FILE]
-// pigeon-fan FILE RING --stock STOCK [--max PERCENT] [-o FILE]
+// pigeon-fan FILE [RING] --stock STOCK [--max PERCENT] [-o FILE]
 //
 // Reads the records, and writes the fan of a bird or of a proposed pair. With a stock list, it
-// ranks a bird's mates.
+// plans the season's pairs, or ranks one bird's mates.
 import cli
 import io
 import system
@@ -12,23 +12,26 @@ import ./limit { Limit }
 import ./mates { rank_mates }
 import ./page
 import ./pedigree { Id }
+import ./plan { Plan }
 import ./records { Records }
-import ./report { ranking_text }
+import ./report { plan_text, ranking_text }
 import ./rows { BadRecords, as_text }
 import ./stock { BadStock, Stock }
 import ./subject { BadChoice, Subject }
 
-// Draws a pigeon's ancestors as an SVG fan, with its inbreeding coefficient.
+// Draws a pigeon's ancestors as an SVG fan, with its inbreeding coefficient. With --stock, it
+// plans the season's pairs, or ranks the mates for RING.
 data Options {
   records: cli.File,  // a CSV file with the columns ring, father and mother
-  ring: Text,  // the bird to draw or to rank mates for, or one of a proposed pair
+  ring: Text?,  // the bird to draw or to rank mates for, or one of a proposed pair
   mate: Text?,  // the other bird of the pair
   generations: Generation = 6,  // how many generations to draw; the coefficient counts them all
   stock: cli.File?,  // a CSV file of breeding birds, with the columns ring and perhaps mate
   max: Percent?,  // the highest coefficient to accept with --stock (100 by default)
   out: cli.File?,  // save the SVG or the text here, in place of printing it
 }
-  where stock is none or mate is none, "--stock takes one ring at most",
+  where stock is not none or ring is not none, "give a ring, or --stock",
+    stock is none or mate is none, "--stock takes one ring at most",
     stock is not none or max is none, "--max needs --stock"
 
 type Percent = Text where Limit.read(it) is not none, "has to be a decimal from 0 to 100"
@@ -53,7 +56,8 @@ fn run(options: Options) {
   claim before page.svg(chart) {
     last Records.read(_) returned records
       and chart.pedigree == records.pedigree
-      and chart.subject.is_named(records, options.ring, options.mate)
+      and options.ring is some(ring)
+      and chart.subject.is_named(records, ring, options.mate)
       and chart.generations == options.generations
   }
 
@@ -73,9 +77,14 @@ fn run(options: Options) {
   output = if options.stock is some(list) {
     stock = Stock.read(io.reader(list.path()).read_all(), records)
     limit = Limit.read(options.max else "100") else panic("the command line has been checked")
-    rank(records, stock, options.ring, limit)
+    if options.ring is some(ring) {
+      rank(records, stock, ring, limit)
+    } else {
+      plan(records, stock, limit)
+    }
   } else {
-    subject = Subject.choose(records, options.ring, options.mate)
+    ring = options.ring else panic("the command line has been checked")
+    subject = Subject.choose(records, ring, options.mate)
     chart = Chart(records.pedigree, subject, options.generations)
     warn_of_broken_lines(records, subject.birds())
     page.svg(chart)
@@ -86,6 +95,11 @@ fn run(options: Options) {
   } else {
     io.write_stdout(output)
   }
+}
+
+fn plan(records: Records, stock: Stock, limit: Limit) -> Text {
+  warn_of_broken_lines(records, stock.birds)
+  plan_text(records.pedigree, stock, Plan.of(records.pedigree, stock, limit))
 }
 
 fn rank(records: Records, stock: Stock, ring: Str, limit: Limit) -> Text {

@@ -9,6 +9,8 @@ import ./subject { BadChoice }
 // The coefficient is that of their chicks.
 pub data Mating { cock: Id, hen: Id, coefficient: Fraction }
 
+pub fn Mating.has(self, bird: Id) -> Bool { @cock == bird or @hen == bird }
+
 pub fn Mating.of(edit kinships: Kinships, cock: Id, hen: Id) -> Mating {
   Mating { cock, hen, coefficient: kinships.inbreeding(Parents { father: cock, mother: hen }) }
 }
