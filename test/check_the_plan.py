@@ -1,0 +1,170 @@
+#!/usr/bin/env python3
+# Runs the built program, $PROGRAM, with stock lists, and compares its plans and rankings with a
+# slow model that's written from the ticket's words.
+import functools
+import math
+import os
+import random
+import subprocess
+import tempfile
+from fractions import Fraction
+
+
+class Loft:
+    """A closed loft. Cocks have the even numbers, but the records only show it for most of them."""
+
+    def __init__(self, dice, years, birds_a_year):
+        def parent(year, first_number):
+            if year == 0 or dice.random() < 0.05:
+                return ""
+            hatched = max(0, year - dice.choice([1, 1, 2, 3]))
+            return f"Y{hatched}N{dice.randrange(first_number, birds_a_year + 1, 2)}"
+
+        self.parents = {
+            f"Y{year}N{number}": (parent(year, 2), parent(year, 1))
+            for year in range(years)
+            for number in range(1, birds_a_year + 1)
+        }
+        self.age_order = {ring: position for position, ring in enumerate(self.parents)}
+        written = {
+            ring: ["cock", "hen"][int(ring[-1]) % 2] if dice.random() < 0.8 else ""
+            for ring in self.parents
+        }
+        self.sex = dict(written)
+        for father, mother in self.parents.values():
+            self.sex.update({father: "cock", mother: "hen"})
+        with open("loft.csv", "w") as records:
+            records.write("ring,sex,father,mother\n")
+            for ring, parents in self.parents.items():
+                records.write(",".join([ring, written[ring], *parents]) + "\n")
+        self.whole = 4**years
+
+    @functools.cache
+    def kinship(self, a, b):
+        """Returns it as a part of `whole`, since a million Fractions would be slow."""
+        if not a or not b:
+            return 0
+        father, mother = self.parents[a]
+        if a == b:
+            return (self.whole + self.kinship(father, mother)) // 2
+        if self.age_order[a] < self.age_order[b]:
+            return self.kinship(b, a)
+        return (self.kinship(father, b) + self.kinship(mother, b)) // 2
+
+    def coefficient(self, pair):
+        return Fraction(self.kinship(*pair), self.whole)
+
+    def line(self, pair):
+        known, generation = 0, list(pair)
+        for _ in range(5):
+            known += len(generation)
+            generation = [parent for bird in generation for parent in self.parents[bird] if parent]
+        exact = self.coefficient(pair)
+        return f"{' x '.join(pair)}: {percent(exact)}, {known} of 62 known, exactly {exact}"
+
+    def plan_lines(self, stock, kept, pairs):
+        pairs = sorted(kept + pairs, key=lambda pair: stock.index(pair[0]))
+        lines = ["kept " * (pair in kept) + self.line(pair) for pair in pairs]
+        spare = [bird for bird in stock if not any(bird in pair for pair in pairs)]
+        lines += [f"spare {self.sex[bird] or 'unsexed'}: {bird}" for bird in spare]
+        if pairs:
+            lines.append(f"average: {percent(sum(map(self.coefficient, pairs)) / len(pairs))}")
+        return lines
+
+    def ranking_lines(self, stock, bird, limit):
+        pairs = [(bird, mate) if self.sex[bird] == "cock" else (mate, bird) for mate in stock]
+        pairs = [pair for pair in pairs if [self.sex[ring] for ring in pair] == ["cock", "hen"]]
+        pairs = [pair for pair in pairs if self.coefficient(pair) <= limit]
+        return [self.line(pair) for pair in sorted(pairs, key=self.coefficient)] or ["no mate"]
+
+
+def percent(part):
+    if part in (0, 1):
+        return f"{100 * part}%"
+    hundredths = math.floor(10_000 * part + Fraction(1, 2))
+    return {0: "<0.01%", 10_000: ">99.99%"}.get(hundredths, f"{hundredths / 100:g}%")
+
+
+def run(*arguments):
+    command = [PROGRAM, "loft.csv", *arguments]
+    return subprocess.run(command, check=True, capture_output=True, text=True, timeout=60).stdout
+
+
+def run_with_stock(rows, *arguments):
+    with open("stock.csv", "w") as stock:
+        stock.write("ring,mate\n" + "".join(",".join(row) + "\n" for row in rows))
+    return run("--stock", "stock.csv", *arguments).splitlines()
+
+
+def every_plan(cocks, hens):
+    """Yields them in the order that breaks ties."""
+    if not cocks:
+        yield []
+        return
+    for hen in hens:
+        for rest in every_plan(cocks[1:], [other for other in hens if other != hen]):
+            yield [(cocks[0], hen), *rest]
+    yield from every_plan(cocks[1:], hens)
+
+
+def check_small_loft(dice):
+    loft = Loft(dice, dice.randint(3, 7), dice.choice([4, 6]))
+    birds = dice.sample(list(loft.parents), dice.randint(1, 11))
+    rows, kept = [], []
+    while birds:
+        row = [birds.pop()]
+        if birds and dice.random() < 0.25:
+            one, other = row[0], birds[-1]
+            for cock, hen in [(one, other), (other, one)]:
+                if loft.sex[cock] != "hen" and loft.sex[hen] != "cock":
+                    kept.append((cock, hen))
+                    row.append(birds.pop())
+                    break
+        rows.append(row)
+    for row in list(rows):
+        if len(row) == 2 and dice.random() < 0.5:
+            rows.insert(dice.randint(0, len(rows)), row[1:])
+    stock = list(dict.fromkeys(bird for row in rows for bird in row))
+
+    written = dice.choice(["0", "6.25", "12.5", "18.7", "25", "100"])
+    limit = Fraction(written) / 100
+    free = [bird for bird in stock if not any(bird in pair for pair in kept)]
+    cocks, hens = ([bird for bird in free if loft.sex[bird] == sex] for sex in ["cock", "hen"])
+    plans = every_plan(cocks, hens)
+    allowed = (plan for plan in plans if all(loft.coefficient(pair) <= limit for pair in plan))
+    best = min(allowed, key=lambda plan: (-len(plan), sum(map(loft.coefficient, plan))))
+    assert run_with_stock(rows, "--max", written) == loft.plan_lines(stock, kept, best), rows
+    bird = dice.choice([bird for bird in loft.parents if loft.sex[bird]])
+    assert run_with_stock(rows, bird, "--max", written) == loft.ranking_lines(stock, bird, limit)
+    for pair in (kept + best)[:1]:
+        assert f">exactly {loft.coefficient(pair)}<" in run(*pair)
+
+
+def check_large_loft(dice):
+    """Fifty cocks and fifty hens, among 8,000 related birds."""
+    loft = Loft(dice, 40, 200)
+    young = list(loft.parents)[-600:]
+    cocks = dice.sample([bird for bird in young if loft.sex[bird] == "cock"], 50)
+    hens = dice.sample([bird for bird in young if loft.sex[bird] == "hen"], 50)
+    stock = dice.sample(cocks + hens, 100)
+    rows = [[bird] for bird in stock]
+    lines = run_with_stock(rows)
+    pairs = [tuple(line.split(":")[0].split(" x ")) for line in lines[:-1]]
+    assert lines == loft.plan_lines(stock, [], pairs)
+    assert [sorted(birds) for birds in zip(*pairs)] == [sorted(cocks), sorted(hens)]
+
+    # No circle of cocks can lower the total by passing their hens on (Floyd and Warshall).
+    change = [[loft.kinship(c, hen) - loft.kinship(c, own) for _, hen in pairs] for c, own in pairs]
+    for via in range(50):
+        change = [[min(d, row[via] + e) for d, e in zip(row, change[via])] for row in change]
+    assert all(change[at][at] == 0 for at in range(50))
+
+    assert run_with_stock(rows, hens[0]) == loft.ranking_lines(stock, hens[0], 1)
+
+
+PROGRAM = os.path.abspath(os.environ["PROGRAM"])
+with tempfile.TemporaryDirectory() as folder:
+    os.chdir(folder)
+    for seed in range(400):
+        check_small_loft(random.Random(seed))
+    check_large_loft(random.Random(1))
