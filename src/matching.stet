@@ -1,15 +1,57 @@
 // Gives rows their own columns for the greatest total gain, by the Hungarian method. The graph
 // library's version takes only 32-bit numbers, which can't hold an exact coefficient.
+part proofs/matching
+
 import big { Integer }
 
 // What a row gains from each column that it may have. It gains 0 by going without.
 pub type Gains = Map<Size, Integer>
 
+// Says that each row has one of its own columns or none, and that no two have the same one.
+pub spec fn is_matching<T>(rows: [Map<Size, T>], choices: [Size?]) -> Bool {
+  choices.size == rows.size and has_none_twice(choices) and every row, choice in choices {
+    if choice is some(column) { rows[row].has(column) }
+  }
+}
+
+pub spec fn has_none_twice(choices: [Size?]) -> Bool {
+  every one in 0..choices.size {
+    every other in 0..one { choices[one] is none or choices[one] != choices[other] }
+  }
+}
+
+pub spec fn gain_from(gains: Gains, choice: Size?) -> Int {
+  column = choice else return 0
+  gain = gains.get(column) else return 0
+  gain.value()
+}
+
+// What the first `count` rows gain.
+pub spec fn total_gain(rows: [Gains], choices: [Size?], count: Int) -> Int {
+  if count <= 0 or count > min(rows.size, choices.size) { return 0 }
+  total_gain(rows, choices, count - 1) + gain_from(rows[count - 1], choices[count - 1])
+}
+
 // Returns each row's column, if it gets one.
 pub fn best_matching(rows: [Gains], column_count: Size) -> List<Size?> {
+  claim is_matching(rows, result)
+  claim every rival: List<Size?> {
+    if is_matching(rows, rival) {
+      total_gain(rows, rival, rows.size) <= total_gain(rows, result, rows.size)
+    }
+  }
+
   var market = Market.new(rows.size, column_count)
   for row in 0..rows.size { market.admit(rows, row) }
   if not market.is_settled(rows) { panic("the Hungarian method leaves the market settled") }
+  prove every rival: List<Size?> {
+    if is_matching(rows, rival) {
+      total_gain(rows, rival, rows.size) <= total_gain(rows, market.choices, rows.size)
+    }
+  } by {
+    settled_is_best(rows, market.prices, market.choices, rival)
+  }
+
   market.choices
 }
 
@@ -28,6 +70,10 @@ fn Market.new(row_count: Size, column_count: Size) -> Market {
 // Returns true if no row would profit by a change, and each column that's left over is free. No
 // matching can then gain more, however this one was found.
 fn Market.is_settled(self, rows: [Gains]) -> Bool {
+  claim if result {
+    is_matching(rows, @choices) and are_clearing(rows, @prices, @choices)
+  }
+
   if @choices.size != rows.size or @holders.size != @prices.size { return false }
   for row, gains in rows {
     if @choices[row] is some(column) and (column >= @holders.size or @holders[column] != row) {
@@ -46,6 +92,9 @@ fn Market.is_settled(self, rows: [Gains]) -> Bool {
 }
 
 fn is_best_buy(gains: Gains, choice: Size?, prices: [Integer]) -> Bool {
+  claim if result { is_most_profit(gains, choice, prices) }
+  claim if result and choice is some(column) { gains.has(column) }
+
   profit = if choice is some(chosen) {
     gain = gains.get(chosen) else return false
     gain.sub(prices[chosen])
