@@ -116,11 +116,20 @@ pub fn Fraction.is_above(self, other: Fraction) -> Bool {
 }
 
 // Each further toss doubles the outcomes.
-proof fn more_tosses(fraction: Fraction, few: Int, many: Int) {
+pub proof fn more_tosses(fraction: Fraction, few: Int, many: Int) {
   require fraction.halvings <= few <= many
   claim fraction.outcomes(many) == fraction.outcomes(few) * power(2, many - few)
 
   big.exponents_add(2, few - fraction.halvings, many - few)
+}
+
+// A chance is at most 1, however many tosses it's counted in.
+pub proof fn stays_a_chance(fraction: Fraction, few: Int, many: Int) {
+  require fraction.halvings <= few <= many, fraction.outcomes(many) <= power(2, many)
+  claim 0 <= fraction.outcomes(few) <= power(2, few)
+
+  more_tosses(fraction, few, many)
+  big.exponents_add(2, few, many - few)
 }
 
 proof fn product_of_outcomes(a: Fraction, b: Fraction, product: Fraction, tosses: Int) {
