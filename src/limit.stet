@@ -1,5 +1,5 @@
 // The highest coefficient that the fancier will accept.
-import big { Nat }
+import big { Nat, power }
 import system
 import ./fraction { Fraction }
 
@@ -16,6 +16,17 @@ pub fn Limit.read(written: Str) -> Limit? {
   Limit { numerator, denominator }
 }
 
+// Says that a chance of this many outcomes, out of 2^tosses, isn't above the limit.
+pub spec fn Limit.admits(self, outcomes: Int, tosses: Int) -> Bool {
+  outcomes * @denominator.value() <= @numerator.value() * power(2, tosses)
+}
+
 pub fn Limit.allows(self, coefficient: Fraction) -> Bool {
+  claim every tosses: Int {
+    if tosses >= coefficient.halvings { result == @admits(coefficient.outcomes(tosses), tosses) }
+  } by {
+    big.exponents_add(2, coefficient.halvings, tosses - coefficient.halvings)
+  }
+
   coefficient.numerator.mul(@denominator).compare(@numerator.shl(coefficient.halvings)) <= 0
 }
