@@ -15,6 +15,15 @@ pub type Stock {
   pub readonly kept: Map<Id, Couple> = Map(),  // Each kept pair is under both of its birds.
   row_lines: Map<Id, Size> = Map(),
 }
+  claim @birds.all_distinct(bird => bird)
+  // A bird has one kept mate at most, and both are in stock.
+  claim every bird, couple in @kept {
+    couple.cock != couple.hen
+      and (bird == couple.cock or bird == couple.hen)
+      and @kept.get(couple.cock) == couple
+      and @kept.get(couple.hen) == couple
+      and @birds.has(bird)
+  }
 
 pub fn Stock.read(bytes: [u8], records: Records) -> Stock {
   text = as_text(bytes) catch not_utf8 {
@@ -64,6 +73,8 @@ fn Stock.add_row(edit self, row: Row, records: Records) {
 }
 
 fn Stock.keep(edit self, couple: Couple, records: Records, line: Size) {
+  proved require couple.cock != couple.hen
+
   for (bird, mate) in [(couple.cock, couple.hen), (couple.hen, couple.cock)] {
     earlier = @kept.get(bird) else continue
     partner = if earlier.cock == bird { earlier.hen } else { earlier.cock }
@@ -74,8 +85,8 @@ fn Stock.keep(edit self, couple: Couple, records: Records, line: Size) {
     fail BadStock { line, reason: "{birds[bird].ring} is already kept with {birds[partner].ring}" }
   }
 
-  for bird in [couple.cock, couple.hen] {
-    @birds.push_unique(bird)
-    @kept[bird] = couple
-  }
+  @birds.push_unique(couple.cock)
+  @birds.push_unique(couple.hen)
+  @kept[couple.cock] = couple
+  @kept[couple.hen] = couple
 }
