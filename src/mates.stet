@@ -67,13 +67,6 @@ pub fn rank_mates(pedigree: Pedigree, stock: Stock, bird: Id, limit: Limit) -> L
   sex = pedigree.birds[bird].sex else fail BadChoice.unsexed(pedigree.birds[bird].ring)
   var kinships = Kinships(pedigree), matings = List<Mating>()
   for at, mate in stock.birds {
-    invariant kinships.pedigree == pedigree
-    invariant every mating in matings {
-      is_coefficient(pedigree, mating.cock, mating.hen, mating.coefficient)
-        and suit(pedigree, limit, mating.cock, mating.hen)
-        and any other in stock.birds { mating.is_of(bird, other) }
-    }
-
     invariant every other in stock.birds[..at] {
       if suit(pedigree, limit, bird, other) or suit(pedigree, limit, other, bird) {
         any mating in matings { mating.is_of(bird, other) }

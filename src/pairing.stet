@@ -64,13 +64,11 @@ pub fn best_pairs(cocks: [Offers], bird_count: Size) -> List<Id?> {
   var rows = List<Gains>()
   for at, offers in cocks {
     invariant rows.size == at
-    invariant every done in 0..at { scale.gives(done, cocks[done], rows[done]) }
 
     rows.push(scale.gains(at, offers))
   }
 
   hens = best_matching(rows, bird_count)
-  proof same_matchings(scale, cocks, rows, hens)
   prove every tosses: Int {
     every rival: List<Id?> {
       if are_chances(cocks, tosses) and is_matching(cocks, rival) {
@@ -104,14 +102,6 @@ fn Scale.of(cocks: [Offers]) -> Scale {
     invariant every place in places { place.value() >= 1 }
     invariant every done in at..cocks.size {
       places[done].value() == places[done + 1].value() * (cocks[done].size + 1)
-    }
-
-    invariant every done in at..cocks.size {
-      every _, chance in cocks[done] { chance.halvings <= halvings }
-    }
-
-    invariant every tosses: Int {
-      if are_chances(cocks, tosses) { halvings <= tosses }
     }
 
     halvings = max(halvings, most_halvings(offers))

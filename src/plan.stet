@@ -68,9 +68,6 @@ pub fn Plan.of(pedigree: Pedigree, stock: Stock, limit: Limit) -> Plan {
   var kinships = Kinships(pedigree), offers = List<Offers>()
   for at, bird in stock.birds {
     invariant kinships.pedigree == pedigree and offers.size == at
-    invariant every done in 0..at {
-      are_offers_to(pedigree, stock, limit, stock.birds[done], offers[done])
-    }
 
     offers.push(offers_to(bird, edit kinships, stock, limit))
   }
@@ -82,6 +79,8 @@ pub fn Plan.of(pedigree: Pedigree, stock: Stock, limit: Limit) -> Plan {
     if is_allowed(pedigree, stock, limit, rival) { not is_better(pedigree, rival, matings) }
   } by {
     rival_is_a_matching(pedigree, stock, limit, offers, rival)
+
+    // So it's one of the choices that `best_pairs` has ruled out.
     prove not beats(offers, hens_in(stock.birds, rival), hens, tosses_for(pedigree))
   }
 

@@ -37,13 +37,6 @@ spec fn paid(prices: [Integer], choices: [Size?], count: Int, width: Int) -> Int
   paid(prices, choices, count, width - 1) + last
 }
 
-proof fn nobody_pays_nothing(prices: [Integer], choices: [Size?], width: Int) {
-  claim paid(prices, choices, 0, width) == 0
-  decreases width
-
-  if width > 0 { nobody_pays_nothing(prices, choices, width - 1) }
-}
-
 proof fn another_row_pays(prices: [Integer], choices: [Size?], row: Int, width: Int) {
   require has_none_twice(choices), 0 <= row < choices.size, 0 <= width <= prices.size
   claim paid(prices, choices, row + 1, width)
@@ -54,6 +47,7 @@ proof fn another_row_pays(prices: [Integer], choices: [Size?], row: Int, width: 
   if width > 0 { another_row_pays(prices, choices, row, width - 1) }
 }
 
+// The rows already pay for every column that isn't free.
 proof fn rival_pays_no_more(
   rows: [Gains],
   prices: [Integer],
@@ -81,10 +75,7 @@ proof fn rival_profits_no_more(
     <= total_gain(rows, choices, count) - paid(prices, choices, count, prices.size)
   decreases count
 
-  if count == 0 {
-    nobody_pays_nothing(prices, choices, prices.size)
-    nobody_pays_nothing(prices, rival, prices.size)
-  } else {
+  if count > 0 {
     rival_profits_no_more(rows, prices, choices, rival, count - 1)
     another_row_pays(prices, choices, count - 1, prices.size)
     another_row_pays(prices, rival, count - 1, prices.size)
@@ -96,5 +87,7 @@ proof fn settled_is_best(rows: [Gains], prices: [Integer], choices: [Size?], riv
   claim total_gain(rows, rival, rows.size) <= total_gain(rows, choices, rows.size)
 
   rival_profits_no_more(rows, prices, choices, rival, rows.size)
+
+  // What's left of its gain is what it pays.
   rival_pays_no_more(rows, prices, choices, rival, prices.size)
 }

@@ -87,8 +87,9 @@ proof fn more_gain_is_better(
   require total_gain(rows, rival, rows.size) <= total_gain(rows, hens, rows.size)
   claim not beats(cocks, rival, hens, tosses)
 
-  gain_is_near_worth(scale, cocks, rows, hens, cocks.size)
+  // Both gains are within one unit of their worth, so ties can't make up for less worth.
   gain_is_near_worth(scale, cocks, rows, rival, cocks.size)
+  gain_is_near_worth(scale, cocks, rows, hens, cocks.size)
   prove scale.worth(cocks, rival, cocks.size) <= scale.worth(cocks, hens, cocks.size)
   total_in_few_tosses(scale, cocks, hens, cocks.size, tosses)
   total_in_few_tosses(scale, cocks, rival, cocks.size, tosses)

@@ -155,6 +155,5 @@ proof fn kept_pair_stays(
       and hens[at] is none {
     prove is_matching(offers, hens.with_item_at(at, couple.hen))
     one_more_pair(offers, hens, at, couple.hen, offers.size, tosses_for(pedigree))
-    prove beats(offers, hens.with_item_at(at, couple.hen), hens, tosses_for(pedigree))
   }
 }
