@@ -12,6 +12,8 @@ pub data Mating { cock: Id, hen: Id, coefficient: Fraction }
 
 pub fn Mating.has(self, bird: Id) -> Bool { @cock == bird or @hen == bird }
 
+pub spec fn Mating.leaves_out(self, bird: Id) -> Bool { @cock != bird and @hen != bird }
+
 pub spec fn Mating.is_of(self, one: Id, other: Id) -> Bool {
   (@cock == one and @hen == other) or (@cock == other and @hen == one)
 }

@@ -55,14 +55,15 @@ pub fn Plan.of(pedigree: Pedigree, stock: Stock, limit: Limit) -> Plan {
   // No bird is in two pairs, or is paired with itself.
   claim every at, mating in result.matings {
     mating.cock != mating.hen and every earlier in 0..at {
-      not result.matings[earlier].has(mating.cock) and not result.matings[earlier].has(mating.hen)
+      result.matings[earlier].leaves_out(mating.cock)
+        and result.matings[earlier].leaves_out(mating.hen)
     }
   }
 
   // No bird is forgotten.
   claim every bird: Id {
     result.spare.has(bird)
-      == (stock.birds.has(bird) and every mating in result.matings { not mating.has(bird) })
+      == (stock.birds.has(bird) and every mating in result.matings { mating.leaves_out(bird) })
   }
 
   var kinships = Kinships(pedigree), offers = List<Offers>()
