@@ -3,7 +3,8 @@
 Draws the ancestors of a pigeon, or of a proposed pair, as an SVG fan with a ring for each
 generation. Going clockwise, each father comes before his mate. A repeated ancestor is expanded only
 at its closest appearance, and curves join its other wedges to that one. Below the fan are the
-inbreeding coefficient, as an exact fraction, and what each ancestor contributes to it.
+inbreeding coefficient, as an exact fraction, and what each ancestor contributes to it. Given
+your breeding birds, it also plans the season's pairs, or ranks one bird's mates.
 
 ## Running it
     stet build
@@ -13,8 +14,8 @@ inbreeding coefficient, as an exact fraction, and what each ancestor contributes
 The fan has up to six generations unless you set `-g`. The coefficient always counts the whole
 pedigree. Open the file in a browser, where each wedge and each contribution has a tooltip.
 
-It exits with 1 if it refuses the records or the birds, and with 2 for a wrong command line or a
-file that it can't read or write.
+It exits with 1 if it refuses the records, the stock list or the birds, and with 2 for a wrong
+command line or a file that it can't read or write.
 
 ## The records
 They're a CSV file in UTF-8, with a row for each bird, in any order. It needs the columns `ring`,
@@ -34,6 +35,31 @@ it's in the row of a bird that you name or of any of its ancestors.
 
 The records can't show whether a ring is made up. So `stray 1`, `GB19N99999`, or `unk cock` with a
 row of its own, counts as one bird wherever it's written. Dashes or dots mean unknown, never ditto.
+
+## Planning the pairs
+    tmp/main examples/loft.csv --stock examples/stock.csv --max 6.25    # plan the pairs
+    tmp/main examples/loft.csv GB21N35801 --stock examples/stock.csv    # rank one bird's mates
+
+The stock list is a CSV file of your breeding birds, read as the records are. It needs the column
+`ring`, and may have `mate`. A mate that isn't blank makes a kept pair, which stays whatever its
+coefficient.
+
+The plan pairs the other cocks and hens. It makes as many pairs as it can with none above `--max`,
+and then the lowest total of their coefficients. A tie gives the earliest hen in your list to the
+first cock, and so on. A bird whose sex the records don't settle is spare, unless it's kept.
+
+    GB21N35801 (North Star) x DV16-0482-311 (Lotte): 1.76%, 35 of 62 known, exactly 9/512
+    GB17N91544 (Red Admiral) x GB18N02219 (Snowdrop): 6.05%, 44 of 62 known, exactly 31/512
+    kept GB16N80102 (Lerwick) x GB19N13370 (Skylark): 6.05%, 44 of 62 known, exactly 31/512
+    spare hen: GB22N46123 (Morning Glory)
+    spare unsexed: GB24N60017 (Young Hope)
+    average: 4.62%
+
+Missing records make a pair look unrelated, so "known" says how many of the 62 places in the chick's
+five generations hold a known bird. Every stock bird counts as named for the warnings.
+
+With a ring, it lists each stock bird of the other sex that isn't above `--max`, kept or not, with
+the lowest coefficient first. `-o` saves either text, and `-g` changes nothing in it.
 
 ## How sure it is
 The proofs run from the cells of each row to the numbers and wedges that the picture is drawn from.
@@ -76,8 +102,23 @@ They're about a run that finishes, and don't rule out a crash.
 - A repeat keeps no room for its ancestors: its share is no more than that of a bird in its ring
   whose parents are unknown.
 
-**Proved of files:** the only one that it changes is `-o`'s, and only after a check has said that it
-isn't the records' file.
+**Proved of a plan or a ranking,** from the stock list and the limit as they were read:
+- Each pair's coefficient is exactly the chance above, so it's the same as its fan's.
+- The spare birds are just the stock birds that are in no pair.
+- A ranking has the stock birds of the other sex that aren't above the limit, compared exactly, and
+  no others.
+
+**Checked on every plan.** The search's answer is put to a check, and one that failed would crash
+the program before any plan was printed. That it never fails is only tested. It's proved of any plan
+that passes that:
+- It has every kept pair. Each other pair is a cock and a hen from stock, neither of them kept, that
+  aren't above the limit.
+- No bird is in two pairs.
+- No plan that respects your kept pairs and your limit has more pairs, or as many with a lower
+  total.
+
+**Proved of files:** the only one that it changes is `-o`'s, and only after checks have said that it
+isn't the records' file or the stock list.
 
 **Only tested:**
 - Splitting the file into rows and cells and passing each on, noticing bare quotes that run cells
@@ -93,10 +134,15 @@ isn't the records' file.
   out by hand, and a script reads them back from the built program's fans.
 - That a wedge has the number of its bird's row, that a curve with room is thicker the more its bird
   contributes, and that the bars are in proportion. Tests read these back from generated pedigrees.
-- That the whole picture is what's printed or saved, and that a failed save leaves the old one.
+- Reading the stock list and `--max`, handing them on, and the line that a refusal gives.
+- How ties are broken, the order of the lines, "known", the average, and writing the text. A script
+  compares the whole output with a model that tries every plan, for 400 small lofts.
+- That the whole picture or text is what's printed or saved, and that a failed save leaves the old
+  one.
 
 The two definitions by coin tosses are tested too: the coefficient against passing genes down in
 every possible way, and the contributions against Wright's path formula.
 
 There's no limit on the records' size. A closed loft of 8,000 birds over 40 years takes under a
-second, and one of 30,000 over 60 years about 15 seconds and 1.5 GB.
+second, and one of 30,000 over 60 years about 15 seconds and 1.5 GB. Among 8,000 birds, a plan for
+fifty cocks and fifty hens takes about a second, and one for 500 of each 10 to 15 seconds.
