@@ -273,8 +273,21 @@ fn link_parents(rows: [Row]) -> Register {
     mother = register.parent(row.mother, :hen, row.line)
     prove gives_sex(rows, RingKey.read(row.mother), :hen)
     prove every entry in register.entries { has_sex_from(rows, entry.bird) }
+
+    // The earlier rows are still linked, and so is this row's father. The search is slow without
+    // it.
+    prove every at in 0..position { is_linked(register.entries, register.entries[at], rows[at]) }
+    prove is_link(register.entries, row.father, father, :cock)
+    spec linked = register.entries
     register.entries[position].father = father
     register.entries[position].mother = mother
+
+    // Giving a bird its parents changes no ring and no sex.
+    prove every at, entry in register.entries {
+      entry.key == linked[at].key and entry.bird == linked[at].bird
+    }
+
+    prove is_linked(register.entries, register.entries[position], row)
   }
 
   register
