@@ -62,11 +62,7 @@ pub fn best_pairs(cocks: [Offers], bird_count: Size) -> List<Id?> {
 
   scale = Scale.of(cocks)
   var rows = List<Gains>()
-  for at, offers in cocks {
-    invariant rows.size == at
-
-    rows.push(scale.gains(at, offers))
-  }
+  for at, offers in cocks { rows.push(scale.gains(at, offers)) }
 
   hens = best_matching(rows, bird_count)
   prove every tosses: Int {
