@@ -1,12 +1,11 @@
 # Notes
 
 ## Open questions about the spec
-- **Does a kept pair settle a bird's sex when mates are ranked?** We go by the records alone, since
-  the cock of two unsexed birds is only a guess. So an unsexed bird is refused as RING and is never
-  listed as a mate, even if it's kept. The alternative is to give it its part in the kept pair.
-- **Is a `mate` of `-`, `?` or `none` blank?** We refuse it as a bird that isn't on record, as we do
-  in a proposed pair, since it may stand for a mate that's to be kept. The alternative is to read it
-  as an unknown parent is read, and pair the bird afresh.
+- **Can a bird be called by a name that reads as unknown or doubted,** such as `Unknown Soldier`,
+  `N.A.` or `Why Not?`? We say no, as no ring could be written so, and a bird named `Unknown` would
+  become the parent of every chick with an unknown one, against rule 2. So as a parent such a name
+  still counts as unknown, with a warning only if it's doubted, and anywhere else it's refused. The
+  alternative is a shorter list of words that can never be names.
 
 ## Rules that must always hold
 1. The coefficient is the exact chance that both copies of a gene descend from the same ancestral
@@ -23,6 +22,8 @@
 10. No bird is in two pairs, and no plan that respects my kept pairs and my limit has more pairs, or
     as many with a lower total.
 11. Each pair's coefficient, in a plan or a ranking, is exactly its fan's.
+12. Calling a bird by its name gives the same answer as calling it by its ring.
+13. A name that several birds share is never taken for one of them.
 
 ## Other rules
 - An ancestor's contribution is Wright's: the part of the coefficient in which the father's and the
@@ -32,6 +33,11 @@
 - Case, spaces and punctuation don't matter in a ring, except that a break between two digits does.
   So does a gap, which is `…`, `---` or any other symbol twice in a row. Invisible characters are
   ignored. "NL19-1234567" and "NL191234567" are two rings, and so are "0482" and "482".
+- Names are compared in the same way, so `Lady 1-2` isn't `Lady 12`, and accents count. A name that
+  reads as unknown, doubted or ditto stands for no bird.
+- A name that's also a ring with a row means that ring, even if several birds share the name.
+- A refusal of a bird that was called by its name gives its ring. A shared name's refusal gives the
+  rings in the records' order. In any row of the records, it refuses the whole file.
 - One `*` is no mask, so "GB19N123*" is the bird GB19N123 if that has a row.
 - A parent with no letter, digit or question mark is unknown if it holds nothing but spaces, dashes
   (or minus signs), `.`, `…`, `*`, `_` and `#`. Any other may be ditto, and refuses the whole file.
@@ -42,11 +48,11 @@
   apostrophe, `〃`, `,` or `^`), as `"?` does. Each such cell gets one warning, if it's in the row of
   a named bird or of any of its ancestors, drawn or not. These come after the warnings about missing
   rows, in the file's order, with the father first. Every stock bird counts as named.
-- A parent with no row is refused unless its ring looks whole, as it may stand for unknown. It
-  doesn't if it has no digit from 1 to 9, a number that's three or more zeros, or only letters and a
-  year ("GB 19", "stray 2019", and so "Blue 46" too). Nor does it if it has a gap, `xx` or a symbol
-  such as `*` that isn't ordinary punctuation, or ends in a dash, `.`, `_`, `#`, `/` or a digit
-  and `x`.
+- A parent that's neither the ring nor the name in any row is refused unless it looks like a whole
+  ring, as it may stand for unknown. It doesn't if it has no digit from 1 to 9, a number that's
+  three or more zeros, or only letters and a year ("GB 19", "stray 2019", and so "Blue 46" too). Nor
+  does it if it has a gap, `xx` or a symbol such as `*` that isn't ordinary punctuation, or ends in
+  a dash, `.`, `_`, `#`, `/` or a digit and `x`.
 - The whole file is refused, with a line number, for a ring that has two rows, a bird that's its own
   ancestor or of both sexes, a sex that can't be read, or a row with more cells than headings.
 - Cells may be separated by commas, semicolons, tabs or bars, and a row may leave off its last ones.
@@ -66,8 +72,11 @@
   mate needs no row, but may have one, blank or naming its partner. If neither bird of a kept pair
   has a known sex, the cock is the `ring` of the first row that pairs them.
 - A stock list is refused, at the first line with any trouble, if it's malformed, has a row with no
-  ring, names a bird that isn't on record, gives a bird two rows or two mates, or keeps an
-  impossible pair. Bad records are reported before that, and a bad RING after it.
+  ring, names a bird that isn't on record, uses a shared name, gives a bird two rows or two mates,
+  or keeps an impossible pair. Bad records are reported before that, and a bad RING after it.
+- A `mate` that isn't blank has to be a bird on record, so `-`, `?` and `none` are refused.
+- Only the records settle a bird's sex for a ranking. An unsexed bird is refused as RING and is
+  never listed as a mate, even if it's kept.
 - Of equally good plans, the one chosen has the earliest hen in stock order for the first cock, then
   for the second, and so on. Having no hen comes last.
 - A plan lists its pairs in their cocks' stock order, then its spare birds in stock order, and then
