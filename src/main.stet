@@ -10,6 +10,7 @@ import ./chart { Chart }
 import ./fan { Generation }
 import ./limit { Limit }
 import ./mates { rank_mates }
+import ./names { UnclearName }
 import ./page
 import ./pedigree { Id }
 import ./plan { Plan }
@@ -20,7 +21,7 @@ import ./stock { BadStock, Stock }
 import ./subject { BadChoice, Subject }
 
 // Draws a pigeon's ancestors as an SVG fan, with its inbreeding coefficient. With --stock, it
-// plans the season's pairs, or ranks the mates for RING.
+// plans the season's pairs, or ranks the mates for RING. A bird's name can stand for its ring.
 data Options {
   records: cli.File,  // a CSV file with the columns ring, father and mother
   ring: Text?,  // the bird to draw or to rank mates for, or one of a proposed pair
@@ -78,13 +79,15 @@ fn run(options: Options) {
     stock = Stock.read(io.reader(list.path()).read_all(), records)
     limit = Limit.read(options.max else "100") else panic("the command line has been checked")
     if options.ring is some(ring) {
-      rank(records, stock, ring, limit)
+      rank(records, stock, records.name_book.ring_for(ring), limit)
     } else {
       plan(records, stock, limit)
     }
   } else {
-    ring = options.ring else panic("the command line has been checked")
-    subject = Subject.choose(records, ring, options.mate)
+    written = options.ring else panic("the command line has been checked")
+    ring = records.name_book.ring_for(written)
+    mate = options.mate.map(other => records.name_book.ring_for(other))
+    subject = Subject.choose(records, ring, mate)
     chart = Chart(records.pedigree, subject, options.generations)
     warn_of_broken_lines(records, subject.birds())
     page.svg(chart)
@@ -156,6 +159,7 @@ fn main() -> u8 {
       BadRecords(bad) => report(1, "line {bad.line}: {bad.reason}")
       BadStock(bad) => report(1, "stock line {bad.line}: {bad.reason}")
       BadChoice(bad) => report(1, bad.message())
+      UnclearName(unclear) => report(1, unclear.reason)
       WouldOverwrite(file) => report(2, "--out names the file that has the {file.name}")
       io.Error(failure) => report(2, "{failure}")
     }

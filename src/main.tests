@@ -532,3 +532,49 @@ test "a plan is saved whole or not at all, and never over the stock list" with s
     check_all_or_nothing("loft.csv --stock stock.csv -o plan.txt")
   })
 }
+
+// Two birds are named Pied. The next row is on line 11.
+const parents_by_ring = """
+  ring,name,sex,father,mother
+  K1,Blue Boy,cock,A1,B2
+  H1,Snowdrop,hen,A1,B2
+  A1,Old Red,cock,,
+  B2,Mealy Queen,hen,,
+  D4,Pied,hen,,
+  E5,Pied,cock,,
+  H2,St. Malo,hen,A1,D4
+  K2,Lerwick,cock,E5,H2
+  H3,,hen,K2,H1
+  """
+
+const pied_is_shared = "several birds are named Pied. Write one of their rings: D4, E5"
+
+fn with_files(records: Str, stock: Str, scene: fn()) {
+  scenarios.run(main, autostart: false, files: [("loft.csv", records), ("stock.csv", stock)], scene)
+}
+
+test "birds that are called by name have the fan or the ranking of their rings" with scenarios {
+  with_files(parents_by_ring, "ring\nH1\nH2\n", () => {
+    expect run_command(`loft.csv snowdrop "Blue Boy" -o fan.svg`) == CommandResult {}
+    expect read_file("fan.svg") == run_command("loft.csv K1 H1").stdout
+    expect run_command(`loft.csv "st malo"`) == run_command("loft.csv H2")
+    expect run_command("loft.csv blueboy --stock stock.csv")
+      == run_command("loft.csv K1 --stock stock.csv")
+  })
+}
+
+test "part of a name is refused, and so is a pair that can't breed" with scenarios {
+  with_files(parents_by_ring, "", () => {
+    expect run_command("loft.csv Malo") == refused(1, `no bird on record has the ring "Malo"`)
+    expect run_command("loft.csv Lerwick K2") == refused(1, "a bird can't be paired with itself")
+    expect run_command("loft.csv Lerwick OldRed") == refused(1, "both birds are cocks")
+  })
+}
+
+test "a shared name is refused, even if only one of its birds would suit" with scenarios {
+  arguments = each("Pied", `"Blue Boy" Pied`, "Pied H1", "Pied --stock stock.csv")
+  with_files(parents_by_ring, "ring\nH1\n", () => {
+    expect run_command("loft.csv {arguments} {each("", "-o out")}") == refused(1, pied_is_shared)
+    expect read_file("out") is none
+  })
+}

@@ -3,6 +3,7 @@ part proofs/records
 
 import csv
 import graph
+import ./names { NameBook }
 import ./pedigree { Bird, Id, Parents, Pedigree, Sex }
 import ./ring { RingKey, is_doubted, looks_whole, may_be_ditto }
 import ./rows { BadRecords, Row, read_rows }
@@ -13,6 +14,7 @@ pub data Doubt { line: Size, chick: Text, written: Text }
 pub type Records {
   pub readonly pedigree: Pedigree,
   ids: Map<RingKey, Id>,
+  pub readonly name_book: NameBook,
   pub readonly doubts: List<Doubt>,
 }
   // A ring leads to just one bird, and no bird has a ring that stands for unknown.
@@ -122,8 +124,9 @@ fn Records.of(rows: [Row]) -> Records {
   // A ring that has two rows is refused, even if they agree.
   claim if succeeds { rows.all_distinct(row => RingKey.read(row.ring)) }
 
+  name_book = NameBook.of(rows)
   register = link_parents(rows)
-  records = Records.in_order(register, oldest_first(register.entries), find_doubts(rows))
+  records = Records.in_order(register, oldest_first(register.entries), name_book, find_doubts(rows))
   prove every entry in register.entries {
     is_placed(register.entries, entry, records.pedigree.birds, records.ids)
   }
@@ -152,7 +155,12 @@ fn find_doubts(rows: [Row]) -> List<Doubt> {
 }
 
 // Gives each entry its id, which is its place in `order`.
-fn Records.in_order(register: Register, order: [Size], take doubts: List<Doubt>) -> Records {
+fn Records.in_order(
+  register: Register,
+  order: [Size],
+  take name_book: NameBook,
+  take doubts: List<Doubt>,
+) -> Records {
   proved require order.all_distinct(position => position)
   claim every position in order {
     position < register.entries.size
@@ -182,7 +190,7 @@ fn Records.in_order(register: Register, order: [Size], take doubts: List<Doubt>)
     ids[entry.key] = pedigree.add(Bird { ..entry.bird, parents })
   }
 
-  Records { pedigree, ids, doubts }
+  Records { pedigree, ids, name_book, doubts }
 }
 
 pub fn Records.find(self, ring: Str) -> Id? {
