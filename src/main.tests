@@ -578,3 +578,53 @@ test "a shared name is refused, even if only one of its birds would suit" with s
     expect read_file("out") is none
   })
 }
+
+const parents_by_name = """
+  ring,name,sex,father,mother
+  K1,Blue Boy,cock,Old Red,mealy queen
+  H1,Snowdrop,hen,A1,B2
+  A1,Old Red,cock,,
+  B2,Mealy Queen,hen,,
+  D4,Pied,hen,,
+  E5,Pied,cock,,
+  H2,St. Malo,hen,OLD-RED,D4
+  K2,Lerwick,cock,E5,st malo
+  H3,,hen,Lerwick,Snowdrop
+  """
+
+test "parents that are given by name make the same fans and warnings" with scenarios {
+  arguments = each("K1 H3", "Lerwick", "K3")
+  with_files("{parents_by_ring}\nK3,,cock,Old Red?,H3\n", "", () => {
+    write_file("names.csv", "{parents_by_name}\nK3,,cock,Old Red?,H3\n")
+    result = run_command("names.csv {arguments}")
+    expect result.exit_code == 0 and result == run_command("loft.csv {arguments}")
+    expect result.stderr == if arguments == "K3" { in_doubt(11, "Old Red?") } else { "" }
+  })
+}
+
+test "a ring that has a row comes before a name, and a name before any other ring" with scenarios {
+  records = """
+    ring,name,sex,father,mother
+    A1,De 019,cock,,
+    B2,,hen,,
+    D4,B2,hen,,
+    K1,,cock,A1,B2
+    H1,,hen,de 019,D4
+    """
+  with_files(records, "ring\nB2\nH1\nD4\n", () => {
+    expect run_command("loft.csv K1 --stock stock.csv") == printed("""
+      K1 x D4 (B2): 0%, 4 of 62 known, exactly 0
+      K1 x H1: 12.5%, 6 of 62 known, exactly 1/8
+      K1 x B2: 25%, 4 of 62 known, exactly 1/4
+      """)
+  })
+}
+
+test "a shared name is refused even in the row of a bird that isn't drawn" with scenarios {
+  with_files("{parents_by_name}\nK3,,cock,pied,H1\n", "", () => {
+    expect run_command("loft.csv K1")
+      == refused(1, "line 11: several birds are named pied. Write one of their rings: D4, E5")
+    write_file("loft.csv", parents_by_name)
+    expect run_command(`loft.csv "Blue Boy" Pied`) == refused(1, pied_is_shared)
+  })
+}

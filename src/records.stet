@@ -125,7 +125,7 @@ fn Records.of(rows: [Row]) -> Records {
   claim if succeeds { rows.all_distinct(row => RingKey.read(row.ring)) }
 
   name_book = NameBook.of(rows)
-  register = link_parents(rows)
+  register = link_parents(rows, name_book)
   records = Records.in_order(register, oldest_first(register.entries), name_book, find_doubts(rows))
   prove every entry in register.entries {
     is_placed(register.entries, entry, records.pedigree.birds, records.ids)
@@ -235,7 +235,7 @@ fn Register.add(edit self, take entry: Entry) -> Size {
 }
 
 // Returns an entry for each row, and then one for each parent that has no row.
-fn link_parents(rows: [Row]) -> Register {
+fn link_parents(rows: [Row], name_book: NameBook) -> Register {
   claim if succeeds {
     result.entries.size >= rows.size and every at, entry in result.entries {
       if at < rows.size {
@@ -275,10 +275,10 @@ fn link_parents(rows: [Row]) -> Register {
     invariant every at in rows.size..register.entries.size { is_rowless(register.entries[at]) }
     invariant every at in 0..position { not rows[at].has_ditto_parent() }
 
-    father = register.parent(row.father, :cock, row.line)
+    father = register.parent(parent_ring(row.father, name_book, row.line), :cock, row.line)
     prove gives_sex(rows, RingKey.read(row.father), :cock)
     prove every entry in register.entries { has_sex_from(rows, entry.bird) }
-    mother = register.parent(row.mother, :hen, row.line)
+    mother = register.parent(parent_ring(row.mother, name_book, row.line), :hen, row.line)
     prove gives_sex(rows, RingKey.read(row.mother), :hen)
     prove every entry in register.entries { has_sex_from(rows, entry.bird) }
 
@@ -329,11 +329,22 @@ fn sex_in(cell: Str) -> Sex? {
   }
 }
 
-// Finds or adds the parent that a cell names, and notes its sex. Returns none if it's unknown.
-fn Register.parent(edit self, written: Str, sex: Sex, line: Size) -> Size? {
-  claim if succeeds {
-    is_link(@entries, written, result, sex) and not may_be_ditto(written)
+// Returns a parent's cell, with the bird's ring in place of a name.
+fn parent_ring(written: Str, name_book: NameBook, line: Size) -> Text {
+  claim if succeeds { not may_be_ditto(written) }
+
+  // Taking this for unknown would make strangers of nestmates.
+  if may_be_ditto(written) {
+    reason = "{written} isn't a ring number. Write the parent's ring in full, or leave it blank"
+    fail BadRecords { line, reason }
   }
+
+  name_book.ring_on_line(written, line)
+}
+
+// Finds or adds the parent with this ring, and notes its sex. Returns none if it's unknown.
+fn Register.parent(edit self, written: Str, sex: Sex, line: Size) -> Size? {
+  claim if succeeds { is_link(@entries, written, result, sex) }
 
   // It changes only that parent's sex, and adds no other bird.
   claim if succeeds {
@@ -344,12 +355,6 @@ fn Register.parent(edit self, written: Str, sex: Sex, line: Size) -> Size? {
         result == at and is_rowless(entry)
       }
     }
-  }
-
-  // Taking this for unknown would make strangers of nestmates.
-  if may_be_ditto(written) {
-    reason = "{written} isn't a ring number. Write the parent's ring in full, or leave it blank"
-    fail BadRecords { line, reason }
   }
 
   key = try RingKey.read(written)

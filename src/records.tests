@@ -230,3 +230,43 @@ test "no symbol can be a bird's own ring" (seed: u64) {
   expect refusal("{heading}{jumbled_cell(symbols, edit rng)},A1,B2")
     == "2: a bird's own ring can't be blank or unknown"
 }
+
+const heading_with_name = "ring,name,father,mother\n"
+
+test "a parent may be given by name, whether its row is earlier or later" {
+  text = "{heading_with_name}A1,Old Red\nC3,,OLD-RED,mealy queen\nB2,Mealy Queen"
+  expect parents_of(text, "C3") == "A1 x B2"
+}
+
+test "a parent is a ring that has a row, or else a name, or else a ring that has none" {
+  text = "{heading_with_name}A1,De 019\nD4,B2\nB2\nK1,,de 019,B2\nK2,,De 018,D4"
+  expect parents_of(text, "K1") == "A1 x B2" and parents_of(text, "K2") == "De 018 x D4"
+  expect Records.read(text).pedigree.birds.size == 6
+}
+
+test "a row's own ring is never taken for a name" {
+  text = "{heading_with_name}A1,Old Red\nOld Red,,A1\nC3,,Old Red"
+  expect parents_of(text, "Old Red") == "A1 x ?" and parents_of(text, "C3") == "Old Red x ?"
+}
+
+test "a bird named Unknown isn't the parent of every chick that has an unknown one" {
+  name = each("", "Unknown", "unknown cock", "None", "N/A", "0", "-", "?", "Old Red?")
+  expect parents_of("{heading_with_name}A1,{name}\nC3,,{name},{name}", "C3") == "? x ?"
+}
+
+test "a parent's name is refused wherever its ring would be" {
+  rows =
+    each("A1,Old Red,@", "A1,Old Red,C3\nC3,,@", "A1,Old Red\nC3,,@,@", "A1,Old Red\nA1,Old Red,@")
+  by_ring = refusal(heading_with_name + rows.replace("@", "A1"))
+  expect by_ring != "accepted"
+  expect refusal(heading_with_name + rows.replace("@", "Old Red")) == by_ring
+}
+
+test "a shared name is refused as a parent, even if it looks like a whole ring" {
+  name = each("Pied", "De 019")
+  start = "{heading_with_name}E5,{name}\nK2,,E5,D4\n"
+  expect refusal("{start}D4,{name}") == "accepted"
+  expect refusal("{start}K3,,{each("{name},", ",{name}")}\nK4,,^\nD4,{name}")
+    == "4: several birds are named {name}. Write one of their rings: E5, D4"
+  expect refusal("{start}K4,,^\nK3,,{name}\nD4,{name}").starts_with("4: ^ isn't a ring number")
+}
