@@ -628,3 +628,50 @@ test "a shared name is refused even in the row of a bird that isn't drawn" with 
     expect run_command(`loft.csv "Blue Boy" Pied`) == refused(1, pied_is_shared)
   })
 }
+
+test "a stock list may give its birds by name" with scenarios {
+  with_files(parents_by_name, "ring\nSnowdrop\nH3\nst malo\nD4\nLerwick\n", () => {
+    expect run_command("loft.csv blueboy --stock stock.csv") == printed("""
+      K1 (Blue Boy) x D4 (Pied): 0%, 4 of 62 known, exactly 0
+      K1 (Blue Boy) x H2 (St. Malo): 12.5%, 6 of 62 known, exactly 1/8
+      K1 (Blue Boy) x H3: 15.63%, 12 of 62 known, exactly 5/32
+      K1 (Blue Boy) x H1 (Snowdrop): 25%, 6 of 62 known, exactly 1/4
+      """)
+  })
+}
+
+test "a pair is kept once, whether its birds are given by ring or by name" with scenarios {
+  with_files(
+    parents_by_name,
+    "ring,mate\nH1,Lerwick\nBlue Boy,\nH3,\nK2,Snowdrop\nSt. Malo,\n",
+    () => {
+      expect run_command("loft.csv --stock stock.csv") == printed("""
+        kept K2 (Lerwick) x H1 (Snowdrop): 6.25%, 8 of 62 known, exactly 1/16
+        K1 (Blue Boy) x H2 (St. Malo): 12.5%, 6 of 62 known, exactly 1/8
+        spare hen: H3
+        average: 9.38%
+        """)
+    },
+  )
+}
+
+test "a name doesn't give a bird a second row or a second mate" with scenarios {
+  with_files(parents_by_name, "ring\nK1\nH2\nBlue Boy\n", () => {
+    command = "loft.csv --stock stock.csv"
+    expect run_command(command) == refused(1, "stock line 4: K1 is already on line 2")
+    write_file("stock.csv", "ring,mate\nK1,H1\nLerwick,Snowdrop\n")
+    expect run_command(command) == refused(1, "stock line 3: H1 is already kept with K1")
+  })
+}
+
+test "a shared name in the stock list is refused with its line" with scenarios {
+  with_files(
+    parents_by_name,
+    "ring,mate\nH3,\n{each("Pied,", "K1,Pied", "Pied,H1")}\nZ9,\n",
+    () => {
+      expect run_command("loft.csv --stock stock.csv {each("", "Pied", "-o plan.txt")}")
+        == refused(1, "stock line 3: {pied_is_shared}")
+      expect read_file("plan.txt") is none
+    },
+  )
+}

@@ -1,6 +1,6 @@
 // The birds' names, and which ring each one stands for.
 import ./ring { RingKey }
-import ./rows { BadRecords, Row }
+import ./rows { Row }
 
 pub data UnclearName { reason: Text }
 
@@ -29,9 +29,4 @@ pub fn NameBook.ring_for(self, written: Str) -> Text {
   }
 
   ring
-}
-
-// Does the same for a cell in a file, where a refusal needs its line.
-pub fn NameBook.ring_on_line(self, written: Str, line: Size) -> Text {
-  @ring_for(written) catch unclear { fail BadRecords { line, reason: unclear.reason } }
 }

@@ -339,7 +339,7 @@ fn parent_ring(written: Str, name_book: NameBook, line: Size) -> Text {
     fail BadRecords { line, reason }
   }
 
-  name_book.ring_on_line(written, line)
+  name_book.ring_for(written) catch unclear { fail BadRecords { line, reason: unclear.reason } }
 }
 
 // Finds or adds the parent with this ring, and notes its sex. Returns none if it's unknown.

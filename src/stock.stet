@@ -54,22 +54,28 @@ fn Stock.of(text: Str, records: Records) -> Stock {
 fn Stock.add_row(edit self, row: Row, records: Records) {
   line = row.line
   if is_blank(row.ring) { fail BadStock { line, reason: "the ring can't be blank" } }
-  bird = records.find(row.ring)
-    else fail BadStock { line, reason: BadChoice.not_found(row.ring).message() }
+  ring = ring_in(row.ring, records, line)
+  bird = records.find(ring) else fail BadStock { line, reason: BadChoice.not_found(ring).message() }
   if @row_lines.get(bird) is some(earlier) {
-    fail BadStock { line, reason: "{row.ring} is already on line {earlier}" }
+    fail BadStock { line, reason: "{ring} is already on line {earlier}" }
   }
 
   @row_lines[bird] = line
   @birds.push_unique(bird)
   if is_blank(row.mate) { return }
 
-  chosen = Subject.choose(records, row.ring, row.mate) catch bad {
+  mate = ring_in(row.mate, records, line)
+  chosen = Subject.choose(records, ring, mate) catch bad {
     fail BadStock { line, reason: bad.message() }
   }
 
   :pairing(cock, hen) = chosen else panic("two rings make a pair")
   @keep(Couple { cock, hen }, records, line)
+}
+
+// Returns a cell, with the bird's ring in place of a name.
+fn ring_in(cell: Str, records: Records, line: Size) -> Text {
+  records.name_book.ring_for(cell) catch unclear { fail BadStock { line, reason: unclear.reason } }
 }
 
 fn Stock.keep(edit self, couple: Couple, records: Records, line: Size) {
