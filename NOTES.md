@@ -57,7 +57,8 @@
   ancestor or of both sexes, a sex that can't be read, or a row with more cells than headings.
 - Cells may be separated by commas, semicolons, tabs or bars, and a row may leave off its last ones.
 - Two bare `"` marks, in any columns, refuse the file if they'd join rows or move a ring out of its
-  column, since CSV reads all that's between them as one cell.
+  column, since CSV reads all that's between them as one cell. If they only move or swallow a name,
+  rings still work, but every name is refused, since the lost one may be the same.
 - The headings may also be `ring number` or `band`, `sire` and `dam`, in any case. A sex may also be
   `c`, `h`, `male`, `female`, `m` or `f`, and is otherwise taken from being a father or a mother.
 - Two cocks, two hens, or a bird and itself are refused as a pair. If neither bird's sex is known,

@@ -675,3 +675,18 @@ test "a shared name in the stock list is refused with its line" with scenarios {
     },
   )
 }
+
+test "a name that's lost to bare quotes doesn't leave its namesake as the only one" with scenarios {
+  columns = each(
+    "colour,name,year\nA1,,,red,Pied,2019\nE5,,,\",Pied,\"",
+    "colour,year,name\nA1,,,red,2019,Pied\nE5,,,\",\",Pied",
+  )
+  records = "ring,father,mother,{columns}\nK1,A1\n"
+  advice = `a " for ditto on line 3 of the records may hide a name. Write each cell there in full`
+  with_files(records, "", () => {
+    expect run_command("loft.csv Pied") == refused(1, "Pied can't be looked up, since {advice}")
+
+    // Rings need no names.
+    expect run_command("loft.csv K1 -o fan.svg") == CommandResult {}
+  })
+}

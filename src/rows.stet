@@ -40,6 +40,7 @@ pub data Row {
   name: Text,
   sex: Text,
   mate: Text,
+  has_misread_name: Bool = false,  // Bare quotes have run cells together, at or before its name.
 }
 
 pub fn Row.has_ditto_parent(self) -> Bool { may_be_ditto(@father) or may_be_ditto(@mother) }
@@ -81,7 +82,7 @@ fn each_row<E>(text: Str, sheet: Sheet, separator: csv.Separator, handle: fn(Row
       fail BadRecords { line: reader.line, reason: "there are more cells than headings" }
     }
 
-    row = Row.of(cells, columns, reader.line)
+    var row = Row.of(cells, columns, reader.line)
 
     // Cells that were run together matter if they span rows, or have moved a ring from its column.
     // A parent that still looks like ditto gets a refusal of its own.
@@ -93,6 +94,11 @@ fn each_row<E>(text: Str, sheet: Sheet, separator: csv.Separator, handle: fn(Row
         fail BadRecords { line: row.line, reason }
       }
     }
+
+    // A name that has moved only matters once a bird is called by name, so it's just noted.
+    row.has_misread_name = cells.size < header.size
+      and columns.get(:name) is some(own)
+      and reader.row.first_items(own + 1).any(cell => is_between_dittos(cell, separator))
 
     handle(row)
   }
