@@ -690,3 +690,60 @@ test "a name that's lost to bare quotes doesn't leave its namesake as the only o
     expect run_command("loft.csv K1 -o fan.svg") == CommandResult {}
   })
 }
+
+// Each name can be written in two ways. R1 has a row, N 555 has none, and the last is unknown.
+const spellings: List<List<Text>> = [
+  ["Lotte", "LOTTE"],
+  ["St.Malo", "stmalo"],
+  ["Old-Red", "oldred"],
+  ["Pied", "pied."],
+  ["Tulip", "tu-lip"],
+  ["N555", "n-555"],
+  ["R1", "r-1"],
+  ["Unknown", "unknown"],
+]
+
+// Returns a way to write this bird, which is its name wherever that's sure to mean it.
+fn called(id: Id, names: [Size], edit rng: random.Rng) -> Text {
+  is_own = names[id] < 6 and names.count(name => name == names[id]) == 1
+  if is_own { spellings[names[id]][rng.below(2)] } else { "R{id + 1}" }
+}
+
+test "names give the same output, warnings and refusals as rings, in any loft" (
+  hatches: List<Hatch>,
+  seed: u64,
+) with scenarios {
+  birds = bred(hatches, 6).birds
+  var rng = random.new(seed)
+  names = List.filled_by(birds.size, _ => Size(rng.below(spellings.size)))
+
+  // In the texts below, <id> marks each place where a bird's name could stand.
+  var rows = List<Text>()
+  for id, bird in birds {
+    var row = "R{id + 1},{spellings[names[id]][0]}"
+    for parent in [bird.parents.father, bird.parents.mother] {
+      gap = ["", "unknown", "Lotte?", "GB19N{100 + rng.below(99)}", "<{rng.below(birds.size)}>"]
+      row.add("," + (parent.map(at => "<{at}>") else gap[rng.below(gap.size)]))
+    }
+
+    rows.push(row)
+  }
+
+  rng.shuffle(edit rows)
+  picks = List.filled_by(6, _ => "<{rng.below(birds.size)}>")
+  stock = "ring,mate\n{picks[0]}\n{picks[1]}\n{picks[2]},{["", picks[3]][rng.below(2)]}"
+  ways: List<Text> = [picks[4], "{picks[4]} {picks[5]}", "--stock s", "{picks[4]} --stock s"]
+  texts: List<Text> = ["ring,name,father,mother\n{rows.join("\n")}", stock, ways[rng.below(4)]]
+  var by_ring = copy texts, by_name = copy texts
+  for id in 0..birds.size {
+    for edit text in by_ring { text = text.replace("<{id}>", "R{id + 1}") }
+    for edit text in by_name { text = text.replace("<{id}>", called(id, names, edit rng)) }
+  }
+
+  scenarios.run(main, autostart: false, files: [("r", by_ring[0]), ("s", by_ring[1])], () => {
+    expected = run_command("r {by_ring[2]}")
+    write_file("r", by_name[0])
+    write_file("s", by_name[1])
+    expect run_command("r {by_name[2]}") == expected
+  })
+}

@@ -1,6 +1,7 @@
 #!/usr/bin/env python3
 # Runs the built program, $PROGRAM, with stock lists, and compares its plans and rankings with a
 # slow model that's written from the ticket's words.
+import collections
 import functools
 import math
 import os
@@ -11,9 +12,12 @@ from fractions import Fraction
 
 
 class Loft:
-    """A closed loft. Cocks have the even numbers, but the records only show it for most of them."""
+    """A closed loft. Cocks have the even numbers, but the records only show it for most of them.
 
-    def __init__(self, dice, years, birds_a_year):
+    `draw_name` gives a bird's name. `by_name` is how often a name is written, where one would do.
+    """
+
+    def __init__(self, dice, years, birds_a_year, draw_name, by_name):
         def parent(year, first_number):
             if year == 0 or dice.random() < 0.05:
                 return ""
@@ -33,11 +37,26 @@ class Loft:
         self.sex = dict(written)
         for father, mother in self.parents.values():
             self.sex.update({father: "cock", mother: "hen"})
+        self.names = {ring: draw_name(ring) for ring in self.parents}
+        self.namesakes = collections.Counter(self.names.values())
+        self.dice, self.by_name = dice, by_name
         with open("loft.csv", "w") as records:
-            records.write("ring,sex,father,mother\n")
-            for ring, parents in self.parents.items():
-                records.write(",".join([ring, written[ring], *parents]) + "\n")
+            records.write("ring,name,sex,father,mother\n")
+            for ring, parents in dice.sample(list(self.parents.items()), len(self.parents)):
+                cells = [ring, self.names[ring], written[ring], *map(self.call, parents)]
+                records.write(",".join(cells) + "\n")
         self.whole = 4**years
+
+    def call(self, ring):
+        """Writes a bird's ring, or perhaps its name, if that's no ring and no other bird's name."""
+        name = self.names.get(ring)
+        is_own = name and name not in self.parents and self.namesakes[name] == 1
+        if not is_own or self.dice.random() >= self.by_name:
+            return ring
+        return self.dice.choice([name, name.upper(), name.replace(" ", "-"), name.replace(".", "")])
+
+    def label(self, ring):
+        return f"{ring} ({self.names[ring]})" if self.names[ring] else ring
 
     @functools.cache
     def kinship(self, a, b):
@@ -60,13 +79,14 @@ class Loft:
             known += len(generation)
             generation = [parent for bird in generation for parent in self.parents[bird] if parent]
         exact = self.coefficient(pair)
-        return f"{' x '.join(pair)}: {percent(exact)}, {known} of 62 known, exactly {exact}"
+        birds = " x ".join(map(self.label, pair))
+        return f"{birds}: {percent(exact)}, {known} of 62 known, exactly {exact}"
 
     def plan_lines(self, stock, kept, pairs):
         pairs = sorted(kept + pairs, key=lambda pair: stock.index(pair[0]))
         lines = ["kept " * (pair in kept) + self.line(pair) for pair in pairs]
         spare = [bird for bird in stock if not any(bird in pair for pair in pairs)]
-        lines += [f"spare {self.sex[bird] or 'unsexed'}: {bird}" for bird in spare]
+        lines += [f"spare {self.sex[bird] or 'unsexed'}: {self.label(bird)}" for bird in spare]
         if pairs:
             lines.append(f"average: {percent(sum(map(self.coefficient, pairs)) / len(pairs))}")
         return lines
@@ -90,9 +110,9 @@ def run(*arguments):
     return subprocess.run(command, check=True, capture_output=True, text=True, timeout=60).stdout
 
 
-def run_with_stock(rows, *arguments):
+def run_with_stock(loft, rows, *arguments):
     with open("stock.csv", "w") as stock:
-        stock.write("ring,mate\n" + "".join(",".join(row) + "\n" for row in rows))
+        stock.write("ring,mate\n" + "".join(",".join(map(loft.call, row)) + "\n" for row in rows))
     return run("--stock", "stock.csv", *arguments).splitlines()
 
 
@@ -108,7 +128,12 @@ def every_plan(cocks, hens):
 
 
 def check_small_loft(dice):
-    loft = Loft(dice, dice.randint(3, 7), dice.choice([4, 6]))
+    def draw_name(ring):
+        # The last three are likely to be shared, another bird's ring, and like a ring with no row.
+        other = f"Y{dice.randrange(3)}N{dice.randint(1, 4)}"
+        return dice.choice(["", f"St. Malo {ring}", "Pied", other, f"De {dice.randint(101, 140)}"])
+
+    loft = Loft(dice, dice.randint(3, 7), dice.choice([4, 6]), draw_name, dice.choice([0, 0.5, 1]))
     birds = dice.sample(list(loft.parents), dice.randint(1, 11))
     rows, kept = [], []
     while birds:
@@ -133,23 +158,26 @@ def check_small_loft(dice):
     plans = every_plan(cocks, hens)
     allowed = (plan for plan in plans if all(loft.coefficient(pair) <= limit for pair in plan))
     best = min(allowed, key=lambda plan: (-len(plan), sum(map(loft.coefficient, plan))))
-    assert run_with_stock(rows, "--max", written) == loft.plan_lines(stock, kept, best), rows
+    assert run_with_stock(loft, rows, "--max", written) == loft.plan_lines(stock, kept, best), rows
     bird = dice.choice([bird for bird in loft.parents if loft.sex[bird]])
-    assert run_with_stock(rows, bird, "--max", written) == loft.ranking_lines(stock, bird, limit)
+    ranking = run_with_stock(loft, rows, loft.call(bird), "--max", written)
+    assert ranking == loft.ranking_lines(stock, bird, limit)
     for pair in (kept + best)[:1]:
-        assert f">exactly {loft.coefficient(pair)}<" in run(*pair)
+        fan = run(*pair)
+        assert f">exactly {loft.coefficient(pair)}<" in fan
+        assert run(*map(loft.call, pair)) == fan
 
 
 def check_large_loft(dice):
-    """Fifty cocks and fifty hens, among 8,000 related birds."""
-    loft = Loft(dice, 40, 200)
+    """Fifty cocks and fifty hens, among 8,000 related birds that are all called by name."""
+    loft = Loft(dice, 40, 200, lambda ring: f"St. Malo {ring}", 1)
     young = list(loft.parents)[-600:]
     cocks = dice.sample([bird for bird in young if loft.sex[bird] == "cock"], 50)
     hens = dice.sample([bird for bird in young if loft.sex[bird] == "hen"], 50)
     stock = dice.sample(cocks + hens, 100)
     rows = [[bird] for bird in stock]
-    lines = run_with_stock(rows)
-    pairs = [tuple(line.split(":")[0].split(" x ")) for line in lines[:-1]]
+    lines = run_with_stock(loft, rows)
+    pairs = [tuple(bird.split()[0] for bird in line.split(" x ")) for line in lines[:-1]]
     assert lines == loft.plan_lines(stock, [], pairs)
     assert [sorted(birds) for birds in zip(*pairs)] == [sorted(cocks), sorted(hens)]
 
@@ -159,7 +187,7 @@ def check_large_loft(dice):
         change = [[min(d, row[via] + e) for d, e in zip(row, change[via])] for row in change]
     assert all(change[at][at] == 0 for at in range(50))
 
-    assert run_with_stock(rows, hens[0]) == loft.ranking_lines(stock, hens[0], 1)
+    assert run_with_stock(loft, rows, loft.call(hens[0])) == loft.ranking_lines(stock, hens[0], 1)
 
 
 PROGRAM = os.path.abspath(os.environ["PROGRAM"])
