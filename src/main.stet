@@ -10,7 +10,7 @@ import ./chart { Chart }
 import ./fan { Generation }
 import ./limit { Limit }
 import ./mates { rank_mates }
-import ./names { UnclearName }
+import ./names { UnclearName, is_shared, ring_meant }
 import ./page
 import ./pedigree { Id }
 import ./plan { Plan }
@@ -52,13 +52,23 @@ Options is cli.Cli {
 claim never uses files except [files.read, save]
 claim never uses save except [run]
 
+// Says that this is the bird or the pair with these rings or names, and that no name is shared.
+spec fn is_called(subject: Subject, records: Records, ring: Str, mate: Str?) -> Bool {
+  rows = records.name_book.rows
+  not is_shared(rows, ring) and match mate {
+    none => subject.is_named(records, ring_meant(rows, ring), none)
+    some(other) => not is_shared(rows, other)
+      and subject.is_named(records, ring_meant(rows, ring), ring_meant(rows, other))
+  }
+}
+
 fn run(options: Options) {
   // What's drawn is the chart of the birds that were named, in the records that were read.
   claim before page.svg(chart) {
     last Records.read(_) returned records
       and chart.pedigree == records.pedigree
       and options.ring is some(ring)
-      and chart.subject.is_named(records, ring, options.mate)
+      and is_called(chart.subject, records, ring, options.mate)
       and chart.generations == options.generations
   }
 

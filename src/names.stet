@@ -4,28 +4,103 @@ import ./rows { Row }
 
 pub data UnclearName { reason: Text }
 
-// Has the rings of the birds with each name, in the records' order. A ring that has a row comes
-// before a name, so a name that's spelled like one is left out.
-pub type NameBook { rings: Map<RingKey, List<Text>>, misread_line: Size? }
+// A ring that has a row comes before a name, so a name that's spelled like one is left out.
+pub type NameBook {
+  pub readonly rows: List<Row>,
+  positions: Map<RingKey, List<Size>>,  // These are the rows that have each name.
+  misread_line: Size?,
+}
+  claim lists_names(@positions, @rows, @rows.size)
+  claim (@misread_line is not none) == any row in @rows { row.has_misread_name }
+
+pub spec fn is_ring_in(rows: [Row], key: RingKey) -> Bool {
+  any row in rows { RingKey.read(row.ring) == key }
+}
+
+// Says that each name in the first `count` rows leads to just the rows that have it, each once.
+spec fn lists_names(positions: Map<RingKey, List<Size>>, rows: [Row], count: Int) -> Bool {
+  count <= rows.size
+    and (every name, found in positions {
+      not is_ring_in(rows, name)
+        and found.size > 0
+        and found.all_distinct(at => at)
+        and every at in found { at < count and RingKey.read(rows[at].name) == name }
+    })
+    and every at in 0..count {
+      if RingKey.read(rows[at].name) is some(name) and not is_ring_in(rows, name) {
+        positions.get(name) is some(found) and found.has(at)
+      }
+    }
+}
+
+// Says that what's written is this row's name, and isn't the ring in any row.
+pub spec fn calls(rows: [Row], written: Str, row: Row) -> Bool {
+  RingKey.read(written) is some(key) and RingKey.read(row.name) == key and not is_ring_in(rows, key)
+}
+
+// Says that what's written is the name in two rows or more, and isn't the ring in any.
+pub spec fn is_shared(rows: [Row], written: Str) -> Bool {
+  opaque
+
+  any one in 0..rows.size {
+    any other in 0..one {
+      calls(rows, written, rows[one]) and calls(rows, written, rows[other])
+    }
+  }
+}
+
+// The ring of the bird with this name, or else just what's written.
+pub spec fn ring_meant(rows: [Row], written: Str) -> Str {
+  opaque
+
+  rows.first_where(row => calls(rows, written, row))?.ring else written
+}
 
 pub fn NameBook.of(rows: [Row]) -> NameBook {
+  claim result.rows == rows
+
   own_rings = Set.of(rows.map(row => RingKey.read(row.ring)))
-  var rings = Map<RingKey, List<Text>>()
-  for row in rows {
+  var positions = Map<RingKey, List<Size>>()
+  for at, row in rows {
+    invariant lists_names(positions, rows, at)
+
     // A bird that's named "Unknown" mustn't become every unknown parent.
     name = RingKey.read(row.name) else continue
-    if not own_rings.has(name) { rings.get_or_insert(name, []).push(row.ring) }
+    if not own_rings.has(name) { positions.get_or_insert(name, []).push(at) }
   }
 
-  NameBook { rings, misread_line: rows.first_where(row => row.has_misread_name)?.line }
+  NameBook { rows, positions, misread_line: rows.first_where(row => row.has_misread_name)?.line }
 }
 
 // Returns the ring of the bird with this name. Anything that isn't a name comes back as it is.
 pub fn NameBook.ring_for(self, written: Str) -> Text {
+  claim if succeeds { result == ring_meant(@rows, written) }
+  claim fails
+    == (is_shared(@rows, written)
+      or ((any row in @rows { calls(@rows, written, row) })
+        and any row in @rows { row.has_misread_name }))
+
+  // It never gives one bird's ring for a name that another has too.
+  claim if succeeds {
+    every row in @rows {
+      if calls(@rows, written, row) { result == row.ring }
+    }
+  }
+
+  // No bird's name can turn an unknown parent into a bird, or a ring that has a row into another.
+  claim if RingKey.read(written) is none { succeeds and result == written }
+  claim every row in @rows {
+    if RingKey.read(row.ring) == RingKey.read(written) { succeeds and result == written }
+  }
+
   name = RingKey.read(written) else return written
-  rings = @rings.get(name) else return written
-  [ring] = rings else fail UnclearName {
-    reason: "several birds are named {written}. Write one of their rings: {rings.join(", ")}",
+  found = @positions.get(name) else return written
+  if found.size > 1 {
+    prove calls(@rows, written, @rows[found[0]]) and calls(@rows, written, @rows[found[1]])
+    rings = found.map(at => @rows[at].ring).join(", ")
+    fail UnclearName {
+      reason: "several birds are named {written}. Write one of their rings: {rings}",
+    }
   }
 
   // The name that was misread may have been this one.
@@ -36,5 +111,5 @@ pub fn NameBook.ring_for(self, written: Str) -> Text {
     }
   }
 
-  ring
+  @rows[found[0]].ring
 }

@@ -3,7 +3,7 @@ part proofs/records
 
 import csv
 import graph
-import ./names { NameBook }
+import ./names { NameBook, is_shared, ring_meant }
 import ./pedigree { Bird, Id, Parents, Pedigree, Sex }
 import ./ring { RingKey, is_doubted, looks_whole, may_be_ditto }
 import ./rows { BadRecords, Row, read_rows }
@@ -33,13 +33,14 @@ pub spec fn Records.names(self, written: Str, id: Id?) -> Bool {
   id is some(known) and has_key(@pedigree.birds, known, key)
 }
 
-// Says that this row's bird is on record, with the father and the mother that the row gives.
-pub spec fn Records.keeps(self, row: Row) -> Bool {
+// Says that this row's bird is on record, with the father and the mother that the row gives,
+// by ring or by name.
+pub spec fn Records.keeps(self, rows: [Row], row: Row) -> Bool {
   id = @find(row.ring) else return false
   bird = @pedigree.birds.get(id) else return false
   is_own(bird, row)
-    and @names(row.father, bird.parents.father)
-    and @names(row.mother, bird.parents.mother)
+    and @names(ring_meant(rows, row.father), bird.parents.father)
+    and @names(ring_meant(rows, row.mother), bird.parents.mother)
     and has_sex(@pedigree.birds, bird.parents.father, :cock)
     and has_sex(@pedigree.birds, bird.parents.mother, :hen)
 }
@@ -59,7 +60,7 @@ pub spec fn has_sex(birds: [Bird], id: Id?, sex: Sex) -> Bool {
 
 // Says that every row is kept, and that a bird with no row has been given no parents.
 pub spec fn Records.are_true_to(self, rows: [Row]) -> Bool {
-  (every row in rows { @keeps(row) }) and every bird in @pedigree.birds {
+  (every row in rows { @keeps(rows, row) }) and every bird in @pedigree.birds {
     if bird.has_row {
       any row in rows { row.ring == bird.ring }
     } else {
@@ -79,9 +80,14 @@ pub spec fn gives_sex(rows: [Row], key: RingKey?, sex: Sex) -> Bool {
 
   any row in rows {
     (RingKey.read(row.ring) == key and sex_in(row.sex) == sex)
-      or (RingKey.read(row.father) == key and sex == :cock)
-      or (RingKey.read(row.mother) == key and sex == :hen)
+      or (RingKey.read(ring_meant(rows, row.father)) == key and sex == :cock)
+      or (RingKey.read(ring_meant(rows, row.mother)) == key and sex == :hen)
   }
+}
+
+// Says that neither of this row's parents is a ditto mark or a shared name.
+pub spec fn has_clear_parents(rows: [Row], row: Row) -> Bool {
+  not row.has_ditto_parent() and not is_shared(rows, row.father) and not is_shared(rows, row.mother)
 }
 
 // Says that each of this row's doubted parents is among the doubts, with its line.
@@ -96,8 +102,9 @@ pub fn Records.read(text: Str) -> Records {
   claim if succeeds {
     read_rows(text) returns rows
       and result.are_true_to(rows)
+      and result.name_book.rows == rows
       and (every row in rows {
-        not row.has_ditto_parent() and has_doubts_of(result.doubts, row)
+        has_clear_parents(rows, row) and has_doubts_of(result.doubts, row)
       })
       and every bird in result.pedigree.birds { has_sex_from(rows, bird) }
   }
@@ -110,14 +117,14 @@ pub fn Records.read(text: Str) -> Records {
 }
 
 fn Records.of(rows: [Row]) -> Records {
-  claim if succeeds { result.are_true_to(rows) }
+  claim if succeeds { result.are_true_to(rows) and result.name_book.rows == rows }
   claim if succeeds {
     every bird in result.pedigree.birds { has_sex_from(rows, bird) }
   }
 
   claim if succeeds {
     every row in rows {
-      not row.has_ditto_parent() and has_doubts_of(result.doubts, row)
+      has_clear_parents(rows, row) and has_doubts_of(result.doubts, row)
     }
   }
 
@@ -131,8 +138,8 @@ fn Records.of(rows: [Row]) -> Records {
     is_placed(register.entries, entry, records.pedigree.birds, records.ids)
   }
 
-  prove every at, row in rows { records.keeps(row) } by {
-    row_is_kept(register.entries, records, row, at)
+  prove every at, row in rows { records.keeps(rows, row) } by {
+    row_is_kept(register.entries, records, rows, row, at)
   }
 
   records
@@ -168,6 +175,7 @@ fn Records.in_order(
   }
 
   claim result.pedigree.birds.size == order.size and result.doubts == old doubts
+  claim result.name_book.rows == (old name_book).rows
   claim every id, position in order { result.ids.get(register.entries[position].key) == id }
 
   entries = register.entries
@@ -236,10 +244,11 @@ fn Register.add(edit self, take entry: Entry) -> Size {
 
 // Returns an entry for each row, and then one for each parent that has no row.
 fn link_parents(rows: [Row], name_book: NameBook) -> Register {
+  proved require name_book.rows == rows
   claim if succeeds {
     result.entries.size >= rows.size and every at, entry in result.entries {
       if at < rows.size {
-        is_own(entry.bird, rows[at]) and is_linked(result.entries, entry, rows[at])
+        is_own(entry.bird, rows[at]) and is_linked(result.entries, entry, rows, rows[at])
       } else {
         is_rowless(entry)
       }
@@ -251,7 +260,7 @@ fn link_parents(rows: [Row], name_book: NameBook) -> Register {
   }
 
   claim if succeeds {
-    every row in rows { not row.has_ditto_parent() }
+    every row in rows { has_clear_parents(rows, row) }
   }
 
   var register = Register {}
@@ -269,23 +278,26 @@ fn link_parents(rows: [Row], name_book: NameBook) -> Register {
     invariant register.entries.size >= rows.size
     invariant every at in 0..rows.size { is_own(register.entries[at].bird, rows[at]) }
     invariant every at in 0..position {
-      is_linked(register.entries, register.entries[at], rows[at])
+      is_linked(register.entries, register.entries[at], rows, rows[at])
     }
 
     invariant every at in rows.size..register.entries.size { is_rowless(register.entries[at]) }
-    invariant every at in 0..position { not rows[at].has_ditto_parent() }
+    invariant every at in 0..position { has_clear_parents(rows, rows[at]) }
 
     father = register.parent(parent_ring(row.father, name_book, row.line), :cock, row.line)
-    prove gives_sex(rows, RingKey.read(row.father), :cock)
+    prove gives_sex(rows, RingKey.read(ring_meant(rows, row.father)), :cock)
     prove every entry in register.entries { has_sex_from(rows, entry.bird) }
     mother = register.parent(parent_ring(row.mother, name_book, row.line), :hen, row.line)
-    prove gives_sex(rows, RingKey.read(row.mother), :hen)
+    prove gives_sex(rows, RingKey.read(ring_meant(rows, row.mother)), :hen)
     prove every entry in register.entries { has_sex_from(rows, entry.bird) }
 
     // The earlier rows are still linked, and so is this row's father. The search is slow without
     // it.
-    prove every at in 0..position { is_linked(register.entries, register.entries[at], rows[at]) }
-    prove is_link(register.entries, row.father, father, :cock)
+    prove every at in 0..position {
+      is_linked(register.entries, register.entries[at], rows, rows[at])
+    }
+
+    prove is_link(register.entries, ring_meant(rows, row.father), father, :cock)
     spec linked = register.entries
     register.entries[position].father = father
     register.entries[position].mother = mother
@@ -295,7 +307,7 @@ fn link_parents(rows: [Row], name_book: NameBook) -> Register {
       entry.key == linked[at].key and entry.bird == linked[at].bird
     }
 
-    prove is_linked(register.entries, register.entries[position], row)
+    prove is_linked(register.entries, register.entries[position], rows, row)
   }
 
   register
@@ -331,7 +343,10 @@ fn sex_in(cell: Str) -> Sex? {
 
 // Returns a parent's cell, with the bird's ring in place of a name.
 fn parent_ring(written: Str, name_book: NameBook, line: Size) -> Text {
-  claim if succeeds { not may_be_ditto(written) }
+  claim if succeeds { result == ring_meant(name_book.rows, written) }
+  claim if succeeds {
+    not may_be_ditto(written) and not is_shared(name_book.rows, written)
+  }
 
   // Taking this for unknown would make strangers of nestmates.
   if may_be_ditto(written) {
@@ -355,6 +370,11 @@ fn Register.parent(edit self, written: Str, sex: Sex, line: Size) -> Size? {
         result == at and is_rowless(entry)
       }
     }
+  }
+
+  // A sex that's on record is never changed.
+  claim if succeeds and result is some(at) and (old @entries).get(at) is some(was) {
+    was.bird.sex is none or was.bird.sex == sex
   }
 
   key = try RingKey.read(written)

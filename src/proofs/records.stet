@@ -11,9 +11,9 @@ spec fn is_link(entries: [Entry], written: Str, position: Size?, sex: Sex) -> Bo
     and entries[at].bird.sex == sex
 }
 
-spec fn is_linked(entries: [Entry], entry: Entry, row: Row) -> Bool {
-  is_link(entries, row.father, entry.father, :cock)
-    and is_link(entries, row.mother, entry.mother, :hen)
+spec fn is_linked(entries: [Entry], entry: Entry, rows: [Row], row: Row) -> Bool {
+  is_link(entries, ring_meant(rows, row.father), entry.father, :cock)
+    and is_link(entries, ring_meant(rows, row.mother), entry.mother, :hen)
 }
 
 spec fn is_rowless(entry: Entry) -> Bool {
@@ -34,14 +34,14 @@ spec fn is_id_of(entries: [Entry], position: Size?, ids: Map<RingKey, Id>, id: I
   at < entries.size and id is not none and ids.get(entries[at].key) == id
 }
 
-proof fn row_is_kept(entries: [Entry], records: Records, row: Row, at: Size) {
+proof fn row_is_kept(entries: [Entry], records: Records, rows: [Row], row: Row, at: Size) {
   require every entry in entries {
     is_placed(entries, entry, records.pedigree.birds, records.ids)
   }
 
   require at < entries.size, RingKey.read(row.ring) == entries[at].key
-  require is_own(entries[at].bird, row), is_linked(entries, entries[at], row)
-  claim records.keeps(row)
+  require is_own(entries[at].bird, row), is_linked(entries, entries[at], rows, row)
+  claim records.keeps(rows, row)
 
   if entries[at].father is some(father) {
     // The father's entry has become a bird too, with the same ring and sex.
