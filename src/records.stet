@@ -274,7 +274,6 @@ fn link_parents(rows: [Row], name_book: NameBook) -> Register {
   }
 
   for position, row in rows {
-    invariant every entry in register.entries { has_sex_from(rows, entry.bird) }
     invariant register.entries.size >= rows.size
     invariant every at in 0..rows.size { is_own(register.entries[at].bird, rows[at]) }
     invariant every at in 0..position {
@@ -291,12 +290,12 @@ fn link_parents(rows: [Row], name_book: NameBook) -> Register {
     prove gives_sex(rows, RingKey.read(ring_meant(rows, row.mother)), :hen)
     prove every entry in register.entries { has_sex_from(rows, entry.bird) }
 
-    // The earlier rows are still linked, and so is this row's father. The search is slow without
-    // it.
+    // The earlier rows are still linked. The search is slow without it.
     prove every at in 0..position {
       is_linked(register.entries, register.entries[at], rows, rows[at])
     }
 
+    // Finding the mother hasn't made a hen of the father.
     prove is_link(register.entries, ring_meant(rows, row.father), father, :cock)
     spec linked = register.entries
     register.entries[position].father = father
