@@ -10,6 +10,7 @@ your breeding birds, it also plans the season's pairs, or ranks one bird's mates
     stet build
     tmp/main examples/loft.csv GB21N35801 GB22N46123 -o pair.svg    # a proposed pair, in either order
     tmp/main examples/loft.csv "GB 24 N 60017" -g 4 > bird.svg      # one bird, and four generations
+    tmp/main examples/loft.csv "North Star" Lotte -o pair.svg       # a pair, by their names
 
 The fan has up to six generations unless you set `-g`. The coefficient always counts the whole
 pedigree. Open the file in a browser, where each wedge and each contribution has a tooltip.
@@ -27,14 +28,25 @@ They're a CSV file in UTF-8, with a row for each bird, in any order. It needs th
 
 Leave an unknown parent blank, or write `?` or `unknown`. A parent needs no row of its own, but
 you'll get a warning, since a mistyped ring would hide a relationship. One that isn't written as a
-whole ring, such as `Old Red`, `GB 19 XXX` or `stray 2019`, does need a row, to say that it's one
-bird. Write each parent in full, since a ditto mark such as `"`, `,,` or `^` refuses the whole file.
+whole ring, such as `Old Red`, `GB 19 XXX` or `stray 2019`, has to be the ring or the name in a row,
+to say that it's one bird. Write each parent in full, since a ditto mark such as `"`, `,,` or `^`
+refuses the whole file.
 
 A doubted parent, such as `GB19N12345?`, counts as unknown. You'll get a warning with its line, if
 it's in the row of a bird that you name or of any of its ancestors.
 
 The records can't show whether a ring is made up. So `stray 1`, `GB19N99999`, or `unk cock` with a
 row of its own, counts as one bird wherever it's written. Dashes or dots mean unknown, never ditto.
+
+## Calling birds by name
+A bird's `name` can stand for its ring on the command line, under `father` and `mother` in the
+records, and under `ring` and `mate` in the stock list. It's matched whole, and case, spaces and
+punctuation don't matter, so `st malo` is St. Malo, but `Malo` isn't. A ring that has a row comes
+first, then a name, and then a ring that has no row.
+
+Birds may share a name, but using it is refused, with each of their rings. A name that reads as
+unknown or doubted, such as `None`, `Unknown Soldier` or `Why Not?`, stands for no bird, and as a
+parent it counts as unknown. Write that bird's ring.
 
 ## Planning the pairs
     tmp/main examples/loft.csv --stock examples/stock.csv --max 6.25    # plan the pairs
@@ -68,18 +80,26 @@ They're about a run that finishes, and don't rule out a crash.
 **Proved of the records,** if they're accepted:
 - Given the headings and a row's cells, its ring, father, mother, name and sex are each taken from
   under their own heading.
-- Each row is one bird, whose father and mother are the birds with the rings in that row. An unknown
-  parent stays unknown, and is never a bird. A blank cell is unknown, and so is one with a `?`. A
-  parent with no row is given no parents.
+- Each row is one bird, whose father and mother are the birds with the rings or names in that row.
+  An unknown parent stays unknown, and is never a bird, whatever the birds are named. A blank cell
+  is unknown, and so is one with a `?`. A parent with no row is given no parents.
+- No parent is given by a name that several birds share.
 - No ring has two rows, no bird is its own ancestor, and none is both a cock and a hen.
 - No parent is a cell that's recognized as a ditto mark. Each one that's recognized as doubted is
   noted with its line, and is handed over for a warning whenever its row's bird is asked about.
 - A bird has a sex only if its row gives it, or it's named as a father or a mother.
 
+**Proved of looking up a name,** in the rows as they were read:
+- A ring that has a row stays that ring. Otherwise a name that one bird has gives that bird's ring,
+  and anything that's no bird's name stays as it's written.
+- A name that several birds share is refused. The only other refusal is of a name in records where
+  bare quotes were noticed to have moved one.
+
 **Proved of the birds that you name:**
-- The fan and the coefficient are those of that bird's father and mother, or of that pair.
-- A pair is never put in an order that goes against a recorded sex. A bird that's on record is never
-  refused, and nor are two that aren't known to be of one sex.
+- The fan and the coefficient are those of that bird's father and mother, or of that pair, whether
+  you give rings or names. No fan is drawn for a shared name.
+- A pair is never put in an order that goes against a recorded sex. The ring of a bird that's on
+  record is never refused, and nor are those of two that aren't known to be of one sex.
 
 **Proved of the numbers:**
 - The coefficient is exactly the chance that two copies of a gene, traced back by coin tosses, are
@@ -123,8 +143,11 @@ isn't the records' file or the stock list.
 **Only tested:**
 - Splitting the file into rows and cells and passing each on, noticing bare quotes that run cells
   together, and the words for headings and sexes.
-- Which spellings are the same ring, which others mean unknown, ditto or doubt, and which need a
-  row. The proofs above take those as given, so a made-up ring that two birds share would pass them.
+- Which spellings are the same ring or name, which others mean unknown, ditto or doubt, and which
+  need a row. The proofs above take those as given, so a made-up ring that two birds share would
+  pass them.
+- That names are looked up for a stock list and a ranking, and that a name gives the very same
+  output, warnings and refusals as its ring. A test compares the two in generated lofts.
 - That true records are accepted, and what a refusal says.
 - The warnings about missing rows and doubted parents: whose lines are looked at, and what's printed
   in what order.
@@ -143,6 +166,7 @@ isn't the records' file or the stock list.
 The two definitions by coin tosses are tested too: the coefficient against passing genes down in
 every possible way, and the contributions against Wright's path formula.
 
-There's no limit on the records' size. A closed loft of 8,000 birds over 40 years takes under a
-second, and one of 30,000 over 60 years about 15 seconds and 1.5 GB. Among 8,000 birds, a plan for
-fifty cocks and fifty hens takes about a second, and one for 500 of each 10 to 15 seconds.
+There's no limit on the records' size. A closed loft of 8,000 birds over 40 years takes about a
+second, by ring or by name, and one of 30,000 over 60 years about 15 seconds and 1.5 GB. Among 8,000
+birds, a plan for fifty cocks and fifty hens takes about a second, and one for 500 of each 10 to 15
+seconds.
