@@ -75,7 +75,14 @@ the lowest coefficient first. `-o` saves either text, and `-g` changes nothing i
 
 ## How sure it is
 The proofs run from the cells of each row to the numbers and wedges that the picture is drawn from.
-They're about a run that finishes, and don't rule out a crash.
+They're about a run that finishes, and don't rule out a crash. They all rest on two jobs that are
+only tested, where a slip can give a wrong coefficient with no warning:
+- **Splitting the file into rows and cells.** If a row is lost between two stray quotes, the proofs
+  never see that bird or its name.
+- **Reading what a cell says:** which spellings are the same ring or name, and which mean unknown,
+  ditto or doubt. Two names that are read alike count as one, and so does a made-up ring that two
+  birds share. What's proved of names leaves out any that reads as unknown or doubted, such as
+  `Unknown Soldier`.
 
 **Proved of the records,** if they're accepted:
 - Given the headings and a row's cells, its ring, father, mother, name and sex are each taken from
@@ -85,31 +92,32 @@ They're about a run that finishes, and don't rule out a crash.
   is unknown, and so is one with a `?`. A parent with no row is given no parents.
 - No parent is given by a name that several birds share.
 - No ring has two rows, no bird is its own ancestor, and none is both a cock and a hen.
-- No parent is a cell that's recognized as a ditto mark. Each one that's recognized as doubted is
-  noted with its line, and is handed over for a warning whenever its row's bird is asked about.
+- No parent is a ditto mark. Each doubted parent is noted with its line, though warning you of it is
+  only tested.
 - A bird has a sex only if its row gives it, or it's named as a father or a mother.
 
-**Proved of looking up a name,** in the rows as they were read:
+**Proved of looking up a name:**
 - A ring that has a row stays that ring. Otherwise a name that one bird has gives that bird's ring,
   and anything that's no bird's name stays as it's written.
-- A name that several birds share is refused. The only other refusal is of a name in records where
-  bare quotes were noticed to have moved one.
+- A name that several birds share is refused. Any other name is refused only if stray quotes were
+  seen to have moved a name in the records.
 
-**Proved of the birds that you name:**
+**Proved of the birds that you name for a fan:**
 - The fan and the coefficient are those of that bird's father and mother, or of that pair, whether
   you give rings or names. No fan is drawn for a shared name.
-- A pair is never put in an order that goes against a recorded sex. The ring of a bird that's on
-  record is never refused, and nor are those of two that aren't known to be of one sex.
+- A recorded cock is never taken for the pair's hen, or a hen for its cock.
+- Any bird on record can be chosen by its ring, and so can any two that aren't known to be of one
+  sex.
 
 **Proved of the numbers:**
 - The coefficient is exactly the chance that two copies of a gene, traced back by coin tosses, are
   the same copy. It doesn't depend on what the fan collapses or leaves out.
-- That chance is 0 if the parents have no recorded ancestor in common, however many ancestors are
-  unknown. It's above 0 if they have one.
+- That chance is above 0 if the parents have a recorded ancestor in common, or one descends from the
+  other. Otherwise it's 0, however many ancestors are unknown.
 - An ancestor's contribution is exactly the part of that chance in which it's the first bird that
   both copies are traced back to. Only a bird in both parents' lines has one.
-- Each amount that's handed to the legend is its bird's contribution, and no contributor in the fan
-  is left out. With the row for the other ancestors, they add up to exactly the coefficient.
+- Each amount that's worked out for the legend is its bird's contribution, and no contributor in the
+  fan is left out. With the row for the other ancestors, they add up to exactly the coefficient.
 - Rounding to a hundredth of a percent picks the nearest. Writing that out is only tested.
 
 **Proved of the fan:**
@@ -141,11 +149,8 @@ that passes that:
 isn't the records' file or the stock list.
 
 **Only tested:**
-- Splitting the file into rows and cells and passing each on, noticing bare quotes that run cells
-  together, and the words for headings and sexes.
-- Which spellings are the same ring or name, which others mean unknown, ditto or doubt, and which
-  need a row. The proofs above take those as given, so a made-up ring that two birds share would
-  pass them.
+- The two jobs at the top of this section, the words for headings and sexes, and which parents need
+  a row.
 - That names are looked up for a stock list and a ranking, and that a name gives the very same
   output, warnings and refusals as its ring. A test compares the two in generated lofts.
 - That true records are accepted, and what a refusal says.
