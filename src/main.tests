@@ -747,3 +747,22 @@ test "names give the same output, warnings and refusals as rings, in any loft" (
     expect run_command("r {by_name[2]}") == expected
   })
 }
+
+test "an invisible character in a pasted heading doesn't split up a kept pair" with scenarios {
+  records = """
+    ring,name,sex\u{200e},father,mother
+    A1,,cock,,
+    B2,,hen,,
+    K1,,cock,A1,B2
+    H1,,hen,A1,B2
+    K2,,cock,,
+    H2,,hen,,
+    """
+  with_files(records, "ring,mate\u{200b}\nK1,H1\nH2,\n", () => {
+    expect run_command("loft.csv --stock stock.csv") == printed("""
+      kept K1 x H1: 25%, 6 of 62 known, exactly 1/4
+      spare hen: H2
+      average: 25%
+      """)
+  })
+}
