@@ -55,3 +55,24 @@ test "a quoted cell can still have separators and line breaks in it" {
   expect cells_of("ring,colour,father,mother\nC3,{colour},A1,B2") == ["2: C3|A1|B2||"]
   expect cells_of("ring,father,mother,colour,year\nC3,A1,B2,{colour}") == ["2: C3|A1|B2||"]
 }
+
+fn stock_cells_of(text: Str) -> List<Text> {
+  var found = List<Text>()
+  each_stock_row(text, row => found.push("{row.line}: {row.ring}|{row.mate}"))
+  found
+}
+
+test "invisible characters change no heading of either file" (seed: u64) {
+  var rng = random.new(seed)
+  separator = each(",", ";", "\t", "|")
+  invisible =
+    "\u{ad}\u{61c}\u{200b}\u{200d}\u{200e}\u{202b}\u{2060}\u{2069}\u{3164}\u{fe0f}\u{feff}"
+  var header = "Ring Number, sire,mother ,name,sex, mate ".char_list().map(char => "{char}")
+  for char in invisible.chars {
+    if rng.below(2) == 0 { header.insert(rng.below(header.size + 1), "{char}") }
+  }
+
+  text = "{header.join("")}\nC3,A1,B2,Lotte,hen,K1".replace(",", separator)
+  expect cells_of(text) == ["2: C3|A1|B2|Lotte|hen"]
+  expect stock_cells_of(text) == ["2: C3|K1"]
+}
