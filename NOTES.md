@@ -61,6 +61,7 @@
   rings still work, but every name is refused, since the lost one may be the same.
 - The headings may also be `ring number` or `band`, `sire` and `dam`, in any case. A sex may also be
   `c`, `h`, `male`, `female`, `m` or `f`, and is otherwise taken from being a father or a mother.
+- Invisible characters are ignored in every heading of both files.
 - Two cocks, two hens, or a bird and itself are refused as a pair. If neither bird's sex is known,
   the first is the cock.
 - If both of an ancestor's parents are unknown, no wedges are drawn for them.

@@ -60,7 +60,7 @@ fn is_filler(char: Char) -> Bool {
 }
 
 // Drops what can't be seen, such as a soft hyphen in a ring that was pasted from a web page.
-fn visible(written: Str) -> Text {
+pub fn visible(written: Str) -> Text {
   unicode.split_where(written, unicode.is_default_ignorable).join("")
 }
 

@@ -1,7 +1,7 @@
 // Reads the rows of a fancier's CSV file, and finds each one's cells by the headings.
 import csv
 import unicode
-import ./ring { may_be_ditto }
+import ./ring { may_be_ditto, visible }
 
 // What's wrong with the records or the stock list, in words for the fancier.
 pub data BadRecords { line: Size, reason: Text }
@@ -67,7 +67,8 @@ fn has_ring_heading(text: Str, separator: csv.Separator) -> Bool {
 }
 
 fn read_header(edit reader: csv.Reader) -> List<Text> {
-  if reader.next() { reader.row.map(cell => unicode.name_key(cell)) } else { List<Text>() }
+  if not reader.next() { return [] }
+  reader.row.map(cell => unicode.name_key(visible(cell)))
 }
 
 fn each_row<E>(text: Str, sheet: Sheet, separator: csv.Separator, handle: fn(Row) fails E) {
