@@ -766,3 +766,19 @@ test "an invisible character in a pasted heading doesn't split up a kept pair" w
       """)
   })
 }
+
+test "records with bars, short rows and commas in names have their headings" with scenarios {
+  records = """
+    ring|name|father|mother
+    GB10N73268
+    GB11N88527|Blue, the Girl|GB10N73268
+    GB12N96247|Blue, the Boy||GB11N88527
+    """
+  with_files(records, "ring\nGB10N73268\nGB11N88527\nGB12N96247\n", () => {
+    expect run_command("loft.csv --stock stock.csv") == printed("""
+      GB10N73268 x GB11N88527 (Blue, the Girl): 25%, 3 of 62 known, exactly 1/4
+      spare unsexed: GB12N96247 (Blue, the Boy)
+      average: 25%
+      """)
+  })
+}
