@@ -76,3 +76,21 @@ test "invisible characters change no heading of either file" (seed: u64) {
   expect cells_of(text) == ["2: C3|A1|B2|Lotte|hen"]
   expect stock_cells_of(text) == ["2: C3|K1"]
 }
+
+test "the headings settle the records' separator, whatever later rows hold" (seed: u64) {
+  var rng = random.new(seed)
+  separator = each(",", ";", "\t", "|")
+  other = [",", ";", "\t", "|"].filter(text => text != separator)[rng.below(3)]
+
+  // The other separator gives the first row some of its headings, but not all.
+  var text = ["ring", "father", "mother", "notes{other}band{other}sire"].join(separator)
+  var expected = List<Text>()
+  for line in 2..3 + rng.below(25) {
+    cells: List<Text> = ["C{line}", "A1", "B2", "1st{other} ".repeat(rng.below(6))]
+    count = 1 + rng.below(4)
+    text.add("\n" + cells[..count].join(separator))
+    expected.push("{line}: C{line}|{["|", "A1|", "A1|B2", "A1|B2"][count - 1]}||")
+  }
+
+  expect cells_of(text) == expected
+}
