@@ -56,6 +56,7 @@
 - The whole file is refused, with a line number, for a ring that has two rows, a bird that's its own
   ancestor or of both sexes, a sex that can't be read, or a row with more cells than headings.
 - Cells may be separated by commas, semicolons, tabs or bars, and a row may leave off its last ones.
+  The separator is the one that gives the first row its needed headings, whatever later rows hold.
 - Two bare `"` marks, in any columns, refuse the file if they'd join rows or move a ring out of its
   column, since CSV reads all that's between them as one cell. If they only move or swallow a name,
   rings still work, but every name is refused, since the lost one may be the same.

@@ -47,23 +47,24 @@ pub fn Row.has_ditto_parent(self) -> Bool { may_be_ditto(@father) or may_be_ditt
 
 pub fn read_rows(text: Str) -> List<Row> {
   var rows = List<Row>()
-  each_row(text, :records, csv.guess_separator(text), row => rows.push(row))
+  each_row(text, :records, row => rows.push(row))
   rows
 }
 
 // Hands over each row before it reads the next, so that the first trouble is the one that's found.
-pub fn each_stock_row<E>(text: Str, handle: fn(Row) fails E) {
-  // The guess can go wrong if many rows hold just a ring, so the headings have the last word.
+pub fn each_stock_row<E>(text: Str, handle: fn(Row) fails E) { each_row(text, :stock, handle) }
+
+// The guess can go wrong if rows leave off their last cells, so the headings have the last word.
+fn find_separator(text: Str, sheet: Sheet) -> csv.Separator {
   guess = csv.guess_separator(text)
   separators: List<csv.Separator> = [guess, ',', ';', '\t', '|']
-  separator = separators.first_where(separator => has_ring_heading(text, separator)) else guess
-  each_row(text, :stock, separator, handle)
+  separators.first_where(separator => has_needed_headings(text, sheet, separator)) else guess
 }
 
-fn has_ring_heading(text: Str, separator: csv.Separator) -> Bool {
+fn has_needed_headings(text: Str, sheet: Sheet, separator: csv.Separator) -> Bool {
   var reader = csv.reader(text, separator)
   header = read_header(edit reader) catch _ { return false }
-  header.any(heading => Column.ring.headings.has(heading))
+  sheet.needed.all(column => header.any(heading => column.headings.has(heading)))
 }
 
 fn read_header(edit reader: csv.Reader) -> List<Text> {
@@ -71,7 +72,8 @@ fn read_header(edit reader: csv.Reader) -> List<Text> {
   reader.row.map(cell => unicode.name_key(visible(cell)))
 }
 
-fn each_row<E>(text: Str, sheet: Sheet, separator: csv.Separator, handle: fn(Row) fails E) {
+fn each_row<E>(text: Str, sheet: Sheet, handle: fn(Row) fails E) {
+  separator = find_separator(text, sheet)
   var reader = csv.reader(text, separator)
   header = read_header(edit reader)
   columns = find_columns(header, sheet, reader.line)
