@@ -782,3 +782,31 @@ test "records with bars, short rows and commas in names have their headings" wit
       """)
   })
 }
+
+const runs_together = `a " for ditto runs cells together. Write each in full, or leave it blank`
+
+test "a ditto and a later inch mark don't drop the rows between them" with scenarios {
+  records = """
+    ring,name,sex,father,mother,notes
+    A1,Pied,cock,,,"
+    A2,Pied,cock,,,
+    B3,,hen,,,wing 9"
+    K1,,cock,Pied,,
+    H1,,hen,A1,,
+    """
+  with_files(records, "", () => {
+    expect run_command("loft.csv K1 H1") == refused(1, "line 2: {runs_together}")
+  })
+}
+
+test "dittos that end one row and start the next don't lose a stock bird" with scenarios {
+  with_stock("loft,ring,mate,notes\nA,K2,\"\n\",H2\n", "", () => {
+    expect run_command("loft.csv --stock stock.csv") == refused(1, "stock line 2: {runs_together}")
+  })
+}
+
+test "dittos in a row that ends in a spare tab don't make nestmates strangers" with scenarios {
+  with_files("ring\tfather\tmother\nA1\nB2\nK1\tA1\tB2\nH1\t\"\t\"\t\n", "", () => {
+    expect run_command("loft.csv K1 H1") == refused(1, "line 5: {runs_together}")
+  })
+}
