@@ -94,3 +94,53 @@ test "the headings settle the records' separator, whatever later rows hold" (see
 
   expect cells_of(text) == expected
 }
+
+// The rows are of every length. Some cells are a bare quote, and some end in an inch mark.
+fn drawn_sheet(edit rng: random.Rng) -> List<List<Text>> {
+  var headings: List<Text> = ["ring", "father", "mother", "name", "mate", "notes"]
+  rng.shuffle(edit headings)
+  var lines: List<List<Text>> = [headings + ["year"]]
+  for bird in 1..=3 {
+    cells = headings[..1 + rng.below(headings.size)].map(heading => "{heading}{bird}")
+    lines.push(cells + List.filled(rng.below(2), ""))
+  }
+
+  marks: List<Text> = ["\"", "\"", "\" ", "\"\u{a0}", "\"\u{200e}", "wing 9\"", "wing 9\""]
+  for _ in 0..2 + rng.below(2) {
+    edit line = lines[rng.below(lines.size)]
+    line[rng.below(line.size)] = marks[rng.below(marks.size)]
+  }
+
+  lines
+}
+
+test "a file with bare quotes is refused, or has every row and cell where it was written" (
+  seed: u64,
+) {
+  var rng = random.new(seed)
+  (sheet, separator) = (each(Sheet.all), each(",", ";", "\t", "|"))
+  for _ in 0..10 {
+    lines = drawn_sheet(edit rng)
+    text = lines.map(line => line.join(separator)).join(["\n", "\r\n"][rng.below(2)])
+    var rows = List<Row>()
+    each_row(text, sheet, row => rows.push(row)) catch _ { continue }
+    columns = find_columns(lines[0], sheet, 1)
+    expect rows == List.filled_by(3, at => Row.of(lines[at + 1], columns, at + 2))
+  }
+}
+
+test "a quoted cell is refused at its row's line, just if it starts as a bare quote's would" {
+  (sheet, separator) = (each(Sheet.all), each(",", ";", "\t", "|"))
+  other = if separator == "," { ";" } else { "," }
+  (start, is_refused) =
+    each((separator, true), ("\n", true), ("\r\n", true), ("red", false), (other, false))
+  cell = "\"{each("", "  ")}{start}{each("", "pied{separator}\n")}\""
+
+  // It's a heading, a row's only cell, a note, or follows a cell that runs over two lines.
+  (line, layout) =
+    each((1, "@\nred,C3"), (3, "x\nred,C3\n@"), (2, "x\n@,C3"), (2, "x\n\"a\nb\",C3,,,@"))
+  text = "colour,ring,father,mother,{layout}".replace(",", separator).replace("@", cell)
+  var refused_line: Size? = none
+  each_row(text, sheet, _ => {}) catch BadRecords(bad) { refused_line = bad.line }
+  if is_refused { expect refused_line == line } else { expect refused_line is none }
+}
