@@ -6,6 +6,10 @@
   become the parent of every chick with an unknown one, against rule 2. So as a parent such a name
   still counts as unknown, with a warning only if it's doubted, and anywhere else it's refused. The
   alternative is a shorter list of words that can never be names.
+- **Should a ditto with words after it be refused too?** A note such as `" but paler` opens a quoted
+  cell, and if a later cell ends in an inch mark, the rows between are lost with no warning, against
+  rule 8. It can't be told from a true note of several lines, and other quoted cells are to be read
+  as before, so we accept it. The alternative is to refuse every line break in a cell.
 
 ## Rules that must always hold
 1. The coefficient is the exact chance that both copies of a gene descend from the same ancestral
@@ -17,7 +21,8 @@
 5. The ancestors' contributions add up to exactly the coefficient.
 6. Records that can't be true are refused, and never drawn as if they were.
 7. Neither my records nor my stock list is ever overwritten.
-8. A ditto mark or a doubted ring never lowers a coefficient without my being told.
+8. A ditto mark or a doubted ring never lowers a coefficient without my being told. Nor does a ditto
+   mark lose a row or change a parent.
 9. The numbers, curves and bars in the picture agree with the contributions.
 10. No bird is in two pairs, and no plan that respects my kept pairs and my limit has more pairs, or
     as many with a lower total.
@@ -57,9 +62,9 @@
   ancestor or of both sexes, a sex that can't be read, or a row with more cells than headings.
 - Cells may be separated by commas, semicolons, tabs or bars, and a row may leave off its last ones.
   The separator is the one that gives the first row its needed headings, whatever later rows hold.
-- Two bare `"` marks, in any columns, refuse the file if they'd join rows or move a ring out of its
-  column, since CSV reads all that's between them as one cell. If they only move or swallow a name,
-  rings still work, but every name is refused, since the lost one may be the same.
+- A quoted cell whose text begins with the file's separator or a line break refuses either file, in
+  any column, and even among the headings. Any white space or invisible characters before that are
+  passed over. The line is its row's, and the records give it before any trouble with their birds.
 - The headings may also be `ring number` or `band`, `sire` and `dam`, in any case. A sex may also be
   `c`, `h`, `male`, `female`, `m` or `f`, and is otherwise taken from being a father or a mother.
 - Invisible characters are ignored in every heading of both files.

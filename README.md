@@ -32,6 +32,12 @@ whole ring, such as `Old Red`, `GB 19 XXX` or `stray 2019`, has to be the ring o
 to say that it's one bird. Write each parent in full, since a ditto mark such as `"`, `,,` or `^`
 refuses the whole file.
 
+A bare `"` opens a quoted cell, which swallows all up to the next `"`. So a quoted cell whose text
+begins, apart from spaces, with the file's separator or a line break refuses the file. That goes for
+any column of the records or the stock list, even for a true note such as `", and twice second"`.
+Other quoted cells are read as CSV, so `""` and `" "` are blank and never ditto, and a note such as
+`" but paler` still swallows the rows up to a later inch mark.
+
 A doubted parent, such as `GB19N12345?`, counts as unknown. You'll get a warning with its line, if
 it's in the row of a bird that you name or of any of its ancestors.
 
@@ -99,8 +105,7 @@ only tested, where a slip can give a wrong coefficient with no warning:
 **Proved of looking up a name:**
 - A ring that has a row stays that ring. Otherwise a name that one bird has gives that bird's ring,
   and anything that's no bird's name stays as it's written.
-- A name that several birds share is refused. Any other name is refused only if stray quotes were
-  seen to have moved a name in the records.
+- A name that several birds share is refused, and no other is.
 
 **Proved of the birds that you name for a fan:**
 - The fan and the coefficient are those of that bird's father and mother, or of that pair, whether

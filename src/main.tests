@@ -682,12 +682,8 @@ test "a name that's lost to bare quotes doesn't leave its namesake as the only o
     "colour,year,name\nA1,,,red,2019,Pied\nE5,,,\",\",Pied",
   )
   records = "ring,father,mother,{columns}\nK1,A1\n"
-  advice = `a " for ditto on line 3 of the records may hide a name. Write each cell there in full`
   with_files(records, "", () => {
-    expect run_command("loft.csv Pied") == refused(1, "Pied can't be looked up, since {advice}")
-
-    // Rings need no names.
-    expect run_command("loft.csv K1 -o fan.svg") == CommandResult {}
+    expect run_command("loft.csv {each("Pied", "K1")}") == refused(1, "line 3: {runs_together}")
   })
 }
 

@@ -8,10 +8,8 @@ pub data UnclearName { reason: Text }
 pub type NameBook {
   pub readonly rows: List<Row>,
   positions: Map<RingKey, List<Size>>,  // These are the rows that have each name.
-  misread_line: Size?,
 }
   claim lists_names(@positions, @rows, @rows.size)
-  claim (@misread_line is not none) == any row in @rows { row.has_misread_name }
 
 pub spec fn is_ring_in(rows: [Row], key: RingKey) -> Bool {
   any row in rows { RingKey.read(row.ring) == key }
@@ -69,16 +67,13 @@ pub fn NameBook.of(rows: [Row]) -> NameBook {
     if not own_rings.has(name) { positions.get_or_insert(name, []).push(at) }
   }
 
-  NameBook { rows, positions, misread_line: rows.first_where(row => row.has_misread_name)?.line }
+  NameBook { rows, positions }
 }
 
 // Returns the ring of the bird with this name. Anything that isn't a name comes back as it is.
 pub fn NameBook.ring_for(self, written: Str) -> Text {
   claim if succeeds { result == ring_meant(@rows, written) }
-  claim fails
-    == (is_shared(@rows, written)
-      or ((any row in @rows { calls(@rows, written, row) })
-        and any row in @rows { row.has_misread_name }))
+  claim fails == is_shared(@rows, written)
 
   // It never gives one bird's ring for a name that another has too.
   claim if succeeds {
@@ -100,14 +95,6 @@ pub fn NameBook.ring_for(self, written: Str) -> Text {
     rings = found.map(at => @rows[at].ring).join(", ")
     fail UnclearName {
       reason: "several birds are named {written}. Write one of their rings: {rings}",
-    }
-  }
-
-  // The name that was misread may have been this one.
-  if @misread_line is some(line) {
-    cause = "a \" for ditto on line {line} of the records may hide a name"
-    fail UnclearName {
-      reason: "{written} can't be looked up, since {cause}. Write each cell there in full",
     }
   }
 

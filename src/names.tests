@@ -30,9 +30,3 @@ test "a name that reads as unknown, doubted or ditto stands for no bird" {
   name = each("Unknown", "unknown cock", "None", "N/A", "0", "-", "?", "Lotte?", "xxxx", "^")
   expect meaning("A1,{name}\n{each("", "B2,{name}")}", name) == name
 }
-
-test "a comma in quotes, or bare quotes after the name, hide no name" {
-  row = each(`A1,,,",",Pied,2019,`, `A1,,,red,Pied,","`)
-  expect NameBook.of(read_rows("ring,father,mother,colour,name,year,box\n{row}")).ring_for("Pied")
-    == "A1"
-}

@@ -6,7 +6,7 @@ import graph
 import ./names { NameBook, is_shared, ring_meant }
 import ./pedigree { Bird, Id, Parents, Pedigree, Sex }
 import ./ring { RingKey, is_doubted, looks_whole, may_be_ditto }
-import ./rows { BadRecords, Row, read_rows }
+import ./rows { BadRecords, Row, read_rows, refuse_ditto }
 
 // A parent that's written as a guess, and so is unknown. `chick` is the ring in that row.
 pub data Doubt { line: Size, chick: Text, written: Text }
@@ -87,7 +87,8 @@ pub spec fn gives_sex(rows: [Row], key: RingKey?, sex: Sex) -> Bool {
 
 // Says that neither of this row's parents is a ditto mark or a shared name.
 pub spec fn has_clear_parents(rows: [Row], row: Row) -> Bool {
-  not row.has_ditto_parent() and not is_shared(rows, row.father) and not is_shared(rows, row.mother)
+  not (may_be_ditto(row.father) or may_be_ditto(row.mother))
+    and not (is_shared(rows, row.father) or is_shared(rows, row.mother))
 }
 
 // Says that each of this row's doubted parents is among the doubts, with its line.
@@ -347,12 +348,7 @@ fn parent_ring(written: Str, name_book: NameBook, line: Size) -> Text {
     not may_be_ditto(written) and not is_shared(name_book.rows, written)
   }
 
-  // Taking this for unknown would make strangers of nestmates.
-  if may_be_ditto(written) {
-    reason = "{written} isn't a ring number. Write the parent's ring in full, or leave it blank"
-    fail BadRecords { line, reason }
-  }
-
+  refuse_ditto(written, line)
   name_book.ring_for(written) catch unclear { fail BadRecords { line, reason: unclear.reason } }
 }
 

@@ -227,8 +227,15 @@ test "a parent that's only symbols is unknown if they're all blanks, or else is 
 test "no symbol can be a bird's own ring" (seed: u64) {
   var rng = random.new(seed)
   symbols = drawn_symbols(blank_symbols + other_symbols, 1 + rng.below(4), edit rng)
-  expect refusal("{heading}{jumbled_cell(symbols, edit rng)},A1,B2")
-    == "2: a bird's own ring can't be blank or unknown"
+  cell = jumbled_cell(symbols, edit rng)
+  padding = " \u{a0}\u{3000}\u{ad}\u{200b}\u{3164}"
+  reason = if cell[1..].chars.first_where(char => not padding.contains("{char}")) == ',' {
+    `a " for ditto runs cells together. Write each in full, or leave it blank`
+  } else {
+    "a bird's own ring can't be blank or unknown"
+  }
+
+  expect refusal("{heading}{cell},A1,B2") == "2: {reason}"
 }
 
 const heading_with_name = "ring,name,father,mother\n"

@@ -40,10 +40,15 @@ pub data Row {
   name: Text,
   sex: Text,
   mate: Text,
-  has_misread_name: Bool = false,  // Bare quotes have run cells together, at or before its name.
 }
 
-pub fn Row.has_ditto_parent(self) -> Bool { may_be_ditto(@father) or may_be_ditto(@mother) }
+// Taking ditto for unknown would make strangers of nestmates.
+pub fn refuse_ditto(parent: Str, line: Size) {
+  if may_be_ditto(parent) {
+    reason = "{parent} isn't a ring number. Write the parent's ring in full, or leave it blank"
+    fail BadRecords { line, reason }
+  }
+}
 
 pub fn read_rows(text: Str) -> List<Row> {
   var rows = List<Row>()
@@ -77,44 +82,42 @@ fn each_row<E>(text: Str, sheet: Sheet, handle: fn(Row) fails E) {
   var reader = csv.reader(text, separator)
   header = read_header(edit reader)
   columns = find_columns(header, sheet, reader.line)
-  with_rings: List<Column> = [:ring, :father, :mother, :mate]
+  if has_bare_ditto(reader.row, separator) { fail cells_run_together(reader.line) }
   while reader.next() {
     cells = reader.row.map(tidy)
-    if cells.all(cell => cell.is_empty()) { continue }
+    is_run_together = has_bare_ditto(reader.row, separator)
+    if cells.all(cell => cell.is_empty()) and not is_run_together { continue }
     if cells.size > header.size {
       fail BadRecords { line: reader.line, reason: "there are more cells than headings" }
     }
 
-    var row = Row.of(cells, columns, reader.line)
-
-    // Cells that were run together matter if they span rows, or have moved a ring from its column.
-    // A parent that still looks like ditto gets a refusal of its own.
-    for at, cell in reader.row {
-      is_before_a_ring = with_rings.any(column => columns.get(column) is some(own) and at <= own)
-      would_matter = cell.has('\n') or (cells.size < header.size and is_before_a_ring)
-      if would_matter and is_between_dittos(cell, separator) and not row.has_ditto_parent() {
-        reason = `a " for ditto runs cells together. Write each in full, or leave it blank`
-        fail BadRecords { line: row.line, reason }
-      }
+    row = Row.of(cells, columns, reader.line)
+    if is_run_together {
+      // A parent that still looks like ditto gets a refusal of its own.
+      refuse_ditto(row.father, row.line)
+      refuse_ditto(row.mother, row.line)
+      fail cells_run_together(row.line)
     }
-
-    // A name that has moved only matters once a bird is called by name, so it's just noted.
-    row.has_misread_name = cells.size < header.size
-      and columns.get(:name) is some(own)
-      and reader.row.first_items(own + 1).any(cell => is_between_dittos(cell, separator))
 
     handle(row)
   }
 }
 
-// A bare quote opens a quoted cell, which runs on to the next one. Returns true if both of this
-// cell's quotes stood alone, as ditto marks do.
-fn is_between_dittos(cell: Str, separator: csv.Separator) -> Bool {
-  inside = cell.trim_chars(" ").bytes
-  first = inside.first() else return false
-  last = inside[inside.size - 1]
-  (first == separator and (last == separator or last == '\n'))
-    or (first is '\r' | '\n' and last == separator)
+// A bare quote opens a quoted cell, which runs on to the next quote. So that cell's text starts
+// with the separator or the line break that was meant to end it.
+fn has_bare_ditto(cells: [Text], separator: csv.Separator) -> Bool {
+  cell_ends: [Char; 3] = [Char(separator), '\r', '\n']
+  cells.any(cell => {
+    first = cell.chars.first_where(char => cell_ends.has(char) or not is_padding(char))
+    first is some(char) and cell_ends.has(char)
+  })
+}
+
+fn is_padding(char: Char) -> Bool { char.is_space() or unicode.is_default_ignorable(char) }
+
+fn cells_run_together(line: Size) -> BadRecords {
+  reason = `a " for ditto runs cells together. Write each in full, or leave it blank`
+  BadRecords { line, reason }
 }
 
 // Says that this is the cell in that column, or is blank if the row has none there.

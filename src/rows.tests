@@ -45,13 +45,13 @@ test "bare quotes for ditto are refused, or leave each bird with its own parents
   rows = read_rows(text) catch _ { return }
 
   // The records refuse a ditto mark that gets as far as a parent's cell.
-  if rows.any(row => row.has_ditto_parent()) { return }
+  if rows.any(row => may_be_ditto(row.father) or may_be_ditto(row.mother)) { return }
   expect rows.map(row => "{row.ring} {row.father} {row.mother}")
     == ["ring1 father1 mother1", "ring2 father2 mother2", "ring3 father3 mother3"]
 }
 
 test "a quoted cell can still have separators and line breaks in it" {
-  colour = each(`",,"`, `"red, pied,"`, "\"\nred\n\"", "\",red\npied\"", `""""`)
+  colour = each(`"red, pied,"`, "\"red\n\"", "\"red,\npied\"", `""""`)
   expect cells_of("ring,colour,father,mother\nC3,{colour},A1,B2") == ["2: C3|A1|B2||"]
   expect cells_of("ring,father,mother,colour,year\nC3,A1,B2,{colour}") == ["2: C3|A1|B2||"]
 }
@@ -143,4 +143,12 @@ test "a quoted cell is refused at its row's line, just if it starts as a bare qu
   var refused_line: Size? = none
   each_row(text, sheet, _ => {}) catch BadRecords(bad) { refused_line = bad.line }
   if is_refused { expect refused_line == line } else { expect refused_line is none }
+}
+
+test "such a cell is refused even where it's harmless, or only moves a name" {
+  cells = each(`",,"`, "\"\nred\n\"", "\",red\npied\"", `",",Pied,2019,`, `red,Pied,","`)
+  expect read_rows("ring,father,mother,colour,name,year,box\nC3,A1,B2,{cells}") fails BadRecords {
+    line: 2,
+    ..,
+  }
 }
