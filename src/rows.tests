@@ -106,7 +106,7 @@ fn drawn_sheet(edit rng: random.Rng) -> List<List<Text>> {
   }
 
   marks: List<Text> = ["\"", "\"", "\" ", "\"\u{a0}", "\"\u{200e}", "wing 9\"", "wing 9\""]
-  for _ in 0..2 + rng.below(2) {
+  for _ in 0..rng.below(4) {
     edit line = lines[rng.below(lines.size)]
     line[rng.below(line.size)] = marks[rng.below(marks.size)]
   }
