@@ -806,3 +806,25 @@ test "dittos in a row that ends in a spare tab don't make nestmates strangers" w
     expect run_command("loft.csv K1 H1") == refused(1, "line 5: {runs_together}")
   })
 }
+
+test "names that differ in a vowel sign or a numeral are different birds" with scenarios {
+  records = """
+    ring,name,sex,father,mother,notes
+    A1,राजा,cock,,,"won twice,
+    wing 9\"\"\"
+    A2,राजू,cock,,,
+    B3,Sprint,hen,,,
+    B4,Sprint²,hen,,,
+    K1,,cock,राजा,sprint,
+    H1,,hen,राजू,SPRINT²,
+    H2,,hen,A1,B4,
+    H3,,hen,A1,B3,
+    """
+  with_files(records, "ring\nH3\nH2\nH1\n", () => {
+    expect run_command("loft.csv K1 --stock stock.csv") == printed("""
+      K1 x H1: 0%, 6 of 62 known, exactly 0
+      K1 x H2: 12.5%, 6 of 62 known, exactly 1/8
+      K1 x H3: 25%, 6 of 62 known, exactly 1/4
+      """)
+  })
+}

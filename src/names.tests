@@ -30,3 +30,9 @@ test "a name that reads as unknown, doubted or ditto stands for no bird" {
   name = each("Unknown", "unknown cock", "None", "N/A", "0", "-", "?", "Lotte?", "xxxx", "^")
   expect meaning("A1,{name}\n{each("", "B2,{name}")}", name) == name
 }
+
+test "a vowel sign, a tone mark or a numeral makes another name" {
+  (one, other) = each(("काला", "काली"), ("ขาว", "ข้าว"), ("Rambo", "Rambo Ⅱ"), ("一一", "一〇一"))
+  rows = "A1,{one}\nB2,{other}"
+  expect meaning(rows, one) == "A1" and meaning(rows, other) == "B2"
+}
