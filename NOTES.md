@@ -29,6 +29,8 @@
 11. Each pair's coefficient, in a plan or a ranking, is exactly its fan's.
 12. Calling a bird by its name gives the same answer as calling it by its ring.
 13. A name that several birds share is never taken for one of them.
+14. Names that differ in a letter, a vowel sign, a tone mark or a numeral are never taken for each
+    other.
 
 ## Other rules
 - An ancestor's contribution is Wright's: the part of the coefficient in which the father's and the
@@ -40,24 +42,27 @@
   ignored. "NL19-1234567" and "NL191234567" are two rings, and so are "0482" and "482".
 - Names are compared in the same way, so `Lady 1-2` isn't `Lady 12`, and accents count. A name that
   reads as unknown, doubted or ditto stands for no bird.
+- Every letter, accent, vowel sign, tone mark and numeral counts in a ring or a name, in any script.
+  So `2`, `²` and `Ⅱ` all differ, and so do `A` and `Ⓐ`. `İ` is a capital of `i`, as `I` is.
 - A name that's also a ring with a row means that ring, even if several birds share the name.
 - A refusal of a bird that was called by its name gives its ring. A shared name's refusal gives the
   rings in the records' order. In any row of the records, it refuses the whole file.
 - One `*` is no mask, so "GB19N123*" is the bird GB19N123 if that has a row.
-- A parent with no letter, digit or question mark is unknown if it holds nothing but spaces, dashes
-  (or minus signs), `.`, `…`, `*`, `_` and `#`. Any other may be ditto, and refuses the whole file.
+- A parent with no letter, numeral or question mark is unknown if it holds nothing but spaces,
+  dashes (or minus signs), `.`, `…`, `*`, `_` and `#`. Any other may be ditto, and refuses the whole
+  file.
 - A parent is also unknown if it has no letters and its digits are all 0, is `unk`, `none`, `null`,
   `N/A` or `NN`, or has `?`, `？`, `unknown`, `not known` or a mask in it: four of `x`, `*`, `.`,
   `_`, `-` or `#` in a row. A bird's own ring can't be unknown, or symbols alone.
-- A parent is doubted if it has `?` or `？` and also a letter, a digit or a ditto mark (a quote, an
+- A parent is doubted if it has `?` or `？` and also a letter, a numeral or a ditto mark (a quote, an
   apostrophe, `〃`, `,` or `^`), as `"?` does. Each such cell gets one warning, if it's in the row of
   a named bird or of any of its ancestors, drawn or not. These come after the warnings about missing
   rows, in the file's order, with the father first. Every stock bird counts as named.
 - A parent that's neither the ring nor the name in any row is refused unless it looks like a whole
   ring, as it may stand for unknown. It doesn't if it has no digit from 1 to 9, a number that's
   three or more zeros, or only letters and a year ("GB 19", "stray 2019", and so "Blue 46" too). Nor
-  does it if it has a gap, `xx` or a symbol such as `*` that isn't ordinary punctuation, or ends in
-  a dash, `.`, `_`, `#`, `/` or a digit and `x`.
+  does it if it has a gap, `xx`, `〇` or a symbol such as `*` that isn't ordinary punctuation, or
+  ends in a dash, `.`, `_`, `#`, `/` or a digit and `x`.
 - The whole file is refused, with a line number, for a ring that has two rows, a bird that's its own
   ancestor or of both sexes, a sex that can't be read, or a row with more cells than headings.
 - Cells may be separated by commas, semicolons, tabs or bars, and a row may leave off its last ones.

@@ -47,8 +47,9 @@ row of its own, counts as one bird wherever it's written. Dashes or dots mean un
 ## Calling birds by name
 A bird's `name` can stand for its ring on the command line, under `father` and `mother` in the
 records, and under `ring` and `mate` in the stock list. It's matched whole, and case, spaces and
-punctuation don't matter, so `st malo` is St. Malo, but `Malo` isn't. A ring that has a row comes
-first, then a name, and then a ring that has no row.
+punctuation don't matter, so `st malo` is St. Malo, but `Malo` isn't. Every letter, vowel sign, tone
+mark and numeral counts, in any script, so राजा isn't राजू, and `Sprint` isn't `Sprint²`. A ring that
+has a row comes first, then a name, and then a ring that has no row.
 
 Birds may share a name, but using it is refused, with each of their rings. A name that reads as
 unknown or doubted, such as `None`, `Unknown Soldier` or `Why Not?`, stands for no bird, and as a

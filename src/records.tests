@@ -44,6 +44,12 @@ test "a word is only a parent if it has a row" {
   expect parents_of("{heading}A1,Old Red,\nOld Red,,\n", "A1") == "Old Red x ?"
 }
 
+test "a numeral alone is only a parent if it has a row" {
+  numeral = each("½", "Ⅱ", "〇")
+  expect refusal("{heading}A1,{numeral},\n").starts_with("2: {numeral} isn't a ring number")
+  expect parents_of("{heading}A1,{numeral},\n{numeral},,\n", "A1") == "{numeral} x ?"
+}
+
 test "a name is put on one line" {
   records = Records.read("ring,father,mother,name\nA1,,,\" Old\n\u{1}Red \"\n")
   expect records.pedigree.birds[0].name == "Old Red"
@@ -134,7 +140,7 @@ fn share_a_father(one: Str, other: Str, more_rows: Str = "") -> Bool {
 test "a whole ring is one bird without a row, whatever is noted beside it" (seed: u64) {
   var rng = random.new(seed)
   (start, serial) = drawn_ring(edit rng)
-  for note in ["", " ♂", " (Smith & Son)", " 'Max'", " – Old Red"] {
+  for note in ["", " ♂", " (Smith & Son)", " 'Max'", " – Old Red", " राजा", " Ⅱ"] {
     ring = "{start}{serial}{note}"
     expect share_a_father(ring, ring)
   }
@@ -143,7 +149,7 @@ test "a whole ring is one bird without a row, whatever is noted beside it" (seed
 test "a ring with digits masked is never one bird without a row of its own" (seed: u64) {
   var rng = random.new(seed)
   (start, serial) = drawn_ring(edit rng)
-  for symbol in "xXх×*＊._-—#?•●□~…\u{fffd}".chars {
+  for symbol in "xXх×*＊._-—#?•●□〇~…\u{fffd}".chars {
     length = 1 + rng.below(serial.size)
     mask = List.filled(length, "{symbol}").join(["", " "][rng.below(2)])
     legible = serial[length..]
@@ -163,7 +169,7 @@ test "a ring with digits masked is never one bird without a row of its own" (see
 test "a year with no serial number is never one bird without a row" (seed: u64) {
   var rng = random.new(seed)
   year = ["", "19", "20"][rng.below(3)] + rng.below(100).zero_pad(2)
-  for word in ["GB", "unk", "N/A", "stray", "no ring", "onbekend"] {
+  for word in ["GB", "unk", "N/A", "stray", "no ring", "onbekend", "ना"] {
     written = [
       "{word} {year}",
       "{year} {word}",
@@ -195,7 +201,7 @@ test "characters that can't be seen never change who a bird's parents are" (seed
 const blank_symbols = " \u{a0}\u{3000}-\u{2010}–—\u{2212}\u{ff0d}.…*_#\u{ad}\u{200b}\u{3164}"
 
 // The rest of ASCII's punctuation but "?", and what other keyboards have for ditto.
-const other_symbols = `!"$%&'()+,/:;<=>@[\]^{|}~` + "`\u{3003}“”„’\u{2033}\u{ff02}»↑×•½"
+const other_symbols = `!"$%&'()+,/:;<=>@[\]^{|}~` + "`\u{3003}“”„’\u{2033}\u{ff02}»↑×•"
 
 fn drawn_symbols(symbols: Str, count: Int, edit rng: random.Rng) -> List<Text> {
   chars = symbols.char_list()

@@ -23,8 +23,8 @@ pub fn RingKey.read(written: Str) -> RingKey? {
   if written.is_empty() or written.has('?') { return none }
 
   shown = visible(written)
-  text = without_separators(unicode.name_key(shown))
-  is_placeholder = text.bytes.all(byte => byte is '0' | '-')
+  text = without_separators(without_case(shown))
+  is_placeholder = text.chars.all(char => char is '0' | '-' or is_mark(char))
     or words_for_unknown.has(text)
     or signs_of_unknown.any(sign => text.contains(sign))
   if is_placeholder or masks.any(mask => shown.contains(mask)) { return none }
@@ -38,19 +38,35 @@ pub fn is_blank(written: Str) -> Bool { visible(written).is_blank() }
 // mark. Ditto is written in too many ways to list.
 pub fn may_be_ditto(written: Str) -> Bool {
   chars = visible(written).char_list()
-  not (chars.any(is_letter_or_digit) or chars.any(is_question_mark) or chars.all(is_filler))
+  not (chars.any(is_letter_or_numeral) or chars.any(is_question_mark) or chars.all(is_filler))
 }
 
 // Returns true for a guess at a bird, such as "GB19N12345?". A ditto mark can be that guess too.
 pub fn is_doubted(written: Str) -> Bool {
   chars = visible(written).char_list()
   chars.any(is_question_mark)
-    and chars.any(char => is_letter_or_digit(char) or ditto_marks.contains("{char}"))
+    and chars.any(char => is_letter_or_numeral(char) or ditto_marks.contains("{char}"))
 }
 
 const ditto_marks = "\"“”„\u{2033}\u{ff02}\u{3003}'‘’,^"
 
-fn is_letter_or_digit(char: Char) -> Bool { unicode.is_letter(char) or unicode.is_digit(char) }
+fn is_letter_or_numeral(char: Char) -> Bool {
+  match unicode.category(char) {
+    :decimal_number | :letter_number | :other_number => true
+    :other_symbol => unicode.is_upper(char) or unicode.is_lower(char)  // As Ⓐ is.
+    else => unicode.is_letter(char)
+  }
+}
+
+// Returns true for an accent, a vowel sign or a tone mark. Unicode calls some tone marks symbols.
+fn is_mark(char: Char) -> Bool {
+  unicode.category(char) is :nonspacing_mark | :spacing_mark
+    or char is '\u{2d9}' | '\u{2e5}'..='\u{2eb}' | '\u{2f9}'..='\u{2fc}'
+    or char is '\u{a700}'..='\u{a716}' | '\u{a720}' | '\u{a721}'
+}
+
+// Returns true for a character that tells one ring or name from another.
+fn is_significant(char: Char) -> Bool { is_letter_or_numeral(char) or is_mark(char) }
 
 fn is_question_mark(char: Char) -> Bool { char is '?' | '？' }
 
@@ -79,6 +95,7 @@ pub fn looks_whole(written: Str) -> Bool {
   key.has_serial_number()
     and not key.has_gap
     and not key.has_x_for_a_digit()
+    and not key.text.contains("〇")  // Among the digits 0 to 9, this numeral is a mask.
     and chars.all(char => not is_symbol(char) or punctuation.contains("{char}"))
     and chars.last() is not some('-' | '–' | '—' | '.' | '_' | '#' | '/')
 }
@@ -86,15 +103,16 @@ pub fn looks_whole(written: Str) -> Bool {
 // What may go between a ring's parts, or in a note beside it. Any other symbol may hide a digit.
 const punctuation = "-‐‑–—._#/\\,:;&()[]'\"‘’“”°№♂♀"
 
-fn is_symbol(char: Char) -> Bool { not (is_letter_or_digit(char) or char.is_space()) }
+fn is_symbol(char: Char) -> Bool { not (is_significant(char) or char.is_space()) }
 
 // Zeros aren't a serial number, and nor is what could be the year in "GB 19" or "stray 2019".
 fn RingKey.has_serial_number(self) -> Bool {
   numbers = unicode.split_where(@text, char => not char.is_digit())
   if numbers.any(number => number.size >= 3 and is_zero(number)) { return false }
+  letters = @text.char_list().count(char => unicode.is_letter(char) or is_mark(char))
   match numbers.filter(number => not is_zero(number)) {
     [] => false
-    [only] => not (could_be_year(only) and @text.char_list().count(unicode.is_letter) >= 2)
+    [only] => not (could_be_year(only) and letters >= 2)
     else => true
   }
 }
@@ -111,12 +129,15 @@ fn RingKey.has_x_for_a_digit(self) -> Bool {
   text.contains("xx") or text.strip_suffix("x")?.bytes.last() is some('0'..='9')
 }
 
-// Keeps the letters and digits. A break between two digits is kept as "-", as 1-23 isn't 12-3.
+// A Turkish İ folds to an i with a second dot, which mustn't count as an accent.
+fn without_case(text: Str) -> Text { unicode.name_key(text).replace("i\u{307}", "i") }
+
+// Keeps what's significant. A break between two digits is kept as "-", as 1-23 isn't 12-3.
 fn without_separators(text: Str) -> Text {
   var kept = "", follows_digit = false, follows_break = false
   for char in text.chars {
-    is_digit = unicode.is_digit(char)
-    if is_digit or unicode.is_letter(char) {
+    if is_significant(char) {
+      is_digit = unicode.is_digit(char)
       if is_digit and follows_digit and follows_break { kept.push('-') }
       kept.push_char(char)
       follows_digit = is_digit

@@ -64,6 +64,9 @@ test "a numeral alone can be a ring or a doubt, but a mark alone may be ditto" {
   }
 
   for mark in chars_in("M") {
-    expect RingKey.read("{mark}") is none and may_be_ditto("{mark}")
+    expect may_be_ditto("{mark}")
+
+    // The iota that's written below a Greek vowel is a case of that letter.
+    expect RingKey.read("{mark}") == if mark == '\u{345}' { RingKey.read("ι") } else { none }
   }
 }
