@@ -828,3 +828,19 @@ test "names that differ in a vowel sign or a numeral are different birds" with s
       """)
   })
 }
+
+test "a father written ditto isn't the bird whose name was written ditto" with scenarios {
+  records = """
+    ring,name,sex,father,mother
+    A1,Blue,cock,,
+    A2,ditto,cock,,
+    K1,,cock,A1,
+    H1,,hen,Ditto,
+    """
+  with_files(records, "", () => {
+    expect run_command("loft.csv K1 H1") == refused(
+      1,
+      "line 5: Ditto isn't a ring number. Write the parent's ring in full, or leave it blank",
+    )
+  })
+}
