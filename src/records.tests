@@ -1,4 +1,5 @@
 import random
+import unicode
 import ./lofts { Hatch, bred }
 
 const heading = "ring,father,mother\n"
@@ -282,4 +283,36 @@ test "a shared name is refused as a parent, even if it looks like a whole ring" 
   expect refusal("{start}K3,,{each("{name},", ",{name}")}\nK4,,^\nD4,{name}")
     == "4: several birds are named {name}. Write one of their rings: E5, D4"
   expect refusal("{start}K4,,^\nK3,,{name}\nD4,{name}").starts_with("4: ^ isn't a ring number")
+}
+
+// Writes a mark or a word in any case, and with any spaces and punctuation.
+fn drawn_spelling(word: Str, edit rng: random.Rng) -> Text {
+  extras: List<Text> = [" ", ".", "-", "(", "\u{200b}", "!!", "…", "----"]
+  var parts = word.char_list().map(char => ["{char}", unicode.upper("{char}")][rng.below(2)])
+  for _ in 0..rng.below(3) {
+    parts.insert(rng.below(parts.size + 1), extras[rng.below(extras.size)])
+  }
+
+  parts.join("").words().list().join(" ")
+}
+
+test "ditto is refused as a parent or an own ring, and as a name is no bird's" (seed: u64) {
+  var rng = random.new(seed)
+  ditto =
+    drawn_spelling(each("\u{3003}", "ditto", "dito", "do", "idem", "same", "as above"), edit rng)
+  start = "{heading_with_name}A1,{ditto}\n"
+  for parents in ["{ditto},", ",{ditto}"] {
+    expect refusal("{start}C3,,{parents}")
+      == "3: {ditto} isn't a ring number. Write the parent's ring in full, or leave it blank"
+  }
+
+  expect refusal("{start}{ditto}") == "3: a bird's own ring can't be blank or unknown"
+  records = Records.read(start)
+  expect records.find(records.name_book.ring_for(ditto)) is none
+}
+
+test "a word for ditto is matched whole, and with a question mark it's a doubt" {
+  name = each("Dodo", "Ditto 2", "Same Again", "Above", "Dó")
+  expect parents_of("{heading_with_name}A1,{name}\nC3,,{name}", "C3") == "A1 x ?"
+  expect Records.read("{heading}C3,ditto?,do？").doubts.size == 2
 }
