@@ -22,7 +22,7 @@
 6. Records that can't be true are refused, and never drawn as if they were.
 7. Neither my records nor my stock list is ever overwritten.
 8. A ditto mark or a doubted ring never lowers a coefficient without my being told. Nor does a ditto
-   mark lose a row or change a parent.
+   mark, or a word for ditto, lose a row or change a parent.
 9. The numbers, curves and bars in the picture agree with the contributions.
 10. No bird is in two pairs, and no plan that respects my kept pairs and my limit has more pairs, or
     as many with a lower total.
@@ -51,6 +51,8 @@
 - A parent with no letter, numeral or question mark is unknown if it holds nothing but spaces,
   dashes (or minus signs), `.`, `…`, `*`, `_` and `#`. Any other may be ditto, and refuses the whole
   file.
+- A word for ditto is one even with a gap or a mask, as in `ditto…` or `----do----`. With a question
+  mark it's doubted, as a ditto mark is.
 - A parent is also unknown if it has no letters and its digits are all 0, is `unk`, `none`, `null`,
   `N/A` or `NN`, or has `?`, `？`, `unknown`, `not known` or a mask in it: four of `x`, `*`, `.`,
   `_`, `-` or `#` in a row. A bird's own ring can't be unknown, or symbols alone.

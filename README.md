@@ -32,6 +32,11 @@ whole ring, such as `Old Red`, `GB 19 XXX` or `stray 2019`, has to be the ring o
 to say that it's one bird. Write each parent in full, since a ditto mark such as `"`, `,,` or `^`
 refuses the whole file.
 
+The words `ditto`, `dito`, `do`, `idem`, `same` and `as above` count as ditto marks, and no others
+do. They're matched whole, whatever their case, spaces and punctuation, so `-Do.-` is ditto, but
+`Same Again` isn't. As a name they stand for no bird, and they can't be a bird's own ring. Any other
+word, such as `ibid`, means the bird that has it as its ring or its name.
+
 A bare `"` opens a quoted cell, which swallows all up to the next `"`. So a quoted cell whose text
 begins, apart from spaces, with the file's separator or a line break refuses the file. That goes for
 any column of the records or the stock list, even for a true note such as `", and twice second"`.
@@ -99,8 +104,8 @@ only tested, where a slip can give a wrong coefficient with no warning:
   is unknown, and so is one with a `?`. A parent with no row is given no parents.
 - No parent is given by a name that several birds share.
 - No ring has two rows, no bird is its own ancestor, and none is both a cock and a hen.
-- No parent is a ditto mark. Each doubted parent is noted with its line, though warning you of it is
-  only tested.
+- No parent is a ditto mark or a word for ditto. Each doubted parent is noted with its line, though
+  warning you of it is only tested.
 - A bird has a sex only if its row gives it, or it's named as a father or a mother.
 
 **Proved of looking up a name:**

@@ -8,6 +8,9 @@ pub type RingKey { text: Text, has_gap: Bool }
 // These are compared after spaces and punctuation are dropped, so "na" covers "N/A".
 const words_for_unknown: List<Text> = ["unk", "none", "null", "na", "nn"]
 
+// These are compared in the same way, even across a gap or a mask, as in "----do----".
+const words_for_ditto: List<Text> = ["ditto", "dito", "do", "idem", "same", "asabove"]
+
 // These count anywhere in a ring, as in "Unknown cock 2019" or "GB 19 XXXXX".
 const signs_of_unknown: List<Text> = ["unknown", "notknown", "xxxx"]
 
@@ -15,7 +18,7 @@ const signs_of_unknown: List<Text> = ["unknown", "notknown", "xxxx"]
 // dropping them would make "GB 19 ****" the one bird "GB19".
 const masks: List<Text> = ["？", "****", "....", "____", "----", "####"]
 
-// Returns none if the text stands for an unknown bird. A ring with a mask in it does too,
+// Returns none if the text stands for an unknown bird or ditto. A ring with a mask in it does too,
 // since two rings that are half illegible needn't be the same.
 pub fn RingKey.read(written: Str) -> RingKey? {
   claim if written.is_empty() or written.has('?') { result is none }
@@ -23,9 +26,10 @@ pub fn RingKey.read(written: Str) -> RingKey? {
   if written.is_empty() or written.has('?') { return none }
 
   shown = visible(written)
-  text = without_separators(without_case(shown))
+  text = key_text(shown)
   is_placeholder = text.chars.all(char => char is '0' | '-' or is_mark(char))
     or words_for_unknown.has(text)
+    or words_for_ditto.has(text)
     or signs_of_unknown.any(sign => text.contains(sign))
   if is_placeholder or masks.any(mask => shown.contains(mask)) { return none }
   RingKey { text, has_gap: has_gap(shown) }
@@ -34,11 +38,12 @@ pub fn RingKey.read(written: Str) -> RingKey? {
 // Returns true if there's nothing to see.
 pub fn is_blank(written: Str) -> Bool { visible(written).is_blank() }
 
-// Returns true for symbols alone, unless they're a way of leaving a cell blank or have a question
-// mark. Ditto is written in too many ways to list.
+// Returns true for a word for ditto, and for symbols alone, since it has too many marks to list.
+// That leaves out the ways of leaving a cell blank, and anything with a question mark.
 pub fn may_be_ditto(written: Str) -> Bool {
-  chars = visible(written).char_list()
-  not (chars.any(is_letter_or_numeral) or chars.any(is_question_mark) or chars.all(is_filler))
+  shown = visible(written)
+  if shown.chars.any(is_question_mark) or shown.chars.all(is_filler) { return false }
+  not shown.chars.any(is_letter_or_numeral) or words_for_ditto.has(key_text(shown))
 }
 
 // Returns true for a guess at a bird, such as "GB19N12345?". A ditto mark can be that guess too.
@@ -129,8 +134,10 @@ fn RingKey.has_x_for_a_digit(self) -> Bool {
   text.contains("xx") or text.strip_suffix("x")?.bytes.last() is some('0'..='9')
 }
 
-// A Turkish İ folds to an i with a second dot, which mustn't count as an accent.
-fn without_case(text: Str) -> Text { unicode.name_key(text).replace("i\u{307}", "i") }
+fn key_text(shown: Str) -> Text {
+  // A Turkish İ folds to an i with a second dot, which mustn't count as an accent.
+  without_separators(unicode.name_key(shown).replace("i\u{307}", "i"))
+}
 
 // Keeps what's significant. A break between two digits is kept as "-", as 1-23 isn't 12-3.
 fn without_separators(text: Str) -> Text {
