@@ -844,3 +844,46 @@ test "a father written ditto isn't the bird whose name was written ditto" with s
     )
   })
 }
+
+const soldier = """
+  ring,name,sex,father,mother
+  A1,Unknown Soldier,cock,,
+  B2,Queen,hen,,
+  K1,King,cock,Unknown Soldier,Queen
+  H1,Hetty,hen,unknown soldier,Queen
+  """
+
+fn counts_as_unknown(written: Str, rings: Str) -> Text {
+  "{written} counts as unknown. For the bird of that name, write its ring: {rings}"
+}
+
+test "Unknown Soldier's chicks don't lose their father without a word" with scenarios {
+  with_files(soldier, "ring\nK1\nH1\n", () => {
+    expect run_command("loft.csv --stock stock.csv") == CommandResult {
+      stdout: "K1 (King) x H1 (Hetty): 12.5%, 4 of 62 known, exactly 1/8\naverage: 12.5%\n",
+      stderr: "pigeon-fan: line 4: {counts_as_unknown("Unknown Soldier", "A1")}\n"
+        + "pigeon-fan: line 5: {counts_as_unknown("unknown soldier", "A1")}\n",
+    }
+  })
+}
+
+test "a name that reads as unknown is refused with its rings, if it isn't a parent" with scenarios {
+  reason = counts_as_unknown("unknown-soldier", "A1, A0")
+  arguments = each("@", "H1 @", "@ --stock hens.csv").replace("@", "unknown-soldier")
+  stock = each("ring\n@", "ring,mate\nH1,@").replace("@", "unknown-soldier")
+  with_files("{soldier}\nA0,UNKNOWN SOLDIER", stock, () => {
+    write_file("hens.csv", "ring\nH1")
+    expect run_command("loft.csv {arguments}") == refused(1, reason)
+    expect run_command("loft.csv --stock stock.csv") == refused(1, "stock line 2: {reason}")
+  })
+}
+
+test "each ring is given, however many birds have a name that reads as unknown" with scenarios {
+  rings = List.filled_by(200, at => "GB19N{10_000 + at}")
+  reason = counts_as_unknown("XXXX", rings.join(", "))
+  rows = rings.map(ring => "{ring},xxxx").join("\n")
+  with_files("ring,name,father,mother\nK1,,XXXX\n{rows}", "", () => {
+    expect run_command("loft.csv K1").stderr == "pigeon-fan: line 2: {reason}\n"
+    expect run_command("loft.csv XXXX") == refused(1, reason)
+  })
+}
