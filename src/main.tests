@@ -887,3 +887,61 @@ test "each ring is given, however many birds have a name that reads as unknown" 
     expect run_command("loft.csv XXXX") == refused(1, reason)
   })
 }
+
+// Each of these reads as unknown, and can be written in two ways.
+const unknown_names: List<List<Text>> = [
+  ["Unknown Soldier", "UNKNOWN-soldier"],
+  ["Not Known II", "notknown ii"],
+  ["Max XXX", "maxxxx"],
+  ["Blue ****", "blue...."],
+]
+
+const plain_unknowns: List<List<Text>> = [
+  ["Unknown", "(unknown)"],
+  ["Not known", "not-known"],
+  ["Unk.", "UNK"],
+  ["None", "none"],
+  ["NULL", "null"],
+  ["N/A", "n.a."],
+  ["NN", "N.N."],
+  ["19 ****", "19****"],
+  ["0", "0"],
+  ["", "-"],
+]
+
+test "a parent that's lost for its name is told of with the doubts, and stays unknown" (
+  hatches: List<Hatch>,
+  seed: u64,
+) with scenarios {
+  pedigree = bred(hatches, 8)
+  var rng = random.new(seed)
+  choices = unknown_names + List.filled_by(2, _ => plain_unknowns[rng.below(plain_unknowns.size)])
+  names = pedigree.birds.map(bird => (bird.ring, choices[rng.below(choices.size)]))
+  young = pedigree.birds.size - 1
+  var written = "ring,name,father,mother", blanked = "ring,name,father,mother", warnings = ""
+  for id, bird in pedigree.birds {
+    start = "\n{bird.ring},{names[id].1[0]}"
+    written.add(start)
+    blanked.add(start)
+    for parent in [bird.parents.father, bird.parents.mother] {
+      name = choices[rng.below(choices.size)]
+      cell = if rng.below(4) == 0 { "Unknown Soldier?" } else { name[rng.below(2)] }
+      ring = parent.map(at => pedigree.birds[at].ring)
+      written.add(",{ring else cell}")
+      blanked.add(",{ring else ""}")
+      if parent is not none or not pedigree.ancestors([young]).has(id) { continue }
+
+      rings = names.filter(own => own.1 == name).map(own => own.0)
+      if cell.has('?') {
+        warnings.add(in_doubt(id + 2, cell))
+      } else if unknown_names.has(name) and rings.size > 0 {
+        warnings.add("pigeon-fan: line {id + 2}: {counts_as_unknown(cell, rings.join(", "))}\n")
+      }
+    }
+  }
+
+  scenarios.run(main, autostart: false, files: [("a.csv", written), ("b.csv", blanked)], () => {
+    expect run_command("a.csv R{young + 1}")
+      == CommandResult { stdout: run_command("b.csv R{young + 1}").stdout, stderr: warnings }
+  })
+}
