@@ -1,11 +1,6 @@
 # Notes
 
 ## Open questions about the spec
-- **Can a bird be called by a name that reads as unknown or doubted,** such as `Unknown Soldier`,
-  `N.A.` or `Why Not?`? We say no, as no ring could be written so, and a bird named `Unknown` would
-  become the parent of every chick with an unknown one, against rule 2. So as a parent such a name
-  still counts as unknown, with a warning only if it's doubted, and anywhere else it's refused. The
-  alternative is a shorter list of words that can never be names.
 - **Should a ditto with words after it be refused too?** A note such as `" but paler` opens a quoted
   cell, and if a later cell ends in an inch mark, the rows between are lost with no warning, against
   rule 8. It can't be told from a true note of several lines, and other quoted cells are to be read
@@ -14,7 +9,8 @@
 ## Rules that must always hold
 1. The coefficient is the exact chance that both copies of a gene descend from the same ancestral
    copy. It's never rounded, and neither collapsing nor the number of rings drawn changes it.
-2. Unknown parents are never treated as the same bird, even if they're doubted in the same words.
+2. Unknown parents are never treated as the same bird, whatever my birds are named, and even if
+   they're doubted in the same words.
 3. The father is always on the same side of his chick's wedge, and the mother on the other.
 4. A repeated ancestor is expanded once, at its closest appearance, and each other appearance is
    joined to that one.
@@ -44,6 +40,9 @@
   reads as unknown, doubted or ditto stands for no bird.
 - Every letter, accent, vowel sign, tone mark and numeral counts in a ring or a name, in any script.
   So `2`, `²` and `Ⅱ` all differ, and so do `A` and `Ⓐ`. `İ` is a capital of `i`, as `I` is.
+- A name that reads as unknown is compared as any other, to find the rings for its warning or its
+  refusal. Both use the same words, with commas between the rings, in the records' order. A doubted
+  name such as `Why Not?` is refused with its rings too.
 - A name that's also a ring with a row means that ring, even if several birds share the name.
 - A refusal of a bird that was called by its name gives its ring. A shared name's refusal gives the
   rings in the records' order. In any row of the records, it refuses the whole file.

@@ -56,9 +56,17 @@ punctuation don't matter, so `st malo` is St. Malo, but `Malo` isn't. Every lett
 mark and numeral counts, in any script, so राजा isn't राजू, and `Sprint` isn't `Sprint²`. A ring that
 has a row comes first, then a name, and then a ring that has no row.
 
-Birds may share a name, but using it is refused, with each of their rings. A name that reads as
-unknown or doubted, such as `None`, `Unknown Soldier` or `Why Not?`, stands for no bird, and as a
-parent it counts as unknown. Write that bird's ring.
+Birds may share a name, but using it is refused, with each of their rings.
+
+A name that reads as unknown or doubted, such as `Unknown Soldier`, `Max XXX` or `Why Not?`, stands
+for no bird. On the command line or in the stock list it's refused, with the ring of each bird that
+has it. As a parent it counts as unknown, and if a bird has it you're warned, for the same rows and
+in the same order as doubted parents. A doubted parent gets only its own warning.
+
+    pigeon-fan: line 4: Unknown Soldier counts as unknown. For the bird of that name, write its ring: A1
+
+There's no such warning, and no ring is given, for a name that has no letter, or is only `unknown`,
+`not known`, `unk`, `none`, `null`, `N/A` or `NN`. So always write the ring of a bird named `Na`.
 
 ## Planning the pairs
     tmp/main examples/loft.csv --stock examples/stock.csv --max 6.25    # plan the pairs

@@ -16,6 +16,7 @@ import ./pedigree { Id }
 import ./plan { Plan }
 import ./records { Records }
 import ./report { plan_text, ranking_text }
+import ./ring { is_doubted }
 import ./rows { BadRecords, as_text }
 import ./stock { BadStock, Stock }
 import ./subject { BadChoice, Subject }
@@ -122,8 +123,8 @@ fn rank(records: Records, stock: Stock, ring: Str, limit: Limit) -> Text {
   ranking_text(records.pedigree, matings)
 }
 
-// A mistyped ring looks like an unrelated bird, and a doubted one is unknown. Either would quietly
-// lower the coefficient.
+// A mistyped ring looks like an unrelated bird, and a doubted one is unknown, as are some names.
+// Any of them would quietly lower the coefficient.
 fn warn_of_broken_lines(records: Records, named: [Id]) {
   pedigree = records.pedigree
   ids = pedigree.ancestors(named)
@@ -137,8 +138,13 @@ fn warn_of_broken_lines(records: Records, named: [Id]) {
   }
 
   for doubt in records.doubts_of(Set.of(ids)) {
-    written = system.unquoted_line(doubt.written)
-    Log.line("pigeon-fan: line {doubt.line}: {written} is in doubt, so it counts as unknown")
+    warning = if is_doubted(doubt.written) {
+      "{doubt.written} is in doubt, so it counts as unknown"
+    } else {
+      records.name_book.advice_for(doubt.written)
+    }
+
+    Log.line("pigeon-fan: line {doubt.line}: {system.unquoted_line(warning)}")
   }
 }
 

@@ -1,5 +1,5 @@
 // The birds' names, and which ring each one stands for.
-import ./ring { RingKey }
+import ./ring { RingKey, UnknownName }
 import ./rows { Row }
 
 pub data UnclearName { reason: Text }
@@ -7,9 +7,13 @@ pub data UnclearName { reason: Text }
 // A ring that has a row comes before a name, so a name that's spelled like one is left out.
 pub type NameBook {
   pub readonly rows: List<Row>,
-  positions: Map<RingKey, List<Size>>,  // These are the rows that have each name.
+  positions: Map<RingKey, List<Size>>,          // These are the rows that have each name.
+  unknown_names: Map<UnknownName, List<Text>>,  // These are the rings of the birds that have each.
 }
   claim lists_names(@positions, @rows, @rows.size)
+  claim every name: UnknownName {
+    @unknown_names.has(name) == any row in @rows { UnknownName.read(row.name) == name }
+  }
 
 pub spec fn is_ring_in(rows: [Row], key: RingKey) -> Bool {
   any row in rows { RingKey.read(row.ring) == key }
@@ -47,6 +51,13 @@ pub spec fn is_shared(rows: [Row], written: Str) -> Bool {
   }
 }
 
+// Says that what's written is the name in some row, though it reads as unknown.
+pub spec fn is_unknown_name(rows: [Row], written: Str) -> Bool {
+  opaque
+
+  UnknownName.read(written) is some(name) and any row in rows { UnknownName.read(row.name) == name }
+}
+
 // The ring of the bird with this name, or else just what's written.
 pub spec fn ring_meant(rows: [Row], written: Str) -> Str {
   opaque
@@ -67,13 +78,40 @@ pub fn NameBook.of(rows: [Row]) -> NameBook {
     if not own_rings.has(name) { positions.get_or_insert(name, []).push(at) }
   }
 
-  NameBook { rows, positions }
+  NameBook { rows, positions, unknown_names: find_unknown_names(rows) }
+}
+
+fn find_unknown_names(rows: [Row]) -> Map<UnknownName, List<Text>> {
+  claim every name: UnknownName {
+    result.has(name) == any row in rows { UnknownName.read(row.name) == name }
+  }
+
+  var rings = Map<UnknownName, List<Text>>()
+  for row in rows {
+    if UnknownName.read(row.name) is some(name) { rings.get_or_insert(name, []).push(row.ring) }
+  }
+
+  rings
+}
+
+pub fn NameBook.has_unknown_name(self, written: Str) -> Bool {
+  claim result == is_unknown_name(@rows, written)
+  claim if result { RingKey.read(written) is none }
+
+  UnknownName.read(written) is some(name) and @unknown_names.has(name)
+}
+
+// Tells the fancier what to write in place of a name that reads as unknown.
+pub fn NameBook.advice_for(self, written: Str) -> Text {
+  name = UnknownName.read(written) else panic("it's the name in a row, and reads as unknown")
+  rings = @unknown_names[name].join(", ")
+  "{written} counts as unknown. For the bird of that name, write its ring: {rings}"
 }
 
 // Returns the ring of the bird with this name. Anything that isn't a name comes back as it is.
 pub fn NameBook.ring_for(self, written: Str) -> Text {
   claim if succeeds { result == ring_meant(@rows, written) }
-  claim fails == is_shared(@rows, written)
+  claim fails == (is_shared(@rows, written) or is_unknown_name(@rows, written))
 
   // It never gives one bird's ring for a name that another has too.
   claim if succeeds {
@@ -83,10 +121,14 @@ pub fn NameBook.ring_for(self, written: Str) -> Text {
   }
 
   // No bird's name can turn an unknown parent into a bird, or a ring that has a row into another.
-  claim if RingKey.read(written) is none { succeeds and result == written }
+  claim if succeeds and RingKey.read(written) is none { result == written }
   claim every row in @rows {
-    if RingKey.read(row.ring) == RingKey.read(written) { succeeds and result == written }
+    if RingKey.read(written) is some(key) and RingKey.read(row.ring) == key {
+      succeeds and result == written
+    }
   }
+
+  if @has_unknown_name(written) { fail UnclearName { reason: @advice_for(written) } }
 
   name = RingKey.read(written) else return written
   found = @positions.get(name) else return written

@@ -27,8 +27,16 @@ test "a shared name is refused with each of its rings" {
 }
 
 test "a name that reads as unknown, doubted or ditto stands for no bird" {
-  name = each("Unknown", "unknown cock", "None", "N/A", "0", "-", "?", "Lotte?", "xxxx", "^")
+  name = each("Unknown", "None", "N/A", "0", "-", "?", "^", "ditto")
   expect meaning("A1,{name}\n{each("", "B2,{name}")}", name) == name
+}
+
+test "one that says more than unknown is refused with its rings, if a bird has it" {
+  name = each("unknown cock", "Lotte?", "xxxx")
+  advice = "{name} counts as unknown. For the bird of that name, write its ring:"
+  expect meaning("A1,{name}", name) == "{advice} A1"
+  expect meaning("B2,{name}\nA1,{name}", name) == "{advice} B2, A1"
+  expect meaning("A1,unknown hen", name) == name
 }
 
 test "a vowel sign, a tone mark or a numeral makes another name" {

@@ -3,12 +3,13 @@ part proofs/records
 
 import csv
 import graph
-import ./names { NameBook, is_shared, ring_meant }
+import ./names { NameBook, is_shared, is_unknown_name, ring_meant }
 import ./pedigree { Bird, Id, Parents, Pedigree, Sex }
 import ./ring { RingKey, is_doubted, looks_whole, may_be_ditto }
 import ./rows { BadRecords, Row, read_rows, refuse_ditto }
 
-// A parent that's written as a guess, and so is unknown. `chick` is the ring in that row.
+// A parent that's unknown, but is written as a guess, or as a bird's name that reads as unknown.
+// `chick` is the ring in that row.
 pub data Doubt { line: Size, chick: Text, written: Text }
 
 pub type Records {
@@ -91,12 +92,16 @@ pub spec fn has_clear_parents(rows: [Row], row: Row) -> Bool {
     and not (is_shared(rows, row.father) or is_shared(rows, row.mother))
 }
 
-// Says that each of this row's doubted parents is among the doubts, with its line.
-pub spec fn has_doubts_of(doubts: [Doubt], row: Row) -> Bool {
-  (not is_doubted(row.father)
+// Says that each of this row's parents that needs a warning is among the doubts, with its line.
+pub spec fn has_doubts_of(doubts: [Doubt], rows: [Row], row: Row) -> Bool {
+  (not needs_warning(rows, row.father)
       or doubts.has(Doubt { line: row.line, chick: row.ring, written: row.father }))
-    and (not is_doubted(row.mother)
+    and (not needs_warning(rows, row.mother)
       or doubts.has(Doubt { line: row.line, chick: row.ring, written: row.mother }))
+}
+
+pub spec fn needs_warning(rows: [Row], parent: Str) -> Bool {
+  is_doubted(parent) or is_unknown_name(rows, parent)
 }
 
 pub fn Records.read(text: Str) -> Records {
@@ -105,7 +110,7 @@ pub fn Records.read(text: Str) -> Records {
       and result.are_true_to(rows)
       and result.name_book.rows == rows
       and (every row in rows {
-        has_clear_parents(rows, row) and has_doubts_of(result.doubts, row)
+        has_clear_parents(rows, row) and has_doubts_of(result.doubts, rows, row)
       })
       and every bird in result.pedigree.birds { has_sex_from(rows, bird) }
   }
@@ -125,7 +130,7 @@ fn Records.of(rows: [Row]) -> Records {
 
   claim if succeeds {
     every row in rows {
-      has_clear_parents(rows, row) and has_doubts_of(result.doubts, row)
+      has_clear_parents(rows, row) and has_doubts_of(result.doubts, rows, row)
     }
   }
 
@@ -134,7 +139,8 @@ fn Records.of(rows: [Row]) -> Records {
 
   name_book = NameBook.of(rows)
   register = link_parents(rows, name_book)
-  records = Records.in_order(register, oldest_first(register.entries), name_book, find_doubts(rows))
+  doubts = find_doubts(rows, name_book)
+  records = Records.in_order(register, oldest_first(register.entries), name_book, doubts)
   prove every entry in register.entries {
     is_placed(register.entries, entry, records.pedigree.birds, records.ids)
   }
@@ -147,13 +153,14 @@ fn Records.of(rows: [Row]) -> Records {
 }
 
 // Returns them in the file's order, with the father's first.
-fn find_doubts(rows: [Row]) -> List<Doubt> {
-  claim every row in rows { has_doubts_of(result, row) }
+fn find_doubts(rows: [Row], name_book: NameBook) -> List<Doubt> {
+  proved require name_book.rows == rows
+  claim every row in rows { has_doubts_of(result, rows, row) }
 
   var doubts = List<Doubt>()
   for row in rows {
     for written in [row.father, row.mother] {
-      if is_doubted(written) {
+      if is_doubted(written) or name_book.has_unknown_name(written) {
         doubts.push(Doubt { line: row.line, chick: row.ring, written })
       }
     }
@@ -348,7 +355,13 @@ fn parent_ring(written: Str, name_book: NameBook, line: Size) -> Text {
     not may_be_ditto(written) and not is_shared(name_book.rows, written)
   }
 
+  // An unknown parent stays unknown, and isn't refused, whatever the birds are named.
+  claim if RingKey.read(written) is none and not may_be_ditto(written) {
+    succeeds and result == written
+  }
+
   refuse_ditto(written, line)
+  if name_book.has_unknown_name(written) { return written }
   name_book.ring_for(written) catch unclear { fail BadRecords { line, reason: unclear.reason } }
 }
 

@@ -6,7 +6,7 @@ import unicode
 pub type RingKey { text: Text, has_gap: Bool }
 
 // These are compared after spaces and punctuation are dropped, so "na" covers "N/A".
-const words_for_unknown: List<Text> = ["unk", "none", "null", "na", "nn"]
+const words_for_unknown: List<Text> = ["unknown", "notknown", "unk", "none", "null", "na", "nn"]
 
 // These are compared in the same way, even across a gap or a mask, as in "----do----".
 const words_for_ditto: List<Text> = ["ditto", "dito", "do", "idem", "same", "asabove"]
@@ -33,6 +33,22 @@ pub fn RingKey.read(written: Str) -> RingKey? {
     or signs_of_unknown.any(sign => text.contains(sign))
   if is_placeholder or masks.any(mask => shown.contains(mask)) { return none }
   RingKey { text, has_gap: has_gap(shown) }
+}
+
+// A name such as "Unknown Soldier", which may be meant for a bird, though it stands for none.
+// It's compared as a ring is.
+pub type UnknownName { text: Text, has_gap: Bool }
+
+pub fn UnknownName.read(written: Str) -> UnknownName? {
+  claim if result is not none { RingKey.read(written) is none }
+
+  if RingKey.read(written) is not none { return none }
+
+  shown = visible(written)
+  text = key_text(shown)
+  is_plain = words_for_unknown.has(text) or words_for_ditto.has(text)
+  if is_plain or not text.chars.any(unicode.is_letter) { return none }
+  UnknownName { text, has_gap: has_gap(shown) }
 }
 
 // Returns true if there's nothing to see.
