@@ -34,7 +34,7 @@ test "bare quotes for ditto are refused, or leave each bird with its own parents
   rng.shuffle(edit headings)
   var lines: List<List<Text>> = [headings]
   for bird in 1..=3 { lines.push(headings.map(heading => "{heading}{bird}")) }
-  for _ in 0..2 + rng.below(3) {
+  for _ in 0..each(0..=4) {
     at = rng.below(headings.size)
     if headings[at] != "ring" {
       lines[1 + rng.below(3)][at] = ["\"", "\"", "\" "][rng.below(3)]
@@ -43,9 +43,6 @@ test "bare quotes for ditto are refused, or leave each bird with its own parents
 
   text = lines.map(line => line.join(separator)).join(["\n", "\r\n"][rng.below(2)])
   rows = read_rows(text) catch _ { return }
-
-  // The records refuse a ditto mark that gets as far as a parent's cell.
-  if rows.any(row => may_be_ditto(row.father) or may_be_ditto(row.mother)) { return }
   expect rows.map(row => "{row.ring} {row.father} {row.mother}")
     == ["ring1 father1 mother1", "ring2 father2 mother2", "ring3 father3 mother3"]
 }
