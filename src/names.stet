@@ -98,6 +98,8 @@ pub fn NameBook.has_unknown_name(self, written: Str) -> Bool {
   claim result == is_unknown_name(@rows, written)
   claim if result { RingKey.read(written) is none }
 
+  // Most records have no such name, and then no parent needs to be read again.
+  if @unknown_names.is_empty() { return false }
   UnknownName.read(written) is some(name) and @unknown_names.has(name)
 }
 

@@ -72,10 +72,10 @@ pub fn is_doubted(written: Str) -> Bool {
 const ditto_marks = "\"“”„\u{2033}\u{ff02}\u{3003}'‘’,^"
 
 fn is_letter_or_numeral(char: Char) -> Bool {
-  match unicode.category(char) {
+  unicode.is_letter(char) or match unicode.category(char) {
     :decimal_number | :letter_number | :other_number => true
     :other_symbol => unicode.is_upper(char) or unicode.is_lower(char)  // As Ⓐ is.
-    else => unicode.is_letter(char)
+    else => false
   }
 }
 
