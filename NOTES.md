@@ -1,10 +1,11 @@
 # Notes
 
 ## Open questions about the spec
-- **Should a ditto with words after it be refused too?** A note such as `" but paler` opens a quoted
-  cell, and if a later cell ends in an inch mark, the rows between are lost with no warning, against
-  rule 8. It can't be told from a true note of several lines, and other quoted cells are to be read
-  as before, so we accept it. The alternative is to refuse every line break in a cell.
+- **Should a bare `"` with more after it be refused too?** A note such as `" but paler` or `"?` opens
+  a quoted cell, and if a later cell ends in an inch mark, all between them is lost with no warning,
+  against rule 8. Likewise a parent written `""` or `" "` is blank. These can't be told from true
+  CSV, and other quoted cells are to be read as before, so we accept them. Refusing every line break
+  in a cell would at least keep the rows.
 
 ## Rules that must always hold
 1. The coefficient is the exact chance that both copies of a gene descend from the same ancestral

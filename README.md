@@ -35,7 +35,7 @@ refuses the whole file.
 The words `ditto`, `dito`, `do`, `idem`, `same` and `as above` count as ditto marks, and no others
 do. They're matched whole, whatever their case, spaces and punctuation, so `-Do.-` is ditto, but
 `Same Again` isn't. As a name they stand for no bird, and they can't be a bird's own ring. Any other
-word, such as `ibid`, means the bird that has it as its ring or its name.
+word, such as `ibid`, means the bird that has it as its ring or its name, and is refused if none has.
 
 A bare `"` opens a quoted cell, which swallows all up to the next `"`. So a quoted cell whose text
 begins, apart from spaces, with the file's separator or a line break refuses the file. That goes for
@@ -101,8 +101,8 @@ only tested, where a slip can give a wrong coefficient with no warning:
   never see that bird or its name.
 - **Reading what a cell says:** which spellings are the same ring or name, and which mean unknown,
   ditto or doubt. Two names that are read alike count as one, and so does a made-up ring that two
-  birds share. What's proved of names leaves out any that reads as unknown or doubted, such as
-  `Unknown Soldier`.
+  birds share. A name that reads as unknown, doubted or ditto is no bird's name below, except where
+  `Unknown Soldier` is mentioned.
 
 **Proved of the records,** if they're accepted:
 - Given the headings and a row's cells, its ring, father, mother, name and sex are each taken from
@@ -112,14 +112,15 @@ only tested, where a slip can give a wrong coefficient with no warning:
   is unknown, and so is one with a `?`. A parent with no row is given no parents.
 - No parent is given by a name that several birds share.
 - No ring has two rows, no bird is its own ancestor, and none is both a cock and a hen.
-- No parent is a ditto mark or a word for ditto. Each doubted parent is noted with its line, though
-  warning you of it is only tested.
+- No parent is a ditto mark or a word for ditto. Each doubted parent is noted with its line, and so
+  is each that's written as a bird's name like `Unknown Soldier`. Warning you is only tested.
 - A bird has a sex only if its row gives it, or it's named as a father or a mother.
 
 **Proved of looking up a name:**
 - A ring that has a row stays that ring. Otherwise a name that one bird has gives that bird's ring,
   and anything that's no bird's name stays as it's written.
-- A name that several birds share is refused, and no other is.
+- A name that several birds share is refused. So is a bird's name like `Unknown Soldier`, except as
+  a parent, and no other is.
 
 **Proved of the birds that you name for a fan:**
 - The fan and the coefficient are those of that bird's father and mother, or of that pair, whether
@@ -169,12 +170,12 @@ isn't the records' file or the stock list.
 
 **Only tested:**
 - The two jobs at the top of this section, the words for headings and sexes, and which parents need
-  a row.
+  a row. Tests try every letter, mark and numeral in Unicode, and files with bare quotes in any cell.
 - That names are looked up for a stock list and a ranking, and that a name gives the very same
   output, warnings and refusals as its ring. A test compares the two in generated lofts.
 - That true records are accepted, and what a refusal says.
-- The warnings about missing rows and doubted parents: whose lines are looked at, and what's printed
-  in what order.
+- The warnings about missing rows, doubted parents and names that read as unknown: whose lines are
+  looked at, which rings are given, and what's printed in what order.
 - The legend's order, and which ancestors beyond the fan get a row of their own.
 - Turning all of this into SVG, with its angles, curves and labels, and writing each number in its
   place. Tests compare the percentages in the caption, the wedges and the legend with ones worked
