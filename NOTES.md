@@ -1,12 +1,5 @@
 # Notes
 
-## Open questions about the spec
-- **Should a bare `"` with more after it be refused too?** A note such as `" but paler` or `"?` opens
-  a quoted cell, and if a later cell ends in an inch mark, all between them is lost with no warning,
-  against rule 8. Likewise a parent written `""` or `" "` is blank. These can't be told from true
-  CSV, and other quoted cells are to be read as before, so we accept them. Refusing every line break
-  in a cell would at least keep the rows.
-
 ## Rules that must always hold
 1. The coefficient is the exact chance that both copies of a gene descend from the same ancestral
    copy. It's never rounded, and neither collapsing nor the number of rings drawn changes it.
@@ -19,7 +12,9 @@
 6. Records that can't be true are refused, and never drawn as if they were.
 7. Neither my records nor my stock list is ever overwritten.
 8. A ditto mark or a doubted ring never lowers a coefficient without my being told. Nor does a ditto
-   mark, or a word for ditto, lose a row or change a parent.
+   mark, or a word for ditto, lose a row or change a parent. The limit is a quote that can't be told
+   from true CSV, which is read as CSV. So `" but paler` or `"?` swallows all up to a later inch
+   mark, and a parent written `""` or `" "` is blank, with no warning.
 9. The numbers, curves and bars in the picture agree with the contributions.
 10. No bird is in two pairs, and no plan that respects my kept pairs and my limit has more pairs, or
     as many with a lower total.
