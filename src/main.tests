@@ -64,6 +64,19 @@ test "fewer generations make a smaller fan with the same coefficient" with scena
   })
 }
 
+test "the legend says how many times an ancestor is drawn" with scenarios {
+  with_files(
+    "ring,sex,father,mother\nA1,cock,,\nK1,cock,A1,\nM2,hen,A1,\nH1,hen,A1,M2\n",
+    "",
+    () => {
+      expect run_command("loft.csv K1 H1 -o fan.svg") == CommandResult {}
+      expect read_file("fan.svg") is some(picture)
+        and picture.contains(">A1 contributes exactly 3/16<")
+        and picture.contains(">drawn 3 times · 100% of the coefficient · exactly 3/16<")
+    },
+  )
+}
+
 test "a pair that can't breed is refused" with scenarios {
   with_loft(() => {
     expect run_command("loft.csv C3 Z9") == refused(1, `no bird on record has the ring "Z9"`)

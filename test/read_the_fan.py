@@ -91,9 +91,15 @@ def check_caption(picture, coefficient):
     assert "".join(exact) == f"exactly {coefficient}"
 
 
+def place(wedge_count):
+    few = {0: "beyond the outer ring", 1: "repeated beyond the outer ring", 2: "drawn twice"}
+    return few.get(wedge_count, f"drawn {wedge_count} times")
+
+
 def check_legend(picture, coefficient):
     """Returns the exact amount in each row, by the row's title."""
     amounts, bars = {}, {}
+    wedge_counts = collections.Counter(wedge[2] for ring in shown_rings(picture) for wedge in ring)
     for row in picture.findall(f".//{SVG}g[@class='row']"):
         *_, title, note, rounded = texts_in(row)
         assert title not in amounts, title
@@ -101,7 +107,8 @@ def check_legend(picture, coefficient):
         amount = amounts[title] = Fraction(tooltip.removeprefix(f"{title} contributes exactly "))
         share = [f"{percent(amount / coefficient)} of the coefficient"]
         exact = [f"exactly {amount}"] if len(str(amount)) <= 40 else []
-        assert note.split(" · ")[1:] == (share + exact if amount else ["adds nothing itself"])
+        adds = share + exact if amount else ["adds nothing itself"]
+        assert note.split(" · ") == [place(wedge_counts[title]), *adds], note
         assert rounded == percent(amount), title
         bars[title] = Fraction(row.find(f"{SVG}rect").get("width"))
     assert sum(amounts.values()) == coefficient
