@@ -3,6 +3,10 @@ import random
 import server/scenarios { CommandResult, check_all_or_nothing, read_file, run_command, write_file }
 import ./lofts { Hatch, bred }
 import ./pedigree { Id }
+import ./messages {
+  counts_as_unknown, has_no_row, in_doubt, name_is_shared, not_on_record, parent_is_ditto,
+  parent_needs_row, runs_together, would_overwrite,
+}
 
 // C3 and D4 are brother and sister, and E5 is their chick.
 const loft = """
@@ -15,23 +19,30 @@ const loft = """
   F6,A1,,hen
   """
 
-fn with_loft(scene: fn()) {
-  scenarios.run(main, autostart: false, files: [("loft.csv", loft)], scene)
+// The records are in loft.csv, and the stock list is in stock.csv.
+fn with_files(records: Str, stock: Str = "", scene: fn()) {
+  scenarios.run(main, autostart: false, files: [("loft.csv", records), ("stock.csv", stock)], scene)
 }
 
+fn printed(lines: Str) -> CommandResult { CommandResult { stdout: "{lines}\n" } }
+
+fn message_line(message: Str) -> Text { "pigeon-fan: {message}\n" }
+
+fn warning_at(line: Int, message: Str) -> Text { message_line("line {line}: {message}") }
+
 fn refused(exit_code: u8, message: Str) -> CommandResult {
-  CommandResult { exit_code, stderr: "pigeon-fan: {message}\n" }
+  CommandResult { exit_code, stderr: message_line(message) }
 }
 
 test "a bird and a proposed pair each have a coefficient" with scenarios {
-  with_loft(() => {
+  with_files(loft, () => {
     expect run_command("loft.csv E5").stdout.contains(">exactly 1/4<")
     expect run_command("loft.csv C3 F6").stdout.contains(">exactly 1/8<")
   })
 }
 
 test "the cock is the father, whichever bird is named first" with scenarios {
-  with_loft(() => {
+  with_files(loft, () => {
     expect run_command("loft.csv F6 C3") == run_command("loft.csv C3 F6")
     expect run_command("loft.csv F6 E5") == run_command("loft.csv E5 F6")
   })
@@ -45,7 +56,7 @@ fn titles(command: Str) -> List<Text> {
 
 test "the picture names the birds that were asked for, and starts from their parents"
     with scenarios {
-  with_loft(() => {
+  with_files(loft, () => {
     expect titles("loft.csv e-5 -g 1")
       == ["Ancestry fan of E5", "C3, cock, generation 1", "D4, hen, generation 1"]
     expect titles("loft.csv F6 -g 1")
@@ -56,7 +67,7 @@ test "the picture names the birds that were asked for, and starts from their par
 }
 
 test "fewer generations make a smaller fan with the same coefficient" with scenarios {
-  with_loft(() => {
+  with_files(loft, () => {
     expect run_command("loft.csv E5").stdout.count("class='wedge'") == 6
     small = run_command("loft.csv E5 -g 1").stdout
     expect small.count("class='wedge'") == 2 and small.contains(">exactly 1/4<")
@@ -65,22 +76,19 @@ test "fewer generations make a smaller fan with the same coefficient" with scena
 }
 
 test "the legend says how many times an ancestor is drawn" with scenarios {
-  with_files(
-    "ring,sex,father,mother\nA1,cock,,\nK1,cock,A1,\nM2,hen,A1,\nH1,hen,A1,M2\n",
-    "",
-    () => {
-      expect run_command("loft.csv K1 H1 -o fan.svg") == CommandResult {}
-      expect read_file("fan.svg") is some(picture)
-        and picture.contains(">A1 contributes exactly 3/16<")
-        and picture.contains(">drawn 3 times · 100% of the coefficient · exactly 3/16<")
-    },
-  )
+  records = "ring,sex,father,mother\nA1,cock,,\nK1,cock,A1,\nM2,hen,A1,\nH1,hen,A1,M2\n"
+  with_files(records, () => {
+    expect run_command("loft.csv K1 H1 -o fan.svg") == CommandResult {}
+    expect read_file("fan.svg") is some(picture)
+      and picture.contains(">A1 contributes exactly 3/16<")
+      and picture.contains(">drawn 3 times · 100% of the coefficient · exactly 3/16<")
+  })
 }
 
 test "a pair that can't breed is refused" with scenarios {
-  with_loft(() => {
-    expect run_command("loft.csv C3 Z9") == refused(1, `no bird on record has the ring "Z9"`)
-    expect run_command("loft.csv ?") == refused(1, `no bird on record has the ring "?"`)
+  with_files(loft, () => {
+    expect run_command("loft.csv C3 Z9") == refused(1, not_on_record("Z9"))
+    expect run_command("loft.csv ?") == refused(1, not_on_record("?"))
     expect run_command("loft.csv E5 e-5") == refused(1, "a bird can't be paired with itself")
     expect run_command("loft.csv A1 C3") == refused(1, "both birds are cocks")
     expect run_command("loft.csv D4 F6") == refused(1, "both birds are hens")
@@ -88,7 +96,7 @@ test "a pair that can't breed is refused" with scenarios {
 }
 
 test "bad records are refused with their line" with scenarios {
-  with_loft(() => {
+  with_files(loft, () => {
     write_file("twice.csv", "{loft}\nA1,,,")
     expect run_command("twice.csv A1") == refused(1, "line 8: A1 is already on line 2")
     write_file("latin1.csv", concat(["ring,father,mother,name\nA1,,,Ren", [0xe9]]))
@@ -97,7 +105,7 @@ test "bad records are refused with their line" with scenarios {
 }
 
 test "a missing file or a wrong command line exits with 2" with scenarios {
-  with_loft(() => {
+  with_files(loft, () => {
     expect run_command("x A1") == refused(2, `"x": no such file or folder`)
     expect run_command("loft.csv").exit_code == 2
     expect run_command("--help").stdout.contains("usage")
@@ -105,7 +113,7 @@ test "a missing file or a wrong command line exits with 2" with scenarios {
 }
 
 test "--out saves what would be printed, and a refusal leaves that file alone" with scenarios {
-  with_loft(() => {
+  with_files(loft, () => {
     expect run_command("loft.csv E5 -o fan.svg") == CommandResult {}
     expect run_command("loft.csv Z9 -o fan.svg").exit_code == 1
     expect read_file("fan.svg") == run_command("loft.csv E5").stdout
@@ -113,60 +121,52 @@ test "--out saves what would be printed, and a refusal leaves that file alone" w
 }
 
 test "the records are never overwritten" with scenarios {
-  with_loft(() => {
-    expect run_command("loft.csv E5 -o ./loft.csv")
-      == refused(2, "--out names the file that has the records")
+  with_files(loft, () => {
+    expect run_command("loft.csv E5 -o ./loft.csv") == refused(2, would_overwrite("records"))
     expect read_file("loft.csv") == loft
   })
 }
 
 test "whatever fails, the picture is the old one or the new one" with scenarios {
-  with_loft(() => {
+  with_files(loft, () => {
     write_file("fan.svg", "old")
     check_all_or_nothing("loft.csv E5 -o fan.svg")
   })
 }
 
 test "an ancestor that has no row is pointed out, in case its ring was mistyped" with scenarios {
-  with_loft(() => {
-    write_file("typo.csv", "{loft}\nG7,A11,B2,\nH8,G7,D4,")
-    result = run_command("typo.csv H8 -o fan.svg")
-    expect result
-      == CommandResult { stderr: "pigeon-fan: A11 has no row, so its parents are unknown\n" }
-    expect run_command("typo.csv E5 -o fan.svg") == CommandResult {}
+  with_files("{loft}\nG7,A11,B2,\nH8,G7,D4,", () => {
+    result = run_command("loft.csv H8 -o fan.svg")
+    expect result == CommandResult { stderr: message_line(has_no_row("A11")) }
+    expect run_command("loft.csv E5 -o fan.svg") == CommandResult {}
   })
 }
 
 test "two birds whose fathers' rings are masked alike aren't related" with scenarios {
-  with_loft(() => {
-    write_file("masked.csv", "ring,father,mother\nA1,GB 19 *****,\nB2,GB 19 *****,")
-    expect run_command("masked.csv A1 B2").stdout.contains(">exactly 0<")
+  with_files("ring,father,mother\nA1,GB 19 *****,\nB2,GB 19 *****,", () => {
+    expect run_command("loft.csv A1 B2").stdout.contains(">exactly 0<")
   })
 }
 
 test "a father whose ring is only partly known doesn't make two birds half-siblings"
     with scenarios {
   father = each("GB 19 XXX", "GB19N123**", "GB 19 N …", "GB19N00000", "GB 19", "unk 2019")
-  advice = "Leave an unknown parent blank, or give it a row"
-  with_loft(() => {
-    write_file("partly.csv", "ring,father,mother\nA1,{father},\nB2,{father},\nGB19N123,,")
-    expect run_command("partly.csv A1 B2 -o fan.svg")
-      == refused(1, "line 2: {father} isn't a ring number. {advice}")
+  with_files("ring,father,mother\nA1,{father},\nB2,{father},\nGB19N123,,", () => {
+    expect run_command("loft.csv A1 B2 -o fan.svg")
+      == refused(1, "line 2: {parent_needs_row(father)}")
   })
 }
 
 test "an invisible character in a pasted ring doesn't hide a relationship" with scenarios {
-  with_loft(() => {
-    write_file("pasted.csv", "ring,father,mother\nA1,GB19N12345,\nB2,GB19N12\u{200e}345,")
-    expect run_command("pasted.csv A1 B2").stdout.contains(">exactly 1/8<")
+  with_files("ring,father,mother\nA1,GB19N12345,\nB2,GB19N12\u{200e}345,", () => {
+    expect run_command("loft.csv A1 B2").stdout.contains(">exactly 1/8<")
   })
 }
 
 test "a bird that has no row is pointed out when it's drawn alone" with scenarios {
-  with_loft(() => {
-    write_file("typo.csv", "{loft}\nG7,E55,B2,")
-    expect run_command("typo.csv E55 -o fan.svg")
-      == CommandResult { stderr: "pigeon-fan: E55 has no row, so its parents are unknown\n" }
+  with_files("{loft}\nG7,E55,B2,", () => {
+    expect run_command("loft.csv E55 -o fan.svg")
+      == CommandResult { stderr: message_line(has_no_row("E55")) }
   })
 }
 
@@ -176,9 +176,8 @@ test "whoever is named, the warnings are for just the rowless birds in their lin
     each(("A1", "A1"), ("C3", "A1 B2"), ("E5", "A1 B2 D4"), ("G7", ""), ("", ""))
   (hen, behind_hen) = each(("B2", "B2"), ("D4", "D4"), ("F6", "A1"), ("", ""))
   if cock.is_empty() and hen.is_empty() { return }
-  with_loft(() => {
-    write_file("gaps.csv", "ring,father,mother\nC3,A1,B2\nE5,C3,D4\nF6,A1,\nG7,,")
-    warnings = run_command("gaps.csv {cock} {hen} -g 1").stderr
+  with_files("ring,father,mother\nC3,A1,B2\nE5,C3,D4\nF6,A1,\nG7,,", () => {
+    warnings = run_command("loft.csv {cock} {hen} -g 1").stderr
     for ring in "A1 B2 C3 D4 E5 F6 G7".words() {
       is_behind = behind_cock.contains(ring) or behind_hen.contains(ring)
       expect warnings.count("{ring} has no row") == (if is_behind { 1 } else { 0 })
@@ -195,26 +194,19 @@ const nest = """
   """
 
 test "ditto marks don't make nestmates strangers" with scenarios {
-  advice = "isn't a ring number. Write the parent's ring in full, or leave it blank"
   (cells, mark) = each((`"""",""""`, `"`), (`","`, ","))
-  with_loft(() => {
-    write_file("ditto.csv", "{nest}\nGB21N30002,hen,{cells}\n")
-    expect run_command("ditto.csv GB21N30001 GB21N30002 -o fan.svg")
-      == refused(1, "line 5: {mark} {advice}")
+  with_files("{nest}\nGB21N30002,hen,{cells}\n", () => {
+    expect run_command("loft.csv GB21N30001 GB21N30002 -o fan.svg")
+      == refused(1, "line 5: {parent_is_ditto(mark)}")
     expect read_file("fan.svg") is none
   })
 }
 
 test "a ditto mark is refused even in the row of a bird that isn't drawn" with scenarios {
-  with_loft(() => {
-    write_file(
-      "ditto.csv",
-      "{nest}\nGB21N30002,hen,GB19N12345,GB19N22222\nGB22N40001,hen,GB19N12345,\u{3003}\n",
-    )
-    expect run_command("ditto.csv GB21N30001 -o fan.svg") == refused(
-      1,
-      "line 6: \u{3003} isn't a ring number. Write the parent's ring in full, or leave it blank",
-    )
+  records = "{nest}\nGB21N30002,hen,GB19N12345,GB19N22222\nGB22N40001,hen,GB19N12345,\u{3003}\n"
+  with_files(records, () => {
+    expect run_command("loft.csv GB21N30001 -o fan.svg")
+      == refused(1, "line 6: {parent_is_ditto("\u{3003}")}")
   })
 }
 
@@ -227,9 +219,8 @@ test "dashes, dots, a star and a bare question mark are unknown, with no warning
     GB21N30001,cock,GB19N12345,?
     GB21N30002,hen,GB19N33333,GB19N22222
     """
-  with_loft(() => {
-    write_file("blanks.csv", records)
-    expect run_command("blanks.csv GB21N30001 GB21N30002 -o fan.svg") == CommandResult {}
+  with_files(records, () => {
+    expect run_command("loft.csv GB21N30001 GB21N30002 -o fan.svg") == CommandResult {}
     expect read_file("fan.svg") is some(picture) and picture.contains(">Inbreeding coefficient 0%<")
   })
 }
@@ -241,25 +232,16 @@ test "a bare quote for ditto doesn't make strangers by running cells together" w
     "ring,colour,father,mother\nC3,red,A1,B2\nD4,\",A1,B2\nE5,\",,\nA1\nB2\n",
     "ring,colour,year,father,mother\nC3,red,2019,A1,B2\nD4,\",\",\",\"\nA1\nB2\n",
   )
-  with_loft(() => {
-    write_file("bare.csv", records)
-    expect run_command("bare.csv C3 D4 -o fan.svg") == refused(
-      1,
-      `line 3: a " for ditto runs cells together. Write each in full, or leave it blank`,
-    )
+  with_files(records, () => {
+    expect run_command("loft.csv C3 D4 -o fan.svg") == refused(1, "line 3: {runs_together}")
   })
 }
 
-fn in_doubt(line: Int, written: Str) -> Text {
-  "pigeon-fan: line {line}: {written} is in doubt, so it counts as unknown\n"
-}
-
 test "a doubted father is pointed out, and is drawn as unknown" with scenarios {
-  with_loft(() => {
-    write_file("doubt.csv", "{nest}\nGB21N30002,hen,GB19N12345?,\n")
+  with_files("{nest}\nGB21N30002,hen,GB19N12345?,\n", () => {
     write_file("blank.csv", "{nest}\nGB21N30002,hen,,\n")
-    expect run_command("doubt.csv GB21N30001 GB21N30002 -o fan.svg")
-      == CommandResult { stderr: in_doubt(5, "GB19N12345?") }
+    expect run_command("loft.csv GB21N30001 GB21N30002 -o fan.svg")
+      == CommandResult { stderr: warning_at(5, in_doubt("GB19N12345?")) }
     expect read_file("fan.svg") == run_command("blank.csv GB21N30001 GB21N30002").stdout
   })
 }
@@ -273,20 +255,21 @@ test "a doubt beyond the outer ring is pointed out, and one in another line isn'
     GB21N30002,hen,GB19N12345?,
     GB23N50001,hen,GB21N30001,
     """
-  with_loft(() => {
-    write_file("doubt.csv", records)
-    expect run_command("doubt.csv GB23N50001 -g 1 -o fan.svg")
-      == CommandResult { stderr: in_doubt(3, "Old Red (?)") }
+  with_files(records, () => {
+    expect run_command("loft.csv GB23N50001 -g 1 -o fan.svg")
+      == CommandResult { stderr: warning_at(3, in_doubt("Old Red (?)")) }
   })
 }
 
 test "parents that are doubted in the same words are each pointed out, and aren't one bird"
     with scenarios {
-  with_loft(() => {
-    write_file("doubt.csv", "ring,mother,father\nC3,B2?,A1?\nD4,A1?,A1?\nA1\nB2")
-    result = run_command("doubt.csv D4 C3")
+  with_files("ring,mother,father\nC3,B2?,A1?\nD4,A1?,A1?\nA1\nB2", () => {
+    result = run_command("loft.csv D4 C3")
     expect result.stdout.contains(">exactly 0<")
-    expect result.stderr == in_doubt(2, "A1?") + in_doubt(2, "B2?") + in_doubt(3, "A1?").repeat(2)
+    expect result.stderr
+      == warning_at(2, in_doubt("A1?"))
+        + warning_at(2, in_doubt("B2?"))
+        + warning_at(3, in_doubt("A1?")).repeat(2)
   })
 }
 
@@ -346,20 +329,22 @@ test "each doubt in the named birds' lines is told once, and changes nothing els
       doubted.add(",{cell.written()}")
       blanked.add(if cell is :doubted(_) { "," } else { ",{cell.written()}" })
       if cell is :doubted(text) and named.any(young => is_in_line(parents, young, id)) {
-        warnings.add(in_doubt(at + 2, text))
+        warnings.add(warning_at(at + 2, in_doubt(text)))
       }
     }
   }
 
   arguments = "{named.map(id => "R{id + 1}").join(" ")} -g {1 + rng.below(3)}"
-  scenarios.run(main, autostart: false, files: [("a.csv", doubted), ("b.csv", blanked)], () => {
-    plain = run_command("b.csv {arguments}")
+  with_files(doubted, () => {
+    write_file("blank.csv", blanked)
+    plain = run_command("blank.csv {arguments}")
     expect not plain.stderr.contains("in doubt")
-    expect run_command("a.csv {arguments}")
+    expect run_command("loft.csv {arguments}")
       == CommandResult { stdout: plain.stdout, stderr: plain.stderr + warnings }
   })
 }
 
+// The next row is on line 16.
 const season = """
   ring,name,sex,father,mother
   A1,Old Red,cock,,
@@ -378,16 +363,8 @@ const season = """
   K3,,cock,K2,H2
   """
 
-// Any further rows of the records start on line 16.
-fn with_stock(stock: Str, more_rows: Str, scene: fn()) {
-  records = "{season}\n{more_rows}"
-  scenarios.run(main, autostart: false, files: [("loft.csv", records), ("stock.csv", stock)], scene)
-}
-
-fn printed(lines: Str) -> CommandResult { CommandResult { stdout: "{lines}\n" } }
-
 test "a hen's mates come lowest first, cock first, and in stock order if they tie" with scenarios {
-  with_stock("ring,mate\nK3,\nH1,K1\nY7,\nE5,\nC3,\n", "", () => {
+  with_files(season, "ring,mate\nK3,\nH1,K1\nY7,\nE5,\nC3,\n", () => {
     expect run_command("loft.csv h-2 --stock stock.csv") == printed("""
       E5 x H2: 0%, 4 of 62 known, exactly 0
       C3 x H2: 0%, 4 of 62 known, exactly 0
@@ -398,45 +375,45 @@ test "a hen's mates come lowest first, cock first, and in stock order if they ti
 }
 
 test "a bird has no mate if the records give no stock bird the other sex" with scenarios {
-  with_stock("ring,mate\nK1,Y7\nK2,\n", "", () => {
+  with_files(season, "ring,mate\nK1,Y7\nK2,\n", () => {
     expect run_command("loft.csv K2 --stock stock.csv") == printed("no mate")
   })
 }
 
 test "mates aren't ranked for a bird that's unsexed or isn't on record" with scenarios {
-  with_stock("ring,mate\nK1,Y7\nH1,\n", "", () => {
+  with_files(season, "ring,mate\nK1,Y7\nH1,\n", () => {
     expect run_command("loft.csv y7 --stock stock.csv")
       == refused(1, "the records don't say whether Y7 is a cock or a hen")
-    expect run_command("loft.csv Z9 --stock stock.csv")
-      == refused(1, `no bird on record has the ring "Z9"`)
+    expect run_command("loft.csv Z9 --stock stock.csv") == refused(1, not_on_record("Z9"))
   })
 }
 
 test "a ranking warns once of each gap behind the bird or any stock bird" with scenarios {
   rows = "K4,,cock,A1?,\nK5,,cock,K4,N123\nY8,,,K4,B2?\nH5,,hen,N456,H1?\nH6,,hen,N789,D4?"
-  with_stock("ring\nK4\nK5\nY8\nN123\n", rows, () => {
+  with_files("{season}\n{rows}", "ring\nK4\nK5\nY8\nN123\n", () => {
     lines = run_command("loft.csv H5 --stock stock.csv").stderr.lines().map(line => "{line}\n")
-    expect lines[..2].sorted()
-      == ["N123", "N456"].map(ring => "pigeon-fan: {ring} has no row, so its parents are unknown\n")
-    expect lines[2..] == [in_doubt(16, "A1?"), in_doubt(18, "B2?"), in_doubt(19, "H1?")]
+    expect lines[..2].sorted() == ["N123", "N456"].map(ring => message_line(has_no_row(ring)))
+    expect lines[2..] == [
+      warning_at(16, in_doubt("A1?")),
+      warning_at(18, in_doubt("B2?")),
+      warning_at(19, in_doubt("H1?")),
+    ]
   })
 }
 
 test "a ranking is saved, but never over the records or the stock list" with scenarios {
-  with_stock("ring\nH1\n", "", () => {
+  with_files(season, "ring\nH1\n", () => {
     command = "loft.csv K1 --stock stock.csv"
-    expect run_command("{command} -o ./stock.csv")
-      == refused(2, "--out names the file that has the stock")
-    expect run_command("{command} -o ./loft.csv")
-      == refused(2, "--out names the file that has the records")
-    expect read_file("stock.csv") == "ring\nH1\n" and read_file("loft.csv") == "{season}\n"
+    expect run_command("{command} -o ./stock.csv") == refused(2, would_overwrite("stock"))
+    expect run_command("{command} -o ./loft.csv") == refused(2, would_overwrite("records"))
+    expect read_file("stock.csv") == "ring\nH1\n" and read_file("loft.csv") == season
     expect run_command("{command} -o mates.txt") == CommandResult {}
     expect read_file("mates.txt") == run_command(command).stdout
   })
 }
 
 test "a missing stock list, or two rings with one, exits with 2" with scenarios {
-  with_stock("ring\nH1\n", "", () => {
+  with_files(season, "ring\nH1\n", () => {
     expect run_command("loft.csv K1 --stock x") == refused(2, `"x": no such file or folder`)
     expect run_command("loft.csv K1 H1 --stock stock.csv")
       == refused(2, "--stock takes one ring at most (see --help)")
@@ -444,7 +421,7 @@ test "a missing stock list, or two rings with one, exits with 2" with scenarios 
 }
 
 test "mates above the limit are left out, and -g changes nothing" with scenarios {
-  with_stock("ring,mate\nH2,\nH3,K1\nY7,\nH1,\nH4,\nB2,\nH5,\n", "H5,,hen,,H4\n", () => {
+  with_files("{season}\nH5,,hen,,H4\n", "ring,mate\nH2,\nH3,K1\nY7,\nH1,\nH4,\nB2,\nH5,\n", () => {
     expect run_command("loft.csv K2 --stock stock.csv --max 3.125 -g 1") == printed("""
       K2 x B2: 0%, 4 of 62 known, exactly 0
       K2 x H5: 0.78%, 9 of 62 known, exactly 1/128
@@ -455,13 +432,13 @@ test "mates above the limit are left out, and -g changes nothing" with scenarios
 }
 
 test "a bird has no mate if all are above the limit" with scenarios {
-  with_stock("ring\nK1\nK2\nK3\nH2\n", "", () => {
+  with_files(season, "ring\nK1\nK2\nK3\nH2\n", () => {
     expect run_command("loft.csv H2 --stock stock.csv --max 0") == printed("no mate")
   })
 }
 
 test "a bad limit, or one with no stock list, exits with 2" with scenarios {
-  with_stock("ring\nH1\n", "", () => {
+  with_files(season, "ring\nH1\n", () => {
     expect run_command("loft.csv K1 --stock stock.csv --max {each("-1", "100.5", "low")}")
       == refused(2, "--max: has to be a decimal from 0 to 100 (see --help)")
     expect run_command("loft.csv K1 --max 100") == refused(2, "--max needs --stock (see --help)")
@@ -469,7 +446,7 @@ test "a bad limit, or one with no stock list, exits with 2" with scenarios {
 }
 
 test "the plan doesn't leave brother and sister for last" with scenarios {
-  with_stock("ring\nK1\nK2\nH1\nH2\n", "", () => {
+  with_files(season, "ring\nK1\nK2\nH1\nH2\n", () => {
     expect run_command("loft.csv --stock stock.csv") == printed("""
       K1 (Blue Boy) x H2: 12.5%, 6 of 62 known, exactly 1/8
       K2 x H1: 6.25%, 8 of 62 known, exactly 1/16
@@ -479,7 +456,7 @@ test "the plan doesn't leave brother and sister for last" with scenarios {
 }
 
 test "a kept pair stays, and the spare birds follow the pairs" with scenarios {
-  with_stock("Ring,Box,Mate\nH2,1,k 2\nH1,2,\nH3,3,\nY7,4,\nk1,5,\nK2,1,H2\n", "", () => {
+  with_files(season, "Ring,Box,Mate\nH2,1,k 2\nH1,2,\nH3,3,\nY7,4,\nk1,5,\nK2,1,H2\n", () => {
     expect run_command("loft.csv --stock stock.csv") == printed("""
       kept K2 x H2: 25%, 6 of 62 known, exactly 1/4
       K1 (Blue Boy) x H1: 0%, 8 of 62 known, exactly 0
@@ -491,7 +468,7 @@ test "a kept pair stays, and the spare birds follow the pairs" with scenarios {
 }
 
 test "a cock is spare if every hen is above the limit" with scenarios {
-  with_stock("ring\nK2\nK1\nH4\nH3\n", "", () => {
+  with_files(season, "ring\nK2\nK1\nH4\nH3\n", () => {
     expect run_command("loft.csv --stock stock.csv --max 1.56") == printed("""
       K1 (Blue Boy) x H4 (Snowdrop): 0%, 10 of 62 known, exactly 0
       spare cock: K2
@@ -502,7 +479,9 @@ test "a cock is spare if every hen is above the limit" with scenarios {
 }
 
 test "a kept pair may be above the limit, and a stock bird's doubt is told" with scenarios {
-  with_stock("ring,mate\nK4,\nK1,\nK3,H2\nH1,\nH4,\nB2,\nE5,\n", "K4,,cock,A1?,B2\n", () => {
+  records = "{season}\nK4,,cock,A1?,B2\n"
+  stock = "ring,mate\nK4,\nK1,\nK3,H2\nH1,\nH4,\nB2,\nE5,\n"
+  with_files(records, stock, () => {
     stdout = """
       K4 x H1: 0%, 7 of 62 known, exactly 0
       K1 (Blue Boy) x H4 (Snowdrop): 0%, 10 of 62 known, exactly 0
@@ -512,12 +491,12 @@ test "a kept pair may be above the limit, and a stock bird's doubt is told" with
 
       """
     expect run_command("loft.csv --stock stock.csv --max 12.5%")
-      == CommandResult { stdout, stderr: in_doubt(16, "A1?") }
+      == CommandResult { stdout, stderr: warning_at(16, in_doubt("A1?")) }
   })
 }
 
 test "with no pairs there's no average, and a spare bird's name is whole" with scenarios {
-  with_stock("ring\nY7\nk9\n", "K-9,The Emperor of the North Road,cock,,", () => {
+  with_files("{season}\nK-9,The Emperor of the North Road,cock,,", "ring\nY7\nk9\n", () => {
     expect run_command("loft.csv --stock stock.csv")
       == printed("spare unsexed: Y7\nspare cock: K-9 (The Emperor of the North Road)")
     write_file("stock.csv", "ring\n")
@@ -526,7 +505,7 @@ test "with no pairs there's no average, and a spare bird's name is whole" with s
 }
 
 test "a bad stock list is refused with its line, and with no warning or output" with scenarios {
-  with_stock("ring,mate\nK1,H1\nK2,H1\n", each("", "H5,,hen,A1?,"), () => {
+  with_files("{season}\n{each("", "H5,,hen,A1?,")}", "ring,mate\nK1,H1\nK2,H1\n", () => {
     expect run_command("loft.csv --stock stock.csv {each("", "H5", "-o plan.txt")}")
       == refused(1, "stock line 3: H1 is already kept with K1")
     expect read_file("plan.txt") is none
@@ -537,9 +516,9 @@ test "a bad stock list is refused with its line, and with no warning or output" 
 }
 
 test "a plan is saved whole or not at all, and never over the stock list" with scenarios {
-  with_stock("ring\nK1\nH1\n", "", () => {
+  with_files(season, "ring\nK1\nH1\n", () => {
     expect run_command("loft.csv --stock stock.csv -o ./stock.csv")
-      == refused(2, "--out names the file that has the stock")
+      == refused(2, would_overwrite("stock"))
     expect read_file("stock.csv") == "ring\nK1\nH1\n"
     write_file("plan.txt", "old")
     check_all_or_nothing("loft.csv --stock stock.csv -o plan.txt")
@@ -560,11 +539,7 @@ const parents_by_ring = """
   H3,,hen,K2,H1
   """
 
-const pied_is_shared = "several birds are named Pied. Write one of their rings: D4, E5"
-
-fn with_files(records: Str, stock: Str, scene: fn()) {
-  scenarios.run(main, autostart: false, files: [("loft.csv", records), ("stock.csv", stock)], scene)
-}
+const pied_is_shared = name_is_shared("Pied", "D4, E5")
 
 test "birds that are called by name have the fan or the ranking of their rings" with scenarios {
   with_files(parents_by_ring, "ring\nH1\nH2\n", () => {
@@ -577,8 +552,8 @@ test "birds that are called by name have the fan or the ranking of their rings" 
 }
 
 test "part of a name is refused, and so is a pair that can't breed" with scenarios {
-  with_files(parents_by_ring, "", () => {
-    expect run_command("loft.csv Malo") == refused(1, `no bird on record has the ring "Malo"`)
+  with_files(parents_by_ring, () => {
+    expect run_command("loft.csv Malo") == refused(1, not_on_record("Malo"))
     expect run_command("loft.csv Lerwick K2") == refused(1, "a bird can't be paired with itself")
     expect run_command("loft.csv Lerwick OldRed") == refused(1, "both birds are cocks")
   })
@@ -607,11 +582,12 @@ const parents_by_name = """
 
 test "parents that are given by name make the same fans and warnings" with scenarios {
   arguments = each("K1 H3", "Lerwick", "K3")
-  with_files("{parents_by_ring}\nK3,,cock,Old Red?,H3\n", "", () => {
+  with_files("{parents_by_ring}\nK3,,cock,Old Red?,H3\n", () => {
     write_file("names.csv", "{parents_by_name}\nK3,,cock,Old Red?,H3\n")
     result = run_command("names.csv {arguments}")
     expect result.exit_code == 0 and result == run_command("loft.csv {arguments}")
-    expect result.stderr == if arguments == "K3" { in_doubt(11, "Old Red?") } else { "" }
+    expect result.stderr
+      == if arguments == "K3" { warning_at(11, in_doubt("Old Red?")) } else { "" }
   })
 }
 
@@ -634,9 +610,8 @@ test "a ring that has a row comes before a name, and a name before any other rin
 }
 
 test "a shared name is refused even in the row of a bird that isn't drawn" with scenarios {
-  with_files("{parents_by_name}\nK3,,cock,pied,H1\n", "", () => {
-    expect run_command("loft.csv K1")
-      == refused(1, "line 11: several birds are named pied. Write one of their rings: D4, E5")
+  with_files("{parents_by_name}\nK3,,cock,pied,H1\n", () => {
+    expect run_command("loft.csv K1") == refused(1, "line 11: {name_is_shared("pied", "D4, E5")}")
     write_file("loft.csv", parents_by_name)
     expect run_command(`loft.csv "Blue Boy" Pied`) == refused(1, pied_is_shared)
   })
@@ -654,18 +629,15 @@ test "a stock list may give its birds by name" with scenarios {
 }
 
 test "a pair is kept once, whether its birds are given by ring or by name" with scenarios {
-  with_files(
-    parents_by_name,
-    "ring,mate\nH1,Lerwick\nBlue Boy,\nH3,\nK2,Snowdrop\nSt. Malo,\n",
-    () => {
-      expect run_command("loft.csv --stock stock.csv") == printed("""
-        kept K2 (Lerwick) x H1 (Snowdrop): 6.25%, 8 of 62 known, exactly 1/16
-        K1 (Blue Boy) x H2 (St. Malo): 12.5%, 6 of 62 known, exactly 1/8
-        spare hen: H3
-        average: 9.38%
-        """)
-    },
-  )
+  stock = "ring,mate\nH1,Lerwick\nBlue Boy,\nH3,\nK2,Snowdrop\nSt. Malo,\n"
+  with_files(parents_by_name, stock, () => {
+    expect run_command("loft.csv --stock stock.csv") == printed("""
+      kept K2 (Lerwick) x H1 (Snowdrop): 6.25%, 8 of 62 known, exactly 1/16
+      K1 (Blue Boy) x H2 (St. Malo): 12.5%, 6 of 62 known, exactly 1/8
+      spare hen: H3
+      average: 9.38%
+      """)
+  })
 }
 
 test "a name doesn't give a bird a second row or a second mate" with scenarios {
@@ -678,15 +650,12 @@ test "a name doesn't give a bird a second row or a second mate" with scenarios {
 }
 
 test "a shared name in the stock list is refused with its line" with scenarios {
-  with_files(
-    parents_by_name,
-    "ring,mate\nH3,\n{each("Pied,", "K1,Pied", "Pied,H1")}\nZ9,\n",
-    () => {
-      expect run_command("loft.csv --stock stock.csv {each("", "Pied", "-o plan.txt")}")
-        == refused(1, "stock line 3: {pied_is_shared}")
-      expect read_file("plan.txt") is none
-    },
-  )
+  stock = "ring,mate\nH3,\n{each("Pied,", "K1,Pied", "Pied,H1")}\nZ9,\n"
+  with_files(parents_by_name, stock, () => {
+    expect run_command("loft.csv --stock stock.csv {each("", "Pied", "-o plan.txt")}")
+      == refused(1, "stock line 3: {pied_is_shared}")
+    expect read_file("plan.txt") is none
+  })
 }
 
 test "a name that's lost to bare quotes doesn't leave its namesake as the only one" with scenarios {
@@ -695,7 +664,7 @@ test "a name that's lost to bare quotes doesn't leave its namesake as the only o
     "colour,year,name\nA1,,,red,2019,Pied\nE5,,,\",\",Pied",
   )
   records = "ring,father,mother,{columns}\nK1,A1\n"
-  with_files(records, "", () => {
+  with_files(records, () => {
     expect run_command("loft.csv {each("Pied", "K1")}") == refused(1, "line 3: {runs_together}")
   })
 }
@@ -741,7 +710,12 @@ test "names give the same output, warnings and refusals as rings, in any loft" (
   rng.shuffle(edit rows)
   picks = List.filled_by(6, _ => "<{rng.below(birds.size)}>")
   stock = "ring,mate\n{picks[0]}\n{picks[1]}\n{picks[2]},{["", picks[3]][rng.below(2)]}"
-  ways: List<Text> = [picks[4], "{picks[4]} {picks[5]}", "--stock s", "{picks[4]} --stock s"]
+  ways: List<Text> = [
+    picks[4],
+    "{picks[4]} {picks[5]}",
+    "--stock stock.csv",
+    "{picks[4]} --stock stock.csv",
+  ]
   texts: List<Text> = ["ring,name,father,mother\n{rows.join("\n")}", stock, ways[rng.below(4)]]
   var by_ring = copy texts, by_name = copy texts
   for id in 0..birds.size {
@@ -749,11 +723,11 @@ test "names give the same output, warnings and refusals as rings, in any loft" (
     for edit text in by_name { text = text.replace("<{id}>", called(id, names, edit rng)) }
   }
 
-  scenarios.run(main, autostart: false, files: [("r", by_ring[0]), ("s", by_ring[1])], () => {
-    expected = run_command("r {by_ring[2]}")
-    write_file("r", by_name[0])
-    write_file("s", by_name[1])
-    expect run_command("r {by_name[2]}") == expected
+  with_files(by_ring[0], by_ring[1], () => {
+    expected = run_command("loft.csv {by_ring[2]}")
+    write_file("loft.csv", by_name[0])
+    write_file("stock.csv", by_name[1])
+    expect run_command("loft.csv {by_name[2]}") == expected
   })
 }
 
@@ -792,8 +766,6 @@ test "records with bars, short rows and commas in names have their headings" wit
   })
 }
 
-const runs_together = `a " for ditto runs cells together. Write each in full, or leave it blank`
-
 test "a ditto and a later inch mark don't drop the rows between them" with scenarios {
   records = """
     ring,name,sex,father,mother,notes
@@ -803,19 +775,19 @@ test "a ditto and a later inch mark don't drop the rows between them" with scena
     K1,,cock,Pied,,
     H1,,hen,A1,,
     """
-  with_files(records, "", () => {
+  with_files(records, () => {
     expect run_command("loft.csv K1 H1") == refused(1, "line 2: {runs_together}")
   })
 }
 
 test "dittos that end one row and start the next don't lose a stock bird" with scenarios {
-  with_stock("loft,ring,mate,notes\nA,K2,\"\n\",H2\n", "", () => {
+  with_files(season, "loft,ring,mate,notes\nA,K2,\"\n\",H2\n", () => {
     expect run_command("loft.csv --stock stock.csv") == refused(1, "stock line 2: {runs_together}")
   })
 }
 
 test "dittos in a row that ends in a spare tab don't make nestmates strangers" with scenarios {
-  with_files("ring\tfather\tmother\nA1\nB2\nK1\tA1\tB2\nH1\t\"\t\"\t\n", "", () => {
+  with_files("ring\tfather\tmother\nA1\nB2\nK1\tA1\tB2\nH1\t\"\t\"\t\n", () => {
     expect run_command("loft.csv K1 H1") == refused(1, "line 5: {runs_together}")
   })
 }
@@ -850,11 +822,8 @@ test "a father written ditto isn't the bird whose name was written ditto" with s
     K1,,cock,A1,
     H1,,hen,Ditto,
     """
-  with_files(records, "", () => {
-    expect run_command("loft.csv K1 H1") == refused(
-      1,
-      "line 5: Ditto isn't a ring number. Write the parent's ring in full, or leave it blank",
-    )
+  with_files(records, () => {
+    expect run_command("loft.csv K1 H1") == refused(1, "line 5: {parent_is_ditto("Ditto")}")
   })
 }
 
@@ -866,16 +835,12 @@ const soldier = """
   H1,Hetty,hen,unknown soldier,Queen
   """
 
-fn counts_as_unknown(written: Str, rings: Str) -> Text {
-  "{written} counts as unknown. For the bird of that name, write its ring: {rings}"
-}
-
 test "Unknown Soldier's chicks don't lose their father without a word" with scenarios {
   with_files(soldier, "ring\nK1\nH1\n", () => {
     expect run_command("loft.csv --stock stock.csv") == CommandResult {
       stdout: "K1 (King) x H1 (Hetty): 12.5%, 4 of 62 known, exactly 1/8\naverage: 12.5%\n",
-      stderr: "pigeon-fan: line 4: {counts_as_unknown("Unknown Soldier", "A1")}\n"
-        + "pigeon-fan: line 5: {counts_as_unknown("unknown soldier", "A1")}\n",
+      stderr: warning_at(4, counts_as_unknown("Unknown Soldier", "A1"))
+        + warning_at(5, counts_as_unknown("unknown soldier", "A1")),
     }
   })
 }
@@ -895,8 +860,8 @@ test "each ring is given, however many birds have a name that reads as unknown" 
   rings = List.filled_by(200, at => "GB19N{10_000 + at}")
   reason = counts_as_unknown("XXXX", rings.join(", "))
   rows = rings.map(ring => "{ring},xxxx").join("\n")
-  with_files("ring,name,father,mother\nK1,,XXXX\n{rows}", "", () => {
-    expect run_command("loft.csv K1").stderr == "pigeon-fan: line 2: {reason}\n"
+  with_files("ring,name,father,mother\nK1,,XXXX\n{rows}", () => {
+    expect run_command("loft.csv K1").stderr == warning_at(2, reason)
     expect run_command("loft.csv XXXX") == refused(1, reason)
   })
 }
@@ -946,15 +911,16 @@ test "a parent that's lost for its name is told of with the doubts, and stays un
 
       rings = names.filter(own => own.1 == name).map(own => own.0)
       if cell.has('?') {
-        warnings.add(in_doubt(id + 2, cell))
+        warnings.add(warning_at(id + 2, in_doubt(cell)))
       } else if unknown_names.has(name) and rings.size > 0 {
-        warnings.add("pigeon-fan: line {id + 2}: {counts_as_unknown(cell, rings.join(", "))}\n")
+        warnings.add(warning_at(id + 2, counts_as_unknown(cell, rings.join(", "))))
       }
     }
   }
 
-  scenarios.run(main, autostart: false, files: [("a.csv", written), ("b.csv", blanked)], () => {
-    expect run_command("a.csv R{young + 1}")
-      == CommandResult { stdout: run_command("b.csv R{young + 1}").stdout, stderr: warnings }
+  with_files(written, () => {
+    write_file("blank.csv", blanked)
+    expect run_command("loft.csv R{young + 1}")
+      == CommandResult { stdout: run_command("blank.csv R{young + 1}").stdout, stderr: warnings }
   })
 }

@@ -1,4 +1,5 @@
 import ./rows { read_rows }
+import ./messages { counts_as_unknown, name_is_shared }
 
 // Returns the ring that the text stands for, or else the refusal.
 fn meaning(rows: Str, written: Str) -> Text {
@@ -22,7 +23,7 @@ test "a ring that has a row comes before a name, even a shared one" {
 
 test "a shared name is refused with each of its rings" {
   expect meaning("E5,Pied\nK1,Blue Boy\nD4,PIED\nF-6,pied.", "pied")
-    == "several birds are named pied. Write one of their rings: E5, D4, F-6"
+    == name_is_shared("pied", "E5, D4, F-6")
   expect meaning("E5,Pied\nK1,Blue Boy\nD4,Pied", "Blue Boy") == "K1"
 }
 
@@ -33,9 +34,8 @@ test "a name that reads as unknown, doubted or ditto stands for no bird" {
 
 test "one that says more than unknown is refused with its rings, if a bird has it" {
   name = each("unknown cock", "Lotte?", "xxxx")
-  advice = "{name} counts as unknown. For the bird of that name, write its ring:"
-  expect meaning("A1,{name}", name) == "{advice} A1"
-  expect meaning("B2,{name}\nA1,{name}", name) == "{advice} B2, A1"
+  expect meaning("A1,{name}", name) == counts_as_unknown(name, "A1")
+  expect meaning("B2,{name}\nA1,{name}", name) == counts_as_unknown(name, "B2, A1")
   expect meaning("A1,unknown hen", name) == name
 }
 

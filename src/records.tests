@@ -1,6 +1,9 @@
 import random
 import unicode
 import ./lofts { Hatch, bred }
+import ./messages {
+  name_is_shared, own_ring_is_unknown, parent_is_ditto, parent_needs_row, runs_together,
+}
 
 const heading = "ring,father,mother\n"
 
@@ -40,14 +43,13 @@ test "an unknown parent never becomes a bird" {
 }
 
 test "a word is only a parent if it has a row" {
-  expect refusal("{heading}A1,onbekend,\n")
-    == "2: onbekend isn't a ring number. Leave an unknown parent blank, or give it a row"
+  expect refusal("{heading}A1,onbekend,\n") == "2: {parent_needs_row("onbekend")}"
   expect parents_of("{heading}A1,Old Red,\nOld Red,,\n", "A1") == "Old Red x ?"
 }
 
 test "a numeral alone is only a parent if it has a row" {
   numeral = each("½", "Ⅱ", "〇")
-  expect refusal("{heading}A1,{numeral},\n").starts_with("2: {numeral} isn't a ring number")
+  expect refusal("{heading}A1,{numeral},\n") == "2: {parent_needs_row(numeral)}"
   expect parents_of("{heading}A1,{numeral},\n{numeral},,\n", "A1") == "{numeral} x ?"
 }
 
@@ -71,7 +73,7 @@ test "a file that can't be understood is refused" {
   expect refusal("ring,father,sire,mother\n") == "1: there are two columns for the father"
   expect refusal("{heading}A1,,\nB2,,\nC3,Smith, A1,B2\n")
     == "4: there are more cells than headings"
-  expect refusal("{heading}?,A1,B2\n") == "2: a bird's own ring can't be blank or unknown"
+  expect refusal("{heading}?,A1,B2\n") == "2: {own_ring_is_unknown}"
   expect refusal("{heading}\"A1,,\n") == "2: a quote isn't closed"
   expect refusal("ring,father,mother,sex\nA1,,,x\n") == "2: the sex has to be cock, hen or blank"
 }
@@ -228,7 +230,7 @@ test "a parent that's only symbols is unknown if they're all blanks, or else is 
   mark = jumbled_cell(blanks + others, edit rng)
   reason = refusal("{heading}B2,,\n{before}{mark}{after}")
   expect reason.starts_with("3: ")
-  expect reason.ends_with("isn't a ring number. Write the parent's ring in full, or leave it blank")
+  expect reason.ends_with(parent_is_ditto(""))
 }
 
 test "no symbol can be a bird's own ring" (seed: u64) {
@@ -237,9 +239,9 @@ test "no symbol can be a bird's own ring" (seed: u64) {
   cell = jumbled_cell(symbols, edit rng)
   padding = " \u{a0}\u{3000}\u{ad}\u{200b}\u{3164}"
   reason = if cell[1..].chars.first_where(char => not padding.contains("{char}")) == ',' {
-    `a " for ditto runs cells together. Write each in full, or leave it blank`
+    runs_together
   } else {
-    "a bird's own ring can't be blank or unknown"
+    own_ring_is_unknown
   }
 
   expect refusal("{heading}{cell},A1,B2") == "2: {reason}"
@@ -281,8 +283,8 @@ test "a shared name is refused as a parent, even if it looks like a whole ring" 
   start = "{heading_with_name}E5,{name}\nK2,,E5,D4\n"
   expect refusal("{start}D4,{name}") == "accepted"
   expect refusal("{start}K3,,{each("{name},", ",{name}")}\nK4,,^\nD4,{name}")
-    == "4: several birds are named {name}. Write one of their rings: E5, D4"
-  expect refusal("{start}K4,,^\nK3,,{name}\nD4,{name}").starts_with("4: ^ isn't a ring number")
+    == "4: {name_is_shared(name, "E5, D4")}"
+  expect refusal("{start}K4,,^\nK3,,{name}\nD4,{name}") == "4: {parent_is_ditto("^")}"
 }
 
 // Writes a mark or a word in any case, and with any spaces and punctuation.
@@ -302,11 +304,10 @@ test "ditto is refused as a parent or an own ring, and as a name is no bird's" (
     drawn_spelling(each("\u{3003}", "ditto", "dito", "do", "idem", "same", "as above"), edit rng)
   start = "{heading_with_name}A1,{ditto}\n"
   for parents in ["{ditto},", ",{ditto}"] {
-    expect refusal("{start}C3,,{parents}")
-      == "3: {ditto} isn't a ring number. Write the parent's ring in full, or leave it blank"
+    expect refusal("{start}C3,,{parents}") == "3: {parent_is_ditto(ditto)}"
   }
 
-  expect refusal("{start}{ditto}") == "3: a bird's own ring can't be blank or unknown"
+  expect refusal("{start}{ditto}") == "3: {own_ring_is_unknown}"
   records = Records.read(start)
   expect records.find(records.name_book.ring_for(ditto)) is none
 }

@@ -1,4 +1,5 @@
 import random
+import ./messages { not_on_record, runs_together }
 
 // The records don't settle the sex of Y1 or Y2. R123 has no row, and is K2's father.
 const loft = """
@@ -65,7 +66,7 @@ test "any separator will do, however many rows hold just a ring" (seed: u64) {
 test "a bird that isn't on record is refused" {
   written = each("Z9", "K1?", "?", "-", "none", "^")
   expect reading("ring,mate\nK2\n{each(written + "", "H1,{written}")}")
-    == "3: no bird on record has the ring \"{written}\""
+    == "3: {not_on_record(written)}"
 }
 
 test "two rows, two mates and an impossible pair are refused" {
@@ -86,7 +87,7 @@ test "a malformed list is refused" {
 
 test "bare quotes for ditto never lose a bird or a kept pair" {
   text = each("ring,box\nK1,\"\nH1,\"\n", "ring,box,year,mate\nK1,\",\",H1\n")
-  expect reading(text).starts_with(`2: a " for ditto runs cells together`)
+  expect reading(text) == "2: {runs_together}"
 }
 
 test "of two troubles, the one on the earlier line is given" {
