@@ -90,7 +90,8 @@ test "--out saves what would be printed, and a refusal leaves that file alone" w
 
 test "the records are never overwritten" with scenarios {
   with_files(loft, () => {
-    expect run_command("loft.csv E5 -o ./loft.csv") == refused(2, would_overwrite("records"))
+    expect run_command("loft.csv {each("E5", "C3 D4")} -o ./loft.csv")
+      == refused(2, would_overwrite("records"))
     expect read_file("loft.csv") == loft
   })
 }

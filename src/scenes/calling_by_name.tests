@@ -86,6 +86,12 @@ test "parents that are given by name make the same fans and warnings" with scena
   })
 }
 
+test "a bird that's its own father by name is refused, even if it isn't drawn" with scenarios {
+  with_files("ring,name,sex,father,mother\nH1,,hen,,\nA1,Old Red,cock,old red,\n", () => {
+    expect run_command("loft.csv H1") == refused(1, "line 3: A1 is its own ancestor")
+  })
+}
+
 test "a ring that has a row comes before a name, and a name before any other ring" with scenarios {
   records = """
     ring,name,sex,father,mother

@@ -1,6 +1,7 @@
 // Reading the records and the stock list, and refusing them.
-import server/scenarios { read_file, run_command, write_file }
-import /src/main { loft, printed, refused, season, with_files }
+import server/scenarios { CommandResult, read_file, run_command, write_file }
+import /src/main { loft, message_line, printed, refused, season, with_files }
+import /src/messages { has_no_row }
 
 test "bad records are refused with their line" with scenarios {
   with_files(loft, () => {
@@ -19,6 +20,16 @@ test "a bad stock list is refused with its line, and with no warning or output" 
     write_file("twice.csv", "{season}\nA1")
     expect run_command("twice.csv --stock stock.csv")
       == refused(1, "line 16: A1 is already on line 2")
+  })
+}
+
+test "a stock list that isn't CSV is refused with its line" with scenarios {
+  records = "ring,sex,father,mother\nK1,cock,,\nH1,hen,,\n"
+  with_files(records, "ring,notes\nK1,\nH1,\"won twice\n", () => {
+    command = "loft.csv --stock stock.csv"
+    expect run_command(command) == refused(1, "stock line 3: a quote isn't closed")
+    write_file("stock.csv", concat(["ring,notes\nK1,Ren", [0xe9]]))
+    expect run_command(command) == refused(1, "stock line 2: it isn't UTF-8 text")
   })
 }
 
@@ -60,5 +71,15 @@ test "records with bars, short rows and commas in names have their headings" wit
       spare unsexed: GB12N96247 (Blue, the Boy)
       average: 25%
       """)
+  })
+}
+
+test "a spreadsheet's export is planned, with its own headings and spellings" with scenarios {
+  records = "Band;Sex;Sire;Dam\r\nK1;M;GB19N12345;GB 19 ****\r\nH1;F;gb 19 n 12345;GB 19 ****\r\n"
+  with_files(records, "Ring Number\nH1\nK1\n", () => {
+    expect run_command("loft.csv --stock stock.csv") == CommandResult {
+      stdout: "K1 x H1: 12.5%, 4 of 62 known, exactly 1/8\naverage: 12.5%\n",
+      stderr: message_line(has_no_row("GB19N12345")),
+    }
   })
 }

@@ -34,6 +34,41 @@ test "a name that reads as unknown is refused with its rings, if it isn't a pare
   })
 }
 
+test "a kept mate whose name reads as unknown is refused with its rings" with scenarios {
+  records = """
+    ring,name,sex,father,mother
+    A2,Unknown Soldier,cock,,
+    A1,unknown soldier,cock,,
+    H1,,hen,,
+    """
+  with_files(records, "ring,mate\nH1,Unknown Soldier\n", () => {
+    expect run_command("loft.csv --stock stock.csv")
+      == refused(1, "stock line 2: {counts_as_unknown("Unknown Soldier", "A2, A1")}")
+  })
+}
+
+test "a doubted parent gets only its own warning, even if it's a bird's name" with scenarios {
+  records = """
+    ring,name,sex,father,mother
+    A1,Why Not?,cock,,
+    B2,,hen,,
+    K1,,cock,A1,B2
+    H1,,hen,Why Not?,B2
+    H2,,hen,A1,B2？
+    H3,,hen,A1,B2
+    """
+  with_files(records, "ring\nH3\nH2\nH1\n", () => {
+    stdout = """
+      K1 x H2: 12.5%, 5 of 62 known, exactly 1/8
+      K1 x H1: 12.5%, 5 of 62 known, exactly 1/8
+      K1 x H3: 25%, 6 of 62 known, exactly 1/4
+
+      """
+    stderr = warning_at(5, in_doubt("Why Not?")) + warning_at(6, in_doubt("B2？"))
+    expect run_command("loft.csv K1 --stock stock.csv") == CommandResult { stdout, stderr }
+  })
+}
+
 test "each ring is given, however many birds have a name that reads as unknown" with scenarios {
   rings = List.filled_by(200, at => "GB19N{10_000 + at}")
   reason = counts_as_unknown("XXXX", rings.join(", "))
