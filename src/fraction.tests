@@ -1,4 +1,4 @@
-fn fraction(numerator: u64, halvings: Size) -> Fraction {
+pub fn fraction(numerator: u64, halvings: Size) -> Fraction {
   Fraction(Nat.from_u64(numerator), halvings)
 }
 

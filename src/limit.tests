@@ -1,6 +1,8 @@
+import ./fraction { fraction }
+
 fn allows(written: Str, numerator: u64, halvings: Size) -> Bool {
   limit = Limit.read(written) else panic("it's a percentage")
-  limit.allows(Fraction(Nat.from_u64(numerator), halvings))
+  limit.allows(fraction(numerator, halvings))
 }
 
 test "a limit is compared exactly, however many places it has" {

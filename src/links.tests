@@ -1,10 +1,7 @@
-import ./lofts { Hatch, bred, youngest_pair }
+import ./lofts { Hatch, bred_chart }
 
 test "each repeat has one curve, to its bird's first wedge" (hatches: List<Hatch>) {
-  pedigree = bred(hatches, 20)
-  pair = youngest_pair(pedigree)
-  chart =
-    Chart(pedigree, :pairing(pair.father else panic("known"), pair.mother else panic("known")), 6)
+  chart = bred_chart(hatches, 6)
   sectors = geometry.sectors_of(chart.fan)
   var expected = List<(Text, Text)>()
   for at, wedge in reverse chart.fan.wedges {

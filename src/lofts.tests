@@ -1,5 +1,7 @@
 // Pedigrees for the other tests to use.
+import ./chart { Chart }
 import ./pedigree { Bird, Id, Parents, Pedigree }
+import ./subject { Subject }
 
 // Makes a pedigree from each bird's father and mother. Bird 0 has the ring "R1", and so on.
 pub fn pedigree_of(rows: [(Id?, Id?)]) -> Pedigree {
@@ -39,6 +41,14 @@ pub fn bred(hatches: [Hatch], max_young: Size) -> Pedigree {
   }
 
   pedigree_of(rows)
+}
+
+// The chart of the youngest pair in such a pedigree.
+pub fn bred_chart(hatches: [Hatch], generations: Size) -> Chart {
+  pedigree = bred(hatches, 24)
+  pair = youngest_pair(pedigree)
+  subject = Subject.pairing(pair.father else panic("known"), pair.mother else panic("known"))
+  Chart(pedigree, subject, generations)
 }
 
 fn chosen(choice: Choice, first_id: Id, bird_count: Size) -> Id? {

@@ -1,4 +1,4 @@
-import ./lofts { Hatch, bred, pedigree_of, sibling_line, youngest_pair }
+import ./lofts { Hatch, bred_chart, pedigree_of, sibling_line }
 import ./pedigree { Bird, Id, Pedigree }
 import ./records { Records }
 import ./subject { Subject }
@@ -101,13 +101,6 @@ fn two_contributors() -> Chart {
   rows = "A1,cock,,\nB2,hen,,\nC3,cock,A1,B2\nD4,hen,,B2\nE5,hen,A1,D4\n"
   loft = Records.read("ring,sex,father,mother\n{rows}")
   Chart(loft.pedigree, Subject.choose(loft, "C3", "E5"), 6)
-}
-
-fn bred_chart(hatches: [Hatch], generations: Size) -> Chart {
-  pedigree = bred(hatches, 24)
-  pair = youngest_pair(pedigree)
-  subject = Subject.pairing(pair.father else panic("known"), pair.mother else panic("known"))
-  Chart(pedigree, subject, generations)
 }
 
 fn between(text: Str, start: Str, end: Str) -> Text {

@@ -1,9 +1,5 @@
-import big { Nat }
 import random
-
-fn fraction(numerator: u64, halvings: Size) -> Fraction {
-  Fraction(Nat.from_u64(numerator), halvings)
-}
+import ./fraction { fraction }
 
 test "another pair outweighs any total" {
   (zero, one) = (Fraction.zero(), Fraction.one())
