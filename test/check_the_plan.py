@@ -1,14 +1,15 @@
 #!/usr/bin/env python3
 # Runs the built program, $PROGRAM, with stock lists, and compares its plans and rankings with a
-# slow model that's written from the ticket's words.
+# slow model of the rules in README.md and NOTES.md.
 import collections
 import functools
-import math
 import os
 import random
 import subprocess
 import tempfile
 from fractions import Fraction
+
+from common import closed_loft, percent
 
 
 class Loft:
@@ -18,17 +19,7 @@ class Loft:
     """
 
     def __init__(self, dice, years, birds_a_year, draw_name, by_name):
-        def parent(year, first_number):
-            if year == 0 or dice.random() < 0.05:
-                return ""
-            hatched = max(0, year - dice.choice([1, 1, 2, 3]))
-            return f"Y{hatched}N{dice.randrange(first_number, birds_a_year + 1, 2)}"
-
-        self.parents = {
-            f"Y{year}N{number}": (parent(year, 2), parent(year, 1))
-            for year in range(years)
-            for number in range(1, birds_a_year + 1)
-        }
+        self.parents = closed_loft(dice, years, birds_a_year, unknown_rate=0.05)
         self.age_order = {ring: position for position, ring in enumerate(self.parents)}
         written = {
             ring: ["cock", "hen"][int(ring[-1]) % 2] if dice.random() < 0.8 else ""
@@ -96,13 +87,6 @@ class Loft:
         pairs = [pair for pair in pairs if [self.sex[ring] for ring in pair] == ["cock", "hen"]]
         pairs = [pair for pair in pairs if self.coefficient(pair) <= limit]
         return [self.line(pair) for pair in sorted(pairs, key=self.coefficient)] or ["no mate"]
-
-
-def percent(part):
-    if part in (0, 1):
-        return f"{100 * part}%"
-    hundredths = math.floor(10_000 * part + Fraction(1, 2))
-    return {0: "<0.01%", 10_000: ">99.99%"}.get(hundredths, f"{hundredths / 100:g}%")
 
 
 def run(*arguments):

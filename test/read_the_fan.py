@@ -13,25 +13,10 @@ import subprocess
 import xml.etree.ElementTree as xml
 from fractions import Fraction
 
+from common import closed_loft, percent
+
 SVG = "{http://www.w3.org/2000/svg}"
 HUB_RADIUS, RING_DEPTH, LONGEST_BAR = 230, 100, 150
-
-
-def closed_loft(years, birds_a_year):
-    """Returns each ring's father and mother, oldest first. Cocks have the even numbers."""
-    dice = random.Random(1)
-
-    def parent(year, first_number):
-        if year == 0 or dice.random() < 0.02:
-            return ""
-        hatched = max(0, year - dice.choice([1, 1, 2, 3]))
-        return f"Y{hatched}N{dice.randrange(first_number, birds_a_year + 1, 2)}"
-
-    return {
-        f"Y{year}N{number}": (parent(year, 2), parent(year, 1))
-        for year in range(years)
-        for number in range(1, birds_a_year + 1)
-    }
 
 
 def kinship_in(loft):
@@ -63,13 +48,6 @@ def contributions_by_paths(loft, pair):
         if left[-1] == right[-1] and len(set(left) & set(right)) == 1:
             amounts[left[-1]] += (1 + kinship(*loft[left[-1]])) / 2 ** (len(left) + len(right) - 1)
     return amounts
-
-
-def percent(part):
-    if part in (0, 1):
-        return f"{100 * part}%"
-    hundredths = math.floor(10_000 * part + Fraction(1, 2))
-    return {0: "<0.01%", 10_000: ">99.99%"}.get(hundredths, f"{hundredths / 100:g}%")
 
 
 def draw(loft, pair, generations):
@@ -197,7 +175,7 @@ def check_numbers(picture):
 
 
 # 8,000 related birds, over 40 years.
-loft, pair = closed_loft(40, 200), ("Y39N2", "Y39N1")
+loft, pair = closed_loft(random.Random(1), 40, 200, unknown_rate=0.02), ("Y39N2", "Y39N1")
 expected = kinship_in(loft)(*pair)
 assert expected > 0
 for generations in [1, 6, 1000]:
@@ -209,7 +187,7 @@ for generations in [1, 6, 1000]:
     check_labels(picture, check_legend(picture, expected))
 
 # A loft that's small enough to follow every line of descent in.
-loft, pair = closed_loft(11, 10), ("Y10N2", "Y10N1")
+loft, pair = closed_loft(random.Random(1), 11, 10, unknown_rate=0.02), ("Y10N2", "Y10N1")
 contributions = contributions_by_paths(loft, pair)
 expected = sum(contributions.values())
 for generations in [2, 4, 1000]:
