@@ -6,6 +6,7 @@
 import cli
 import io
 import system
+import ./cell { is_doubted }
 import ./chart { Chart }
 import ./fan { Generation }
 import ./limit { Limit }
@@ -16,7 +17,6 @@ import ./pedigree { Id }
 import ./plan { Plan }
 import ./records { Records }
 import ./report { plan_text, ranking_text }
-import ./ring { is_doubted }
 import ./rows { BadRecords, as_text }
 import ./stock { BadStock, Stock }
 import ./subject { BadChoice, Subject }

@@ -1,5 +1,5 @@
 // The birds' names, and which ring each one stands for.
-import ./ring { RingKey, UnknownName }
+import ./cell { BirdKey, UnknownName, key_in }
 import ./rows { Row }
 
 pub data UnclearName { reason: Text }
@@ -7,7 +7,7 @@ pub data UnclearName { reason: Text }
 // A ring that has a row comes before a name, so a name that's spelled like one is left out.
 pub type NameBook {
   pub readonly rows: List<Row>,
-  positions: Map<RingKey, List<Size>>,          // These are the rows that have each name.
+  positions: Map<BirdKey, List<Size>>,          // These are the rows that have each name.
   unknown_names: Map<UnknownName, List<Text>>,  // These are the rings of the birds that have each.
 }
   claim lists_names(@positions, @rows, @rows.size)
@@ -15,21 +15,21 @@ pub type NameBook {
     @unknown_names.has(name) == any row in @rows { UnknownName.read(row.name) == name }
   }
 
-pub spec fn is_ring_in(rows: [Row], key: RingKey) -> Bool {
-  any row in rows { RingKey.read(row.ring) == key }
+pub spec fn is_ring_in(rows: [Row], key: BirdKey) -> Bool {
+  any row in rows { key_in(row.ring) == key }
 }
 
 // Says that each name in the first `count` rows leads to just the rows that have it, each once.
-spec fn lists_names(positions: Map<RingKey, List<Size>>, rows: [Row], count: Int) -> Bool {
+spec fn lists_names(positions: Map<BirdKey, List<Size>>, rows: [Row], count: Int) -> Bool {
   count <= rows.size
     and (every name, found in positions {
       not is_ring_in(rows, name)
         and found.size > 0
         and found.all_distinct(at => at)
-        and every at in found { at < count and RingKey.read(rows[at].name) == name }
+        and every at in found { at < count and key_in(rows[at].name) == name }
     })
     and every at in 0..count {
-      if RingKey.read(rows[at].name) is some(name) and not is_ring_in(rows, name) {
+      if key_in(rows[at].name) is some(name) and not is_ring_in(rows, name) {
         positions.get(name) is some(found) and found.has(at)
       }
     }
@@ -37,7 +37,7 @@ spec fn lists_names(positions: Map<RingKey, List<Size>>, rows: [Row], count: Int
 
 // Says that what's written is this row's name, and isn't the ring in any row.
 pub spec fn calls(rows: [Row], written: Str, row: Row) -> Bool {
-  RingKey.read(written) is some(key) and RingKey.read(row.name) == key and not is_ring_in(rows, key)
+  key_in(written) is some(key) and key_in(row.name) == key and not is_ring_in(rows, key)
 }
 
 // Says that what's written is the name in two rows or more, and isn't the ring in any.
@@ -68,13 +68,13 @@ pub spec fn ring_meant(rows: [Row], written: Str) -> Str {
 pub fn NameBook.of(rows: [Row]) -> NameBook {
   claim result.rows == rows
 
-  own_rings = Set.of(rows.map(row => RingKey.read(row.ring)))
-  var positions = Map<RingKey, List<Size>>()
+  own_rings = Set.of(rows.map(row => key_in(row.ring)))
+  var positions = Map<BirdKey, List<Size>>()
   for at, row in rows {
     invariant lists_names(positions, rows, at)
 
     // A bird that's named "Unknown" mustn't become every unknown parent.
-    name = RingKey.read(row.name) else continue
+    name = key_in(row.name) else continue
     if not own_rings.has(name) { positions.get_or_insert(name, []).push(at) }
   }
 
@@ -96,7 +96,7 @@ fn find_unknown_names(rows: [Row]) -> Map<UnknownName, List<Text>> {
 
 pub fn NameBook.has_unknown_name(self, written: Str) -> Bool {
   claim result == is_unknown_name(@rows, written)
-  claim if result { RingKey.read(written) is none }
+  claim if result { key_in(written) is none }
 
   // Most records have no such name, and then no parent needs to be read again.
   if @unknown_names.is_empty() { return false }
@@ -123,16 +123,14 @@ pub fn NameBook.ring_for(self, written: Str) -> Text {
   }
 
   // No bird's name can turn an unknown parent into a bird, or a ring that has a row into another.
-  claim if succeeds and RingKey.read(written) is none { result == written }
+  claim if succeeds and key_in(written) is none { result == written }
   claim every row in @rows {
-    if RingKey.read(written) is some(key) and RingKey.read(row.ring) == key {
-      succeeds and result == written
-    }
+    if key_in(written) is some(key) and key_in(row.ring) == key { succeeds and result == written }
   }
 
   if @has_unknown_name(written) { fail UnclearName { reason: @advice_for(written) } }
 
-  name = RingKey.read(written) else return written
+  name = key_in(written) else return written
   found = @positions.get(name) else return written
   if found.size > 1 {
     prove calls(@rows, written, @rows[found[0]]) and calls(@rows, written, @rows[found[1]])

@@ -1,5 +1,5 @@
-import ./rows { read_rows }
 import ./messages { counts_as_unknown, name_is_shared }
+import ./rows { read_rows }
 
 // Returns the ring that the text stands for, or else the refusal.
 fn meaning(rows: Str, written: Str) -> Text {

@@ -6,7 +6,7 @@ import ./geometry { Point, number }
 import ./legend
 import ./lettering
 import ./palette
-import ./rings
+import ./wedges
 
 const width = 1500.0
 const margin = 50.0
@@ -37,7 +37,7 @@ pub fn svg(chart: Chart) -> Text {
     <title>Ancestry fan of {subject_title(chart)}</title>
     <rect width='{width}' height='{height}' fill='{palette.paper}'/>
     <g transform='translate({center}) scale({scale})'>
-    {rings.draw(chart)}</g>
+    {wedges.draw(chart)}</g>
     {caption}<g transform='translate({margin} 0)' text-anchor='start'>
     {contributions}</g>
     </svg>

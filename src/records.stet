@@ -3,9 +3,9 @@ part proofs/records
 
 import csv
 import graph
+import ./cell { BirdKey, is_doubted, key_in, looks_whole, may_be_ditto }
 import ./names { NameBook, is_shared, is_unknown_name, ring_meant }
 import ./pedigree { Bird, Id, Parents, Pedigree, Sex }
-import ./ring { RingKey, is_doubted, looks_whole, may_be_ditto }
 import ./rows { BadRecords, Row, read_rows, refuse_ditto }
 
 // A parent that's unknown, but is written as a guess, or as a bird's name that reads as unknown.
@@ -14,23 +14,21 @@ pub data Doubt { line: Size, chick: Text, written: Text }
 
 pub type Records {
   pub readonly pedigree: Pedigree,
-  ids: Map<RingKey, Id>,
+  ids: Map<BirdKey, Id>,
   pub readonly name_book: NameBook,
   pub readonly doubts: List<Doubt>,
 }
   // A ring leads to just one bird, and no bird has a ring that stands for unknown.
   claim every key, id in @ids { has_key(@pedigree.birds, id, key) }
-  claim every id, bird in @pedigree.birds {
-    RingKey.read(bird.ring) is some(key) and @ids.get(key) == id
-  }
+  claim every id, bird in @pedigree.birds { key_in(bird.ring) is some(key) and @ids.get(key) == id }
 
-pub spec fn has_key(birds: [Bird], id: Id, key: RingKey) -> Bool {
-  id < birds.size and RingKey.read(birds[id].ring) == key
+pub spec fn has_key(birds: [Bird], id: Id, key: BirdKey) -> Bool {
+  id < birds.size and key_in(birds[id].ring) == key
 }
 
 // Says that `id` is the bird whose ring is written here, or is none if that stands for unknown.
 pub spec fn Records.names(self, written: Str, id: Id?) -> Bool {
-  key = RingKey.read(written) else return id is none
+  key = key_in(written) else return id is none
   id is some(known) and has_key(@pedigree.birds, known, key)
 }
 
@@ -73,16 +71,16 @@ pub spec fn Records.are_true_to(self, rows: [Row]) -> Bool {
 // Says that the bird's sex, if it has one, is given by its own row or by its being a parent.
 pub spec fn has_sex_from(rows: [Row], bird: Bird) -> Bool {
   sex = bird.sex else return true
-  gives_sex(rows, RingKey.read(bird.ring), sex)
+  gives_sex(rows, key_in(bird.ring), sex)
 }
 
-pub spec fn gives_sex(rows: [Row], key: RingKey?, sex: Sex) -> Bool {
+pub spec fn gives_sex(rows: [Row], key: BirdKey?, sex: Sex) -> Bool {
   opaque
 
   any row in rows {
-    (RingKey.read(row.ring) == key and sex_in(row.sex) == sex)
-      or (RingKey.read(ring_meant(rows, row.father)) == key and sex == :cock)
-      or (RingKey.read(ring_meant(rows, row.mother)) == key and sex == :hen)
+    (key_in(row.ring) == key and sex_in(row.sex) == sex)
+      or (key_in(ring_meant(rows, row.father)) == key and sex == :cock)
+      or (key_in(ring_meant(rows, row.mother)) == key and sex == :hen)
   }
 }
 
@@ -135,7 +133,7 @@ fn Records.of(rows: [Row]) -> Records {
   }
 
   // A ring that has two rows is refused, even if they agree.
-  claim if succeeds { rows.all_distinct(row => RingKey.read(row.ring)) }
+  claim if succeeds { rows.all_distinct(row => key_in(row.ring)) }
 
   name_book = NameBook.of(rows)
   register = link_parents(rows, name_book)
@@ -187,7 +185,7 @@ fn Records.in_order(
   claim every id, position in order { result.ids.get(register.entries[position].key) == id }
 
   entries = register.entries
-  var pedigree = Pedigree(), ids = Map<RingKey, Id>()
+  var pedigree = Pedigree(), ids = Map<BirdKey, Id>()
   for done, position in order {
     invariant pedigree.birds.size == done
     invariant every id in 0..done {
@@ -216,7 +214,7 @@ pub fn Records.find(self, ring: Str) -> Id? {
     if @names(ring, id) { result == id }
   }
 
-  try @ids.get(try RingKey.read(ring))
+  try @ids.get(try key_in(ring))
 }
 
 // Returns the doubts in these birds' rows.
@@ -231,18 +229,18 @@ pub fn Records.doubts_of(self, birds: Set<Id>) -> List<Doubt> {
 }
 
 // A bird before it has its place in the pedigree. Its parents are positions among the entries.
-data Entry { key: RingKey, line: Size, bird: Bird, father: Size? = none, mother: Size? = none }
+data Entry { key: BirdKey, line: Size, bird: Bird, father: Size? = none, mother: Size? = none }
 
-type Register { entries: List<Entry> = [], positions: Map<RingKey, Size> = Map() }
+type Register { entries: List<Entry> = [], positions: Map<BirdKey, Size> = Map() }
   claim every key, position in @positions {
     position < @entries.size and @entries[position].key == key
   }
   claim every position, entry in @entries {
-    @positions.get(entry.key) == position and RingKey.read(entry.bird.ring) == entry.key
+    @positions.get(entry.key) == position and key_in(entry.bird.ring) == entry.key
   }
 
 fn Register.add(edit self, take entry: Entry) -> Size {
-  proved require RingKey.read(entry.bird.ring) == entry.key and not @positions.has(entry.key)
+  proved require key_in(entry.bird.ring) == entry.key and not @positions.has(entry.key)
 
   position = @entries.size
   @positions[entry.key] = position
@@ -278,7 +276,7 @@ fn link_parents(rows: [Row], name_book: NameBook) -> Register {
     invariant every at in 0..done { is_own(register.entries[at].bird, rows[at]) }
 
     register.add_row(row)
-    prove if sex_in(row.sex) is some(sex) { gives_sex(rows, RingKey.read(row.ring), sex) }
+    prove if sex_in(row.sex) is some(sex) { gives_sex(rows, key_in(row.ring), sex) }
   }
 
   for position, row in rows {
@@ -292,10 +290,10 @@ fn link_parents(rows: [Row], name_book: NameBook) -> Register {
     invariant every at in 0..position { has_clear_parents(rows, rows[at]) }
 
     father = register.parent(parent_ring(row.father, name_book, row.line), :cock, row.line)
-    prove gives_sex(rows, RingKey.read(ring_meant(rows, row.father)), :cock)
+    prove gives_sex(rows, key_in(ring_meant(rows, row.father)), :cock)
     prove every entry in register.entries { has_sex_from(rows, entry.bird) }
     mother = register.parent(parent_ring(row.mother, name_book, row.line), :hen, row.line)
-    prove gives_sex(rows, RingKey.read(ring_meant(rows, row.mother)), :hen)
+    prove gives_sex(rows, key_in(ring_meant(rows, row.mother)), :hen)
     prove every entry in register.entries { has_sex_from(rows, entry.bird) }
 
     // The earlier rows are still linked. The search is slow without it.
@@ -322,7 +320,7 @@ fn link_parents(rows: [Row], name_book: NameBook) -> Register {
 
 fn Register.add_row(edit self, row: Row) {
   line = row.line
-  key = RingKey.read(row.ring)
+  key = key_in(row.ring)
     else fail BadRecords { line, reason: "a bird's own ring can't be blank or unknown" }
   if @positions.get(key) is some(earlier) {
     fail BadRecords { line, reason: "{row.ring} is already on line {@entries[earlier].line}" }
@@ -356,9 +354,7 @@ fn parent_ring(written: Str, name_book: NameBook, line: Size) -> Text {
   }
 
   // An unknown parent stays unknown, and isn't refused, whatever the birds are named.
-  claim if RingKey.read(written) is none and not may_be_ditto(written) {
-    succeeds and result == written
-  }
+  claim if key_in(written) is none and not may_be_ditto(written) { succeeds and result == written }
 
   refuse_ditto(written, line)
   if name_book.has_unknown_name(written) { return written }
@@ -385,7 +381,7 @@ fn Register.parent(edit self, written: Str, sex: Sex, line: Size) -> Size? {
     was.bird.sex is none or was.bird.sex == sex
   }
 
-  key = try RingKey.read(written)
+  key = try key_in(written)
   has_row = @positions.get(key) is some(at) and @entries[at].bird.has_row
 
   // Anything short of a whole ring may be this fancier's way of writing "unknown", and mustn't

@@ -1,7 +1,7 @@
 // Reads the rows of a fancier's CSV file, and finds each one's cells by the headings.
 import csv
 import unicode
-import ./ring { may_be_ditto, visible }
+import ./cell { may_be_ditto, visible }
 
 // What's wrong with the records or the stock list, in words for the fancier.
 pub data BadRecords { line: Size, reason: Text }

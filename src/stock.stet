@@ -1,8 +1,8 @@
 // The fancier's list of breeding birds, and the pairs that he wants to keep.
 import csv
+import ./cell { is_blank }
 import ./pedigree { Id }
 import ./records { Records }
-import ./ring { is_blank }
 import ./rows { BadRecords, Row, as_text, each_stock_row }
 import ./subject { BadChoice, Subject }
 

@@ -4,7 +4,7 @@ part of records
 // Says that an entry's parent is the one whose ring is written, and has that sex, or else that both
 // are unknown.
 spec fn is_link(entries: [Entry], written: Str, position: Size?, sex: Sex) -> Bool {
-  key = RingKey.read(written) else return position is none
+  key = key_in(written) else return position is none
   position is some(at)
     and at < entries.size
     and entries[at].key == key
@@ -21,7 +21,7 @@ spec fn is_rowless(entry: Entry) -> Bool {
 }
 
 // Says that an entry has become a bird, and its parents' positions have become their ids.
-spec fn is_placed(entries: [Entry], entry: Entry, birds: [Bird], ids: Map<RingKey, Id>) -> Bool {
+spec fn is_placed(entries: [Entry], entry: Entry, birds: [Bird], ids: Map<BirdKey, Id>) -> Bool {
   id = ids.get(entry.key) else return false
   bird = birds.get(id) else return false
   bird == Bird { ..entry.bird, parents: bird.parents }
@@ -29,7 +29,7 @@ spec fn is_placed(entries: [Entry], entry: Entry, birds: [Bird], ids: Map<RingKe
     and is_id_of(entries, entry.mother, ids, bird.parents.mother)
 }
 
-spec fn is_id_of(entries: [Entry], position: Size?, ids: Map<RingKey, Id>, id: Id?) -> Bool {
+spec fn is_id_of(entries: [Entry], position: Size?, ids: Map<BirdKey, Id>, id: Id?) -> Bool {
   at = position else return id is none
   at < entries.size and id is not none and ids.get(entries[at].key) == id
 }
@@ -39,7 +39,7 @@ proof fn row_is_kept(entries: [Entry], records: Records, rows: [Row], row: Row, 
     is_placed(entries, entry, records.pedigree.birds, records.ids)
   }
 
-  require at < entries.size, RingKey.read(row.ring) == entries[at].key
+  require at < entries.size, key_in(row.ring) == entries[at].key
   require is_own(entries[at].bird, row), is_linked(entries, entries[at], rows, row)
   claim records.keeps(rows, row)
 

@@ -1,32 +1,30 @@
 test "case, spaces and punctuation don't make another ring" {
-  expect RingKey.read("GB21N12345") is not none
-  expect RingKey.read(each("GB 21 N 12345", "gb-21-n-12345", " GB21/N12345 "))
-    == RingKey.read("GB21N12345")
-  expect RingKey.read("NL 21-1234567") == RingKey.read("NL21 1234567")
+  expect key_in("GB21N12345") is not none
+  expect key_in(each("GB 21 N 12345", "gb-21-n-12345", " GB21/N12345 ")) == key_in("GB21N12345")
+  expect key_in("NL 21-1234567") == key_in("NL21 1234567")
 }
 
 test "a break between digits does" {
-  expect RingKey.read("B 1-23") != RingKey.read("B 12-3")
-  expect RingKey.read("B 1-23") != RingKey.read("B 123")
+  expect key_in("B 1-23") != key_in("B 12-3")
+  expect key_in("B 1-23") != key_in("B 123")
 }
 
 test "each way of writing unknown is no ring" {
   written = each("", " ", "?", "-", "—", "0", "00-000", "Unknown", "not known", "N/A", "GB 19 ????")
-  expect RingKey.read(written) is none
+  expect key_in(written) is none
 }
 
 test "an unknown bird stays unknown when its sex or its year is added" {
-  expect RingKey.read(each("Unknown cock", "unknown 2019", "GB 19 XXXXX")) is none
+  expect key_in(each("Unknown cock", "unknown 2019", "GB 19 XXXXX")) is none
 }
 
 test "a masked ring is unknown, whatever it's masked with" {
-  expect RingKey.read("GB 19 " + each("*", ".", "_", "-", "#", "x", "？").repeat(each(4, 5)))
-    is none
-  expect RingKey.read(each("GB19N123*", "#GB19N123", "GB.19--N_123")) == RingKey.read("GB19N123")
+  expect key_in("GB 19 " + each("*", ".", "_", "-", "#", "x", "？").repeat(each(4, 5))) is none
+  expect key_in(each("GB19N123*", "#GB19N123", "GB.19--N_123")) == key_in("GB19N123")
 }
 
 test "the dotted capital of Turkish is a case of i" {
-  expect RingKey.read(each("İPEK", "I\u{307}pek")) == RingKey.read("ipek")
+  expect key_in(each("İPEK", "I\u{307}pek")) == key_in("ipek")
 }
 
 // Returns all that can be seen in one of Unicode's general categories.
@@ -43,23 +41,23 @@ fn chars_in(category: Str) -> List<Char> {
 test "each letter, mark and numeral in any script makes another ring, apart from its case" {
   // Unicode calls these tone marks and letters symbols.
   chars = chars_in("L") + chars_in("Mn") + chars_in("Mc") + chars_in("N") + "˙˥˩˪˫꜀꜡ⒶⒷ🅰".char_list()
-  var spellings = Map<RingKey?, Text>()
-  spellings[RingKey.read("B7")] = "b7"
+  var spellings = Map<BirdKey?, Text>()
+  spellings[key_in("B7")] = "b7"
   for char in chars {
     spelling = unicode.name_key("B7{unicode.lower_char(char)}")
-    expect spellings.get_or_insert(RingKey.read("B7{char}"), spelling) == spelling
+    expect spellings.get_or_insert(key_in("B7{char}"), spelling) == spelling
   }
 }
 
 test "no space or punctuation mark in any script makes another ring, but for a doubt or a gap" {
   for char in chars_in("Z") + chars_in("P") + "´`^♂°\u{fe0f}\u{20e3}".char_list() {
-    if char is not '?' | '？' | '…' { expect RingKey.read("राज{char}ा") == RingKey.read("राजा") }
+    if char is not '?' | '？' | '…' { expect key_in("राज{char}ा") == key_in("राजा") }
   }
 }
 
 test "a numeral alone can be a ring or a doubt, but a mark alone may be ditto" {
   for numeral in chars_in("Nl") + chars_in("No") {
-    expect RingKey.read("{numeral}") is not none and not may_be_ditto("{numeral}")
+    expect key_in("{numeral}") is not none and not may_be_ditto("{numeral}")
     expect is_doubted("{numeral}?")
   }
 
@@ -67,6 +65,6 @@ test "a numeral alone can be a ring or a doubt, but a mark alone may be ditto" {
     expect may_be_ditto("{mark}")
 
     // The iota that's written below a Greek vowel is a case of that letter.
-    expect RingKey.read("{mark}") == if mark == '\u{345}' { RingKey.read("ι") } else { none }
+    expect key_in("{mark}") == if mark == '\u{345}' { key_in("ι") } else { none }
   }
 }

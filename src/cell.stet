@@ -1,9 +1,9 @@
-// Ring numbers, as people write them.
+// What a cell says of a bird, in the records, in the stock list or on the command line.
 import unicode
 
 // What tells one bird's ring from another's, whichever way it was written.
 // `has_gap` keeps "GB19N123**" apart from "GB19N123".
-pub type RingKey { text: Text, has_gap: Bool }
+pub type BirdKey { text: Text, has_gap: Bool }
 
 // These are compared after spaces and punctuation are dropped, so "na" covers "N/A".
 const words_for_unknown: List<Text> = ["unknown", "notknown", "unk", "none", "null", "na", "nn"]
@@ -20,7 +20,7 @@ const masks: List<Text> = ["？", "****", "....", "____", "----", "####"]
 
 // Returns none if the text stands for an unknown bird or ditto. A ring with a mask in it does too,
 // since two rings that are half illegible needn't be the same.
-pub fn RingKey.read(written: Str) -> RingKey? {
+pub fn key_in(written: Str) -> BirdKey? {
   claim if written.is_empty() or written.has('?') { result is none }
 
   if written.is_empty() or written.has('?') { return none }
@@ -32,7 +32,7 @@ pub fn RingKey.read(written: Str) -> RingKey? {
     or words_for_ditto.has(text)
     or signs_of_unknown.any(sign => text.contains(sign))
   if is_placeholder or masks.any(mask => shown.contains(mask)) { return none }
-  RingKey { text, has_gap: has_gap(shown) }
+  BirdKey { text, has_gap: has_gap(shown) }
 }
 
 // A name such as "Unknown Soldier", which may be meant for a bird, though it stands for none.
@@ -40,9 +40,9 @@ pub fn RingKey.read(written: Str) -> RingKey? {
 pub type UnknownName { text: Text, has_gap: Bool }
 
 pub fn UnknownName.read(written: Str) -> UnknownName? {
-  claim if result is not none { RingKey.read(written) is none }
+  claim if result is not none { key_in(written) is none }
 
-  if RingKey.read(written) is not none { return none }
+  if key_in(written) is not none { return none }
 
   shown = visible(written)
   text = key_text(shown)
@@ -111,7 +111,7 @@ fn has_gap(written: Str) -> Bool {
 // Returns false if this may be only part of a ring, or a note such as "stray 2019", which could be
 // written for more than one bird.
 pub fn looks_whole(written: Str) -> Bool {
-  key = RingKey.read(written) else return false
+  key = key_in(written) else return false
   chars = visible(written).trim().char_list()
   key.has_serial_number()
     and not key.has_gap
@@ -127,7 +127,7 @@ const punctuation = "-‐‑–—._#/\\,:;&()[]'\"‘’“”°№♂♀"
 fn is_symbol(char: Char) -> Bool { not (is_significant(char) or char.is_space()) }
 
 // Zeros aren't a serial number, and nor is what could be the year in "GB 19" or "stray 2019".
-fn RingKey.has_serial_number(self) -> Bool {
+fn BirdKey.has_serial_number(self) -> Bool {
   numbers = unicode.split_where(@text, char => not char.is_digit())
   if numbers.any(number => number.size >= 3 and is_zero(number)) { return false }
   letters = @text.char_list().count(char => unicode.is_letter(char) or is_mark(char))
@@ -145,7 +145,7 @@ fn could_be_year(digits: Str) -> Bool {
 }
 
 // One x between two numbers is a region's letter, as in GB19X12345.
-fn RingKey.has_x_for_a_digit(self) -> Bool {
+fn BirdKey.has_x_for_a_digit(self) -> Bool {
   text = @text.replace("\u{445}", "x")  // The Cyrillic letter looks the same.
   text.contains("xx") or text.strip_suffix("x")?.bytes.last() is some('0'..='9')
 }

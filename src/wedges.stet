@@ -1,4 +1,4 @@
-// Draws the fan itself, around the origin.
+// Draws the fan itself, around the origin: its wedges, with their labels and curves.
 import markup
 import unicode
 import ./chart { Chart }
