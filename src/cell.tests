@@ -1,3 +1,10 @@
+test "a cell that fits two rules has the meaning of the first" {
+  expect Cell.read(each("", "\u{a0}", "\u{3164}")).meaning is :blank
+  expect Cell.read(each("A1?", "A1？", "ditto?", "^?", "unknown?", "A1****?")).meaning is :doubted
+  expect Cell.read(each("?", "(？)", "?\u{3164}", "-", "****", "A1....")).meaning is :unknown
+  expect Cell.read(each("----do----", "^****", "()")).meaning is :ditto
+}
+
 test "case, spaces and punctuation don't make another ring" {
   expect key_in("GB21N12345") is not none
   expect key_in(each("GB 21 N 12345", "gb-21-n-12345", " GB21/N12345 ")) == key_in("GB21N12345")
@@ -57,12 +64,12 @@ test "no space or punctuation mark in any script makes another ring, but for a d
 
 test "a numeral alone can be a ring or a doubt, but a mark alone may be ditto" {
   for numeral in chars_in("Nl") + chars_in("No") {
-    expect key_in("{numeral}") is not none and not may_be_ditto("{numeral}")
-    expect is_doubted("{numeral}?")
+    expect key_in("{numeral}") is not none and not Cell.read("{numeral}").may_be_ditto()
+    expect Cell.read("{numeral}?").meaning is :doubted
   }
 
   for mark in chars_in("M") {
-    expect may_be_ditto("{mark}")
+    expect Cell.read("{mark}").may_be_ditto()
 
     // The iota that's written below a Greek vowel is a case of that letter.
     expect key_in("{mark}") == if mark == '\u{345}' { key_in("ι") } else { none }

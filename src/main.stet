@@ -6,7 +6,7 @@
 import cli
 import io
 import system
-import ./cell { is_doubted }
+import ./cell { Cell }
 import ./chart { Chart }
 import ./fan { Generation }
 import ./limit { Limit }
@@ -138,7 +138,7 @@ fn warn_of_broken_lines(records: Records, named: [Id]) {
   }
 
   for doubt in records.doubts_of(Set.of(ids)) {
-    warning = if is_doubted(doubt.written) {
+    warning = if Cell.read(doubt.written).meaning is :doubted {
       "{doubt.written} is in doubt, so it counts as unknown"
     } else {
       records.name_book.advice_for(doubt.written)

@@ -1,5 +1,6 @@
 // The birds' names, and which ring each one stands for.
-import ./cell { BirdKey, UnknownName, key_in }
+import ./bird_key { BirdKey }
+import ./cell { Cell, key_in }
 import ./rows { Row }
 
 pub data UnclearName { reason: Text }
@@ -7,12 +8,12 @@ pub data UnclearName { reason: Text }
 // A ring that has a row comes before a name, so a name that's spelled like one is left out.
 pub type NameBook {
   pub readonly rows: List<Row>,
-  positions: Map<BirdKey, List<Size>>,          // These are the rows that have each name.
-  unknown_names: Map<UnknownName, List<Text>>,  // These are the rings of the birds that have each.
+  positions: Map<BirdKey, List<Size>>,      // These are the rows that have each name.
+  unknown_names: Map<BirdKey, List<Text>>,  // These are the rings of the birds that have each.
 }
   claim lists_names(@positions, @rows, @rows.size)
-  claim every name: UnknownName {
-    @unknown_names.has(name) == any row in @rows { UnknownName.read(row.name) == name }
+  claim every name: BirdKey {
+    @unknown_names.has(name) == any row in @rows { Cell.read(row.name).unknown_name() == name }
   }
 
 pub spec fn is_ring_in(rows: [Row], key: BirdKey) -> Bool {
@@ -55,7 +56,8 @@ pub spec fn is_shared(rows: [Row], written: Str) -> Bool {
 pub spec fn is_unknown_name(rows: [Row], written: Str) -> Bool {
   opaque
 
-  UnknownName.read(written) is some(name) and any row in rows { UnknownName.read(row.name) == name }
+  Cell.read(written).unknown_name() is some(name)
+    and any row in rows { Cell.read(row.name).unknown_name() == name }
 }
 
 // The ring of the bird with this name, or else just what's written.
@@ -81,14 +83,16 @@ pub fn NameBook.of(rows: [Row]) -> NameBook {
   NameBook { rows, positions, unknown_names: find_unknown_names(rows) }
 }
 
-fn find_unknown_names(rows: [Row]) -> Map<UnknownName, List<Text>> {
-  claim every name: UnknownName {
-    result.has(name) == any row in rows { UnknownName.read(row.name) == name }
+fn find_unknown_names(rows: [Row]) -> Map<BirdKey, List<Text>> {
+  claim every name: BirdKey {
+    result.has(name) == any row in rows { Cell.read(row.name).unknown_name() == name }
   }
 
-  var rings = Map<UnknownName, List<Text>>()
+  var rings = Map<BirdKey, List<Text>>()
   for row in rows {
-    if UnknownName.read(row.name) is some(name) { rings.get_or_insert(name, []).push(row.ring) }
+    if Cell.read(row.name).unknown_name() is some(name) {
+      rings.get_or_insert(name, []).push(row.ring)
+    }
   }
 
   rings
@@ -100,12 +104,13 @@ pub fn NameBook.has_unknown_name(self, written: Str) -> Bool {
 
   // Most records have no such name, and then no parent needs to be read again.
   if @unknown_names.is_empty() { return false }
-  UnknownName.read(written) is some(name) and @unknown_names.has(name)
+  Cell.read(written).unknown_name() is some(name) and @unknown_names.has(name)
 }
 
 // Tells the fancier what to write in place of a name that reads as unknown.
 pub fn NameBook.advice_for(self, written: Str) -> Text {
-  name = UnknownName.read(written) else panic("it's the name in a row, and reads as unknown")
+  name =
+    Cell.read(written).unknown_name() else panic("it's the name in a row, and reads as unknown")
   rings = @unknown_names[name].join(", ")
   "{written} counts as unknown. For the bird of that name, write its ring: {rings}"
 }

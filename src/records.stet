@@ -3,7 +3,8 @@ part proofs/records
 
 import csv
 import graph
-import ./cell { BirdKey, is_doubted, key_in, looks_whole, may_be_ditto }
+import ./bird_key { BirdKey }
+import ./cell { Cell, key_in }
 import ./names { NameBook, is_shared, is_unknown_name, ring_meant }
 import ./pedigree { Bird, Id, Parents, Pedigree, Sex }
 import ./rows { BadRecords, Row, read_rows, refuse_ditto }
@@ -86,7 +87,7 @@ pub spec fn gives_sex(rows: [Row], key: BirdKey?, sex: Sex) -> Bool {
 
 // Says that neither of this row's parents is a ditto mark or a shared name.
 pub spec fn has_clear_parents(rows: [Row], row: Row) -> Bool {
-  not (may_be_ditto(row.father) or may_be_ditto(row.mother))
+  not (Cell.read(row.father).may_be_ditto() or Cell.read(row.mother).may_be_ditto())
     and not (is_shared(rows, row.father) or is_shared(rows, row.mother))
 }
 
@@ -99,7 +100,7 @@ pub spec fn has_doubts_of(doubts: [Doubt], rows: [Row], row: Row) -> Bool {
 }
 
 pub spec fn needs_warning(rows: [Row], parent: Str) -> Bool {
-  is_doubted(parent) or is_unknown_name(rows, parent)
+  Cell.read(parent).meaning is :doubted or is_unknown_name(rows, parent)
 }
 
 pub fn Records.read(text: Str) -> Records {
@@ -158,7 +159,7 @@ fn find_doubts(rows: [Row], name_book: NameBook) -> List<Doubt> {
   var doubts = List<Doubt>()
   for row in rows {
     for written in [row.father, row.mother] {
-      if is_doubted(written) or name_book.has_unknown_name(written) {
+      if Cell.read(written).meaning is :doubted or name_book.has_unknown_name(written) {
         doubts.push(Doubt { line: row.line, chick: row.ring, written })
       }
     }
@@ -350,13 +351,15 @@ fn sex_in(cell: Str) -> Sex? {
 fn parent_ring(written: Str, name_book: NameBook, line: Size) -> Text {
   claim if succeeds { result == ring_meant(name_book.rows, written) }
   claim if succeeds {
-    not may_be_ditto(written) and not is_shared(name_book.rows, written)
+    not Cell.read(written).may_be_ditto() and not is_shared(name_book.rows, written)
   }
 
   // An unknown parent stays unknown, and isn't refused, whatever the birds are named.
-  claim if key_in(written) is none and not may_be_ditto(written) { succeeds and result == written }
+  claim if key_in(written) is none and not Cell.read(written).may_be_ditto() {
+    succeeds and result == written
+  }
 
-  refuse_ditto(written, line)
+  refuse_ditto(Cell.read(written), line)
   if name_book.has_unknown_name(written) { return written }
   name_book.ring_for(written) catch unclear { fail BadRecords { line, reason: unclear.reason } }
 }
@@ -381,12 +384,13 @@ fn Register.parent(edit self, written: Str, sex: Sex, line: Size) -> Size? {
     was.bird.sex is none or was.bird.sex == sex
   }
 
-  key = try key_in(written)
+  ring = Cell.read(written)
+  key = try ring.key()
   has_row = @positions.get(key) is some(at) and @entries[at].bird.has_row
 
   // Anything short of a whole ring may be this fancier's way of writing "unknown", and mustn't
   // become one shared bird.
-  if not has_row and not looks_whole(written) {
+  if not has_row and not ring.looks_whole() {
     reason = "{written} isn't a ring number. Leave an unknown parent blank, or give it a row"
     fail BadRecords { line, reason }
   }

@@ -1,7 +1,7 @@
 // Reads the rows of a fancier's CSV file, and finds each one's cells by the headings.
 import csv
 import unicode
-import ./cell { may_be_ditto, visible }
+import ./cell { Cell, is_padding, visible }
 
 // What's wrong with the records or the stock list, in words for the fancier.
 pub data BadRecords { line: Size, reason: Text }
@@ -43,9 +43,10 @@ pub data Row {
 }
 
 // Taking ditto for unknown would make strangers of nestmates.
-pub fn refuse_ditto(parent: Str, line: Size) {
-  if may_be_ditto(parent) {
-    reason = "{parent} isn't a ring number. Write the parent's ring in full, or leave it blank"
+pub fn refuse_ditto(parent: Cell, line: Size) {
+  if parent.may_be_ditto() {
+    reason =
+      "{parent.written} isn't a ring number. Write the parent's ring in full, or leave it blank"
     fail BadRecords { line, reason }
   }
 }
@@ -94,8 +95,8 @@ fn each_row<E>(text: Str, sheet: Sheet, handle: fn(Row) fails E) {
     row = Row.of(cells, columns, reader.line)
     if is_run_together {
       // A parent that still looks like ditto gets a refusal of its own.
-      refuse_ditto(row.father, row.line)
-      refuse_ditto(row.mother, row.line)
+      refuse_ditto(Cell.read(row.father), row.line)
+      refuse_ditto(Cell.read(row.mother), row.line)
       fail cells_run_together(row.line)
     }
 
@@ -112,8 +113,6 @@ fn has_bare_ditto(cells: [Text], separator: csv.Separator) -> Bool {
     first is some(char) and cell_ends.has(char)
   })
 }
-
-fn is_padding(char: Char) -> Bool { char.is_space() or unicode.is_default_ignorable(char) }
 
 fn cells_run_together(line: Size) -> BadRecords {
   reason = `a " for ditto runs cells together. Write each in full, or leave it blank`

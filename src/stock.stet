@@ -1,6 +1,6 @@
 // The fancier's list of breeding birds, and the pairs that he wants to keep.
 import csv
-import ./cell { is_blank }
+import ./cell { Cell }
 import ./pedigree { Id }
 import ./records { Records }
 import ./rows { BadRecords, Row, as_text, each_stock_row }
@@ -53,7 +53,10 @@ fn Stock.of(text: Str, records: Records) -> Stock {
 
 fn Stock.add_row(edit self, row: Row, records: Records) {
   line = row.line
-  if is_blank(row.ring) { fail BadStock { line, reason: "the ring can't be blank" } }
+  if Cell.read(row.ring).meaning is :blank {
+    fail BadStock { line, reason: "the ring can't be blank" }
+  }
+
   ring = ring_in(row.ring, records, line)
   bird = records.find(ring) else fail BadStock { line, reason: BadChoice.not_found(ring).message() }
   if @row_lines.get(bird) is some(earlier) {
@@ -62,7 +65,7 @@ fn Stock.add_row(edit self, row: Row, records: Records) {
 
   @row_lines[bird] = line
   @birds.push_unique(bird)
-  if is_blank(row.mate) { return }
+  if Cell.read(row.mate).meaning is :blank { return }
 
   mate = ring_in(row.mate, records, line)
   chosen = Subject.choose(records, ring, mate) catch bad {
