@@ -6,7 +6,6 @@
 import cli
 import io
 import system
-import ./cell { Cell }
 import ./chart { Chart }
 import ./fan { Generation }
 import ./limit { Limit }
@@ -137,14 +136,8 @@ fn warn_of_broken_lines(records: Records, named: [Id]) {
     }
   }
 
-  for doubt in records.doubts_of(Set.of(ids)) {
-    warning = if Cell.read(doubt.written).meaning is :doubted {
-      "{doubt.written} is in doubt, so it counts as unknown"
-    } else {
-      records.name_book.advice_for(doubt.written)
-    }
-
-    Log.line("pigeon-fan: line {doubt.line}: {system.unquoted_line(warning)}")
+  for parent in records.lost_parents_of(Set.of(ids)) {
+    Log.line("pigeon-fan: line {parent.line}: {system.unquoted_line(parent.warning())}")
   }
 }
 

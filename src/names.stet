@@ -5,11 +5,14 @@ import ./rows { Row }
 
 pub data UnclearName { reason: Text }
 
+// The rings of the birds that have one name, in the records' order. Many warnings may share them.
+pub type Namesakes = Frozen<List<Text>>
+
 // A ring that has a row comes before a name, so a name that's spelled like one is left out.
 pub type NameBook {
   pub readonly rows: List<Row>,
-  positions: Map<BirdKey, List<Size>>,      // These are the rows that have each name.
-  unknown_names: Map<BirdKey, List<Text>>,  // These are the rings of the birds that have each.
+  positions: Map<BirdKey, List<Size>>,     // These are the rows that have each name.
+  unknown_names: Map<BirdKey, Namesakes>,  // These are like "Unknown Soldier".
 }
   claim lists_names(@positions, @rows, @rows.size)
   claim every name: BirdKey {
@@ -83,59 +86,57 @@ pub fn NameBook.of(rows: [Row]) -> NameBook {
   NameBook { rows, positions, unknown_names: find_unknown_names(rows) }
 }
 
-fn find_unknown_names(rows: [Row]) -> Map<BirdKey, List<Text>> {
+fn find_unknown_names(rows: [Row]) -> Map<BirdKey, Namesakes> {
   claim every name: BirdKey {
     result.has(name) == any row in rows { Cell.read(row.name).unknown_name() == name }
   }
 
-  var rings = Map<BirdKey, List<Text>>()
+  var rings = Map<BirdKey, Namesakes>()
   for row in rows {
-    if Cell.read(row.name).unknown_name() is some(name) {
-      rings.get_or_insert(name, []).push(row.ring)
-    }
+    name = Cell.read(row.name).unknown_name() else continue
+    rings.get_or_insert(name, Frozen.of(List<Text>())).edit_value(found => found.push(row.ring))
   }
 
   rings
 }
 
-pub fn NameBook.has_unknown_name(self, written: Str) -> Bool {
-  claim result == is_unknown_name(@rows, written)
-  claim if result { key_in(written) is none }
+// Returns the rings of the birds that have this name, if it reads as unknown and there are any.
+pub fn NameBook.unknown_namesakes(self, cell: Cell) -> Namesakes? {
+  claim (result is not none) == is_unknown_name(@rows, cell.written)
+  claim if result is not none { key_in(cell.written) is none }
 
-  // Most records have no such name, and then no parent needs to be read again.
-  if @unknown_names.is_empty() { return false }
-  Cell.read(written).unknown_name() is some(name) and @unknown_names.has(name)
+  // Most records have no such name, and then no unknown parent needs a key.
+  if @unknown_names.is_empty() { return none }
+  try @unknown_names.get(try cell.unknown_name())
 }
 
 // Tells the fancier what to write in place of a name that reads as unknown.
-pub fn NameBook.advice_for(self, written: Str) -> Text {
-  name =
-    Cell.read(written).unknown_name() else panic("it's the name in a row, and reads as unknown")
-  rings = @unknown_names[name].join(", ")
-  "{written} counts as unknown. For the bird of that name, write its ring: {rings}"
+pub fn unknown_name_advice(written: Str, rings: Namesakes) -> Text {
+  "{written} counts as unknown. For the bird of that name, write its ring: {rings.join(", ")}"
 }
 
 // Returns the ring of the bird with this name. Anything that isn't a name comes back as it is.
-pub fn NameBook.ring_for(self, written: Str) -> Text {
-  claim if succeeds { result == ring_meant(@rows, written) }
-  claim fails == (is_shared(@rows, written) or is_unknown_name(@rows, written))
+pub fn NameBook.look_up(self, cell: Cell) -> Text {
+  claim if succeeds { result == ring_meant(@rows, cell.written) }
+  claim fails == is_shared(@rows, cell.written)
 
   // It never gives one bird's ring for a name that another has too.
   claim if succeeds {
     every row in @rows {
-      if calls(@rows, written, row) { result == row.ring }
+      if calls(@rows, cell.written, row) { result == row.ring }
     }
   }
 
   // No bird's name can turn an unknown parent into a bird, or a ring that has a row into another.
-  claim if succeeds and key_in(written) is none { result == written }
+  claim if key_in(cell.written) is none { succeeds and result == cell.written }
   claim every row in @rows {
-    if key_in(written) is some(key) and key_in(row.ring) == key { succeeds and result == written }
+    if key_in(cell.written) is some(key) and key_in(row.ring) == key {
+      succeeds and result == cell.written
+    }
   }
 
-  if @has_unknown_name(written) { fail UnclearName { reason: @advice_for(written) } }
-
-  name = key_in(written) else return written
+  written = cell.written
+  name = cell.key() else return written
   found = @positions.get(name) else return written
   if found.size > 1 {
     prove calls(@rows, written, @rows[found[0]]) and calls(@rows, written, @rows[found[1]])
@@ -146,4 +147,17 @@ pub fn NameBook.ring_for(self, written: Str) -> Text {
   }
 
   @rows[found[0]].ring
+}
+
+// Looks up a bird on the command line or in the stock list, where it can't be left unknown.
+pub fn NameBook.ring_for(self, written: Str) -> Text {
+  claim if succeeds { @look_up(Cell.read(written)) returns ring and result == ring }
+  claim fails == (is_shared(@rows, written) or is_unknown_name(@rows, written))
+
+  cell = Cell.read(written)
+  if @unknown_namesakes(cell) is some(rings) {
+    fail UnclearName { reason: unknown_name_advice(written, rings) }
+  }
+
+  @look_up(cell)
 }

@@ -5,19 +5,16 @@ import csv
 import graph
 import ./bird_key { BirdKey }
 import ./cell { Cell, key_in }
-import ./names { NameBook, is_shared, is_unknown_name, ring_meant }
+import ./lost_parents { LostParent, find_lost_parents, has_lost_parents_of }
+import ./names { NameBook, is_shared, ring_meant }
 import ./pedigree { Bird, Id, Parents, Pedigree, Sex }
 import ./rows { BadRecords, Row, read_rows, refuse_ditto }
-
-// A parent that's unknown, but is written as a guess, or as a bird's name that reads as unknown.
-// `chick` is the ring in that row.
-pub data Doubt { line: Size, chick: Text, written: Text }
 
 pub type Records {
   pub readonly pedigree: Pedigree,
   ids: Map<BirdKey, Id>,
   pub readonly name_book: NameBook,
-  pub readonly doubts: List<Doubt>,
+  pub readonly lost_parents: List<LostParent>,
 }
   // A ring leads to just one bird, and no bird has a ring that stands for unknown.
   claim every key, id in @ids { has_key(@pedigree.birds, id, key) }
@@ -91,25 +88,13 @@ pub spec fn has_clear_parents(rows: [Row], row: Row) -> Bool {
     and not (is_shared(rows, row.father) or is_shared(rows, row.mother))
 }
 
-// Says that each of this row's parents that needs a warning is among the doubts, with its line.
-pub spec fn has_doubts_of(doubts: [Doubt], rows: [Row], row: Row) -> Bool {
-  (not needs_warning(rows, row.father)
-      or doubts.has(Doubt { line: row.line, chick: row.ring, written: row.father }))
-    and (not needs_warning(rows, row.mother)
-      or doubts.has(Doubt { line: row.line, chick: row.ring, written: row.mother }))
-}
-
-pub spec fn needs_warning(rows: [Row], parent: Str) -> Bool {
-  Cell.read(parent).meaning is :doubted or is_unknown_name(rows, parent)
-}
-
 pub fn Records.read(text: Str) -> Records {
   claim if succeeds {
     read_rows(text) returns rows
       and result.are_true_to(rows)
       and result.name_book.rows == rows
       and (every row in rows {
-        has_clear_parents(rows, row) and has_doubts_of(result.doubts, rows, row)
+        has_clear_parents(rows, row) and has_lost_parents_of(result.lost_parents, rows, row)
       })
       and every bird in result.pedigree.birds { has_sex_from(rows, bird) }
   }
@@ -129,7 +114,7 @@ fn Records.of(rows: [Row]) -> Records {
 
   claim if succeeds {
     every row in rows {
-      has_clear_parents(rows, row) and has_doubts_of(result.doubts, rows, row)
+      has_clear_parents(rows, row) and has_lost_parents_of(result.lost_parents, rows, row)
     }
   }
 
@@ -138,8 +123,8 @@ fn Records.of(rows: [Row]) -> Records {
 
   name_book = NameBook.of(rows)
   register = link_parents(rows, name_book)
-  doubts = find_doubts(rows, name_book)
-  records = Records.in_order(register, oldest_first(register.entries), name_book, doubts)
+  lost_parents = find_lost_parents(rows, name_book)
+  records = Records.in_order(register, oldest_first(register.entries), name_book, lost_parents)
   prove every entry in register.entries {
     is_placed(register.entries, entry, records.pedigree.birds, records.ids)
   }
@@ -151,29 +136,12 @@ fn Records.of(rows: [Row]) -> Records {
   records
 }
 
-// Returns them in the file's order, with the father's first.
-fn find_doubts(rows: [Row], name_book: NameBook) -> List<Doubt> {
-  proved require name_book.rows == rows
-  claim every row in rows { has_doubts_of(result, rows, row) }
-
-  var doubts = List<Doubt>()
-  for row in rows {
-    for written in [row.father, row.mother] {
-      if Cell.read(written).meaning is :doubted or name_book.has_unknown_name(written) {
-        doubts.push(Doubt { line: row.line, chick: row.ring, written })
-      }
-    }
-  }
-
-  doubts
-}
-
 // Gives each entry its id, which is its place in `order`.
 fn Records.in_order(
   register: Register,
   order: [Size],
   take name_book: NameBook,
-  take doubts: List<Doubt>,
+  take lost_parents: List<LostParent>,
 ) -> Records {
   proved require order.all_distinct(position => position)
   claim every position in order {
@@ -181,7 +149,7 @@ fn Records.in_order(
       and is_placed(register.entries, register.entries[position], result.pedigree.birds, result.ids)
   }
 
-  claim result.pedigree.birds.size == order.size and result.doubts == old doubts
+  claim result.pedigree.birds.size == order.size and result.lost_parents == old lost_parents
   claim result.name_book.rows == (old name_book).rows
   claim every id, position in order { result.ids.get(register.entries[position].key) == id }
 
@@ -205,7 +173,7 @@ fn Records.in_order(
     ids[entry.key] = pedigree.add(Bird { ..entry.bird, parents })
   }
 
-  Records { pedigree, ids, name_book, doubts }
+  Records { pedigree, ids, name_book, lost_parents }
 }
 
 pub fn Records.find(self, ring: Str) -> Id? {
@@ -218,15 +186,15 @@ pub fn Records.find(self, ring: Str) -> Id? {
   try @ids.get(try key_in(ring))
 }
 
-// Returns the doubts in these birds' rows.
-pub fn Records.doubts_of(self, birds: Set<Id>) -> List<Doubt> {
-  claim every doubt in @doubts {
+// Returns the lost parents in these birds' rows.
+pub fn Records.lost_parents_of(self, birds: Set<Id>) -> List<LostParent> {
+  claim every lost in @lost_parents {
     every id: Id {
-      if @names(doubt.chick, id) and birds.has(id) { result.has(doubt) }
+      if @names(lost.chick, id) and birds.has(id) { result.has(lost) }
     }
   }
 
-  @doubts.filter(doubt => @find(doubt.chick) is some(id) and birds.has(id))
+  @lost_parents.filter(lost => @find(lost.chick) is some(id) and birds.has(id))
 }
 
 // A bird before it has its place in the pedigree. Its parents are positions among the entries.
@@ -359,9 +327,9 @@ fn parent_ring(written: Str, name_book: NameBook, line: Size) -> Text {
     succeeds and result == written
   }
 
-  refuse_ditto(Cell.read(written), line)
-  if name_book.has_unknown_name(written) { return written }
-  name_book.ring_for(written) catch unclear { fail BadRecords { line, reason: unclear.reason } }
+  parent = Cell.read(written)
+  refuse_ditto(parent, line)
+  name_book.look_up(parent) catch unclear { fail BadRecords { line, reason: unclear.reason } }
 }
 
 // Finds or adds the parent with this ring, and notes its sex. Returns none if it's unknown.

@@ -315,5 +315,6 @@ test "ditto is refused as a parent or an own ring, and as a name is no bird's" (
 test "a word for ditto is matched whole, and with a question mark it's a doubt" {
   name = each("Dodo", "Ditto 2", "Same Again", "Above", "Dó")
   expect parents_of("{heading_with_name}A1,{name}\nC3,,{name}", "C3") == "A1 x ?"
-  expect Records.read("{heading}C3,ditto?,do？").doubts.size == 2
+  expect Records.read("{heading}C3,ditto?,do？").lost_parents.map(parent => parent.cause)
+    == [:doubted, :doubted]
 }
