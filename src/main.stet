@@ -16,8 +16,8 @@ import ./pedigree { Id }
 import ./plan { Plan }
 import ./records { Records }
 import ./report { plan_text, ranking_text }
-import ./rows { BadRecords, as_text }
-import ./stock { BadStock, Stock }
+import ./rows { Refusal, as_text }
+import ./stock { Stock }
 import ./subject { BadChoice, Subject }
 
 // Draws a pigeon's ancestors as an SVG fan, with its inbreeding coefficient. With --stock, it
@@ -84,7 +84,7 @@ fn run(options: Options) {
   }
 
   bytes = io.reader(options.records.path()).read_all()
-  records = Records.read(as_text(bytes))
+  records = Records.read(as_text(bytes, :records))
   output = if options.stock is some(list) {
     stock = Stock.read(io.reader(list.path()).read_all(), records)
     limit = Limit.read(options.max else "100") else panic("the command line has been checked")
@@ -165,8 +165,7 @@ fn main() -> u8 {
   options = cli.read<Options>("pigeon-fan") catch e { return cli.report(e) }
   run(options) catch e {
     return match e {
-      BadRecords(bad) => report(1, "line {bad.line}: {bad.reason}")
-      BadStock(bad) => report(1, "stock line {bad.line}: {bad.reason}")
+      Refusal(refusal) => report(1, refusal.message())
       BadChoice(bad) => report(1, bad.message())
       UnclearName(unclear) => report(1, unclear.reason)
       WouldOverwrite(file) => report(2, "--out names the file that has the {file.name}")

@@ -1,14 +1,13 @@
 // Makes a pedigree from the rows of a fancier's records, and refuses those that can't be true.
 part proofs/records
 
-import csv
 import graph
 import ./bird_key { BirdKey }
 import ./cell { Cell, key_in }
 import ./lost_parents { LostParent, find_lost_parents, has_lost_parents_of }
 import ./names { NameBook, is_shared, ring_meant }
 import ./pedigree { Bird, Id, Parents, Pedigree, Sex }
-import ./rows { BadRecords, Row, read_rows, refuse_ditto }
+import ./rows { Refusal, Row, read_rows, refuse_ditto }
 
 pub type Records {
   pub readonly pedigree: Pedigree,
@@ -99,11 +98,7 @@ pub fn Records.read(text: Str) -> Records {
       and every bird in result.pedigree.birds { has_sex_from(rows, bird) }
   }
 
-  rows = read_rows(text) catch csv.ParseError(e) {
-    fail BadRecords { line: e.line, reason: "{e.kind.message()}" }
-  }
-
-  Records.of(rows)
+  Records.of(read_rows(text))
 }
 
 fn Records.of(rows: [Row]) -> Records {
@@ -258,10 +253,10 @@ fn link_parents(rows: [Row], name_book: NameBook) -> Register {
     invariant every at in rows.size..register.entries.size { is_rowless(register.entries[at]) }
     invariant every at in 0..position { has_clear_parents(rows, rows[at]) }
 
-    father = register.parent(parent_ring(row.father, name_book, row.line), :cock, row.line)
+    father = register.parent(parent_ring(row.father, name_book, row), :cock, row)
     prove gives_sex(rows, key_in(ring_meant(rows, row.father)), :cock)
     prove every entry in register.entries { has_sex_from(rows, entry.bird) }
-    mother = register.parent(parent_ring(row.mother, name_book, row.line), :hen, row.line)
+    mother = register.parent(parent_ring(row.mother, name_book, row), :hen, row)
     prove gives_sex(rows, key_in(ring_meant(rows, row.mother)), :hen)
     prove every entry in register.entries { has_sex_from(rows, entry.bird) }
 
@@ -288,20 +283,22 @@ fn link_parents(rows: [Row], name_book: NameBook) -> Register {
 }
 
 fn Register.add_row(edit self, row: Row) {
-  line = row.line
-  key = key_in(row.ring)
-    else fail BadRecords { line, reason: "a bird's own ring can't be blank or unknown" }
+  key = key_in(row.ring) else fail row.refusal("a bird's own ring can't be blank or unknown")
   if @positions.get(key) is some(earlier) {
-    fail BadRecords { line, reason: "{row.ring} is already on line {@entries[earlier].line}" }
+    fail row.refusal("{row.ring} is already on line {@entries[earlier].line}")
   }
 
-  _ = @add(Entry { key, line, bird: Bird { ring: row.ring, name: row.name, sex: read_sex(row) } })
+  _ = @add(Entry {
+    key,
+    line: row.line,
+    bird: Bird { ring: row.ring, name: row.name, sex: read_sex(row) },
+  })
 }
 
 fn read_sex(row: Row) -> Sex? {
   sex = sex_in(row.sex)
   if sex is none and row.sex.lower_ascii() is not "" | "?" | "-" | "unknown" {
-    fail BadRecords { line: row.line, reason: "the sex has to be cock, hen or blank" }
+    fail row.refusal("the sex has to be cock, hen or blank")
   }
 
   sex
@@ -316,7 +313,7 @@ fn sex_in(cell: Str) -> Sex? {
 }
 
 // Returns a parent's cell, with the bird's ring in place of a name.
-fn parent_ring(written: Str, name_book: NameBook, line: Size) -> Text {
+fn parent_ring(written: Str, name_book: NameBook, row: Row) -> Text {
   claim if succeeds { result == ring_meant(name_book.rows, written) }
   claim if succeeds {
     not Cell.read(written).may_be_ditto() and not is_shared(name_book.rows, written)
@@ -328,12 +325,12 @@ fn parent_ring(written: Str, name_book: NameBook, line: Size) -> Text {
   }
 
   parent = Cell.read(written)
-  refuse_ditto(parent, line)
-  name_book.look_up(parent) catch unclear { fail BadRecords { line, reason: unclear.reason } }
+  refuse_ditto(parent, row)
+  name_book.look_up(parent) catch unclear { fail row.refusal(unclear.reason) }
 }
 
 // Finds or adds the parent with this ring, and notes its sex. Returns none if it's unknown.
-fn Register.parent(edit self, written: Str, sex: Sex, line: Size) -> Size? {
+fn Register.parent(edit self, written: Str, sex: Sex, row: Row) -> Size? {
   claim if succeeds { is_link(@entries, written, result, sex) }
 
   // It changes only that parent's sex, and adds no other bird.
@@ -360,15 +357,19 @@ fn Register.parent(edit self, written: Str, sex: Sex, line: Size) -> Size? {
   // become one shared bird.
   if not has_row and not ring.looks_whole() {
     reason = "{written} isn't a ring number. Leave an unknown parent blank, or give it a row"
-    fail BadRecords { line, reason }
+    fail row.refusal(reason)
   }
 
-  position = @positions.get(key)
-    else return @add(Entry { key, line, bird: Bird { ring: written, sex, has_row: false } })
+  position = @positions.get(key) else return @add(Entry {
+    key,
+    line: row.line,
+    bird: Bird { ring: written, sex, has_row: false },
+  })
+
   edit bird = @entries[position].bird
   if bird.sex is some(recorded) and recorded != sex {
     reason = "{written} is a {sex.parent} here, but a {recorded.name} elsewhere"
-    fail BadRecords { line, reason }
+    fail row.refusal(reason)
   }
 
   bird.sex = sex
@@ -387,7 +388,11 @@ fn oldest_first(entries: [Entry]) -> List<Size> {
     entries.map(entry => [entry.father, entry.mother].filter_map(id => id.map(at => Int(at))))
   order = graph.Graph.of_lists(parents).reverse_toposort() catch cycle {
     entry = entries[cycle.nodes[0]]
-    fail BadRecords { line: entry.line, reason: "{entry.bird.ring} is its own ancestor" }
+    fail Refusal {
+      sheet: :records,
+      line: entry.line,
+      reason: "{entry.bird.ring} is its own ancestor",
+    }
   }
 
   var generations_below = List.filled(entries.size, 0)

@@ -4,11 +4,18 @@ import unicode
 import ./cell { Cell, is_padding, visible }
 
 // What's wrong with the records or the stock list, in words for the fancier.
-pub data BadRecords { line: Size, reason: Text }
+pub data Refusal { sheet: Sheet, line: Size, reason: Text }
 
-pub fn as_text(bytes: [u8]) -> Str {
+pub fn Refusal.message(self) -> Text {
+  match @sheet {
+    :records => "line {@line}: {@reason}"
+    :stock => "stock line {@line}: {@reason}"
+  }
+}
+
+pub fn as_text(bytes: [u8], sheet: Sheet) -> Str {
   bytes.utf8()
-    else fail BadRecords { line: first_line_not_utf8(bytes), reason: "it isn't UTF-8 text" }
+    else fail Refusal { sheet, line: first_line_not_utf8(bytes), reason: "it isn't UTF-8 text" }
 }
 
 fn first_line_not_utf8(bytes: [u8]) -> Size {
@@ -27,12 +34,13 @@ table Column | headings: List<Text> {
 }
 
 // The two kinds of file. Each ignores any column that isn't one of its own.
-table Sheet | columns: List<Column>                  | needed: List<Column> {
-  records   | [:ring, :father, :mother, :name, :sex] | [:ring, :father, :mother]
-  stock     | [:ring, :mate]                         | [:ring]
+pub table Sheet | columns: List<Column>                  | needed: List<Column> {
+  records       | [:ring, :father, :mother, :name, :sex] | [:ring, :father, :mother]
+  stock         | [:ring, :mate]                         | [:ring]
 }
 
 pub data Row {
+  sheet: Sheet,
   line: Size,
   ring: Text,
   father: Text,
@@ -42,12 +50,14 @@ pub data Row {
   mate: Text,
 }
 
+pub fn Row.refusal(self, reason: Str) -> Refusal { Refusal { sheet: @sheet, line: @line, reason } }
+
 // Taking ditto for unknown would make strangers of nestmates.
-pub fn refuse_ditto(parent: Cell, line: Size) {
+pub fn refuse_ditto(parent: Cell, row: Row) {
   if parent.may_be_ditto() {
     reason =
       "{parent.written} isn't a ring number. Write the parent's ring in full, or leave it blank"
-    fail BadRecords { line, reason }
+    fail row.refusal(reason)
   }
 }
 
@@ -56,9 +66,6 @@ pub fn read_rows(text: Str) -> List<Row> {
   each_row(text, :records, row => rows.push(row))
   rows
 }
-
-// Hands over each row before it reads the next, so that the first trouble is the one that's found.
-pub fn each_stock_row<E>(text: Str, handle: fn(Row) fails E) { each_row(text, :stock, handle) }
 
 // The guess can go wrong if rows leave off their last cells, so the headings have the last word.
 fn find_separator(text: Str, sheet: Sheet) -> csv.Separator {
@@ -69,35 +76,42 @@ fn find_separator(text: Str, sheet: Sheet) -> csv.Separator {
 
 fn has_needed_headings(text: Str, sheet: Sheet, separator: csv.Separator) -> Bool {
   var reader = csv.reader(text, separator)
-  header = read_header(edit reader) catch _ { return false }
+  header = read_header(edit reader, sheet) catch _ { return false }
   sheet.needed.all(column => header.any(heading => column.headings.has(heading)))
 }
 
-fn read_header(edit reader: csv.Reader) -> List<Text> {
-  if not reader.next() { return [] }
+fn next_row(edit reader: csv.Reader, sheet: Sheet) -> Bool {
+  reader.next() catch e {
+    fail Refusal { sheet, line: e.line, reason: "{e.kind.message()}" }
+  }
+}
+
+fn read_header(edit reader: csv.Reader, sheet: Sheet) -> List<Text> {
+  if not next_row(edit reader, sheet) { return [] }
   reader.row.map(cell => unicode.name_key(visible(cell)))
 }
 
-fn each_row<E>(text: Str, sheet: Sheet, handle: fn(Row) fails E) {
+// Hands over each row before it reads the next, so that the first trouble is the one that's found.
+pub fn each_row<E>(text: Str, sheet: Sheet, handle: fn(Row) fails E) {
   separator = find_separator(text, sheet)
   var reader = csv.reader(text, separator)
-  header = read_header(edit reader)
+  header = read_header(edit reader, sheet)
   columns = find_columns(header, sheet, reader.line)
-  if has_bare_ditto(reader.row, separator) { fail cells_run_together(reader.line) }
-  while reader.next() {
+  if has_bare_ditto(reader.row, separator) { fail cells_run_together(sheet, reader.line) }
+  while next_row(edit reader, sheet) {
     cells = reader.row.map(tidy)
     is_run_together = has_bare_ditto(reader.row, separator)
     if cells.all(cell => cell.is_empty()) and not is_run_together { continue }
     if cells.size > header.size {
-      fail BadRecords { line: reader.line, reason: "there are more cells than headings" }
+      fail Refusal { sheet, line: reader.line, reason: "there are more cells than headings" }
     }
 
-    row = Row.of(cells, columns, reader.line)
+    row = Row.of(cells, columns, sheet, reader.line)
     if is_run_together {
       // A parent that still looks like ditto gets a refusal of its own.
-      refuse_ditto(Cell.read(row.father), row.line)
-      refuse_ditto(Cell.read(row.mother), row.line)
-      fail cells_run_together(row.line)
+      refuse_ditto(Cell.read(row.father), row)
+      refuse_ditto(Cell.read(row.mother), row)
+      fail cells_run_together(sheet, row.line)
     }
 
     handle(row)
@@ -114,9 +128,9 @@ fn has_bare_ditto(cells: [Text], separator: csv.Separator) -> Bool {
   })
 }
 
-fn cells_run_together(line: Size) -> BadRecords {
+fn cells_run_together(sheet: Sheet, line: Size) -> Refusal {
   reason = `a " for ditto runs cells together. Write each in full, or leave it blank`
-  BadRecords { line, reason }
+  Refusal { sheet, line, reason }
 }
 
 // Says that this is the cell in that column, or is blank if the row has none there.
@@ -128,7 +142,7 @@ spec fn is_cell(cell: Text, cells: [Text], position: Size?) -> Bool {
   }
 }
 
-fn Row.of(cells: [Text], columns: Map<Column, Size>, line: Size) -> Row {
+fn Row.of(cells: [Text], columns: Map<Column, Size>, sheet: Sheet, line: Size) -> Row {
   claim is_cell(result.ring, cells, columns.get(:ring))
   claim is_cell(result.father, cells, columns.get(:father))
   claim is_cell(result.mother, cells, columns.get(:mother))
@@ -137,6 +151,7 @@ fn Row.of(cells: [Text], columns: Map<Column, Size>, line: Size) -> Row {
   claim is_cell(result.mate, cells, columns.get(:mate))
 
   Row {
+    sheet,
     line,
     ring: cell_in(cells, columns.get(:ring)),
     father: cell_in(cells, columns.get(:father)),
@@ -172,7 +187,7 @@ fn find_columns(header: [Text], sheet: Sheet, line: Size) -> Map<Column, Size> {
   for position, heading in header {
     column = sheet.columns.first_where(column => column.headings.has(heading)) else continue
     if columns.has(column) {
-      fail BadRecords { line, reason: "there are two columns for the {column.name}" }
+      fail Refusal { sheet, line, reason: "there are two columns for the {column.name}" }
     }
 
     columns[column] = position
@@ -184,7 +199,7 @@ fn find_columns(header: [Text], sheet: Sheet, line: Size) -> Map<Column, Size> {
       :stock => "heading ring"
     }
 
-    fail BadRecords { line, reason: "the first row needs the {headings}" }
+    fail Refusal { sheet, line, reason: "the first row needs the {headings}" }
   }
 
   columns

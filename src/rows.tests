@@ -1,4 +1,5 @@
 import random
+import ./messages { runs_together }
 
 fn cells_of(text: Str) -> List<Text> {
   read_rows(text)
@@ -55,7 +56,7 @@ test "a quoted cell can still have separators and line breaks in it" {
 
 fn stock_cells_of(text: Str) -> List<Text> {
   var found = List<Text>()
-  each_stock_row(text, row => found.push("{row.line}: {row.ring}|{row.mate}"))
+  each_row(text, :stock, row => found.push("{row.line}: {row.ring}|{row.mate}"))
   found
 }
 
@@ -122,7 +123,7 @@ test "a file with bare quotes is refused, or has every row and cell where it was
     var rows = List<Row>()
     each_row(text, sheet, row => rows.push(row)) catch _ { continue }
     columns = find_columns(lines[0], sheet, 1)
-    expect rows == List.filled_by(3, at => Row.of(lines[at + 1], columns, at + 2))
+    expect rows == List.filled_by(3, at => Row.of(lines[at + 1], columns, sheet, at + 2))
   }
 }
 
@@ -137,15 +138,16 @@ test "a quoted cell is refused at its row's line, just if it starts as a bare qu
   (line, layout) =
     each((1, "@\nred,C3"), (3, "x\nred,C3\n@"), (2, "x\n@,C3"), (2, "x\n\"a\nb\",C3,,,@"))
   text = "colour,ring,father,mother,{layout}".replace(",", separator).replace("@", cell)
-  var refused_line: Size? = none
-  each_row(text, sheet, _ => {}) catch BadRecords(bad) { refused_line = bad.line }
-  if is_refused { expect refused_line == line } else { expect refused_line is none }
+  var outcome = "accepted"
+  each_row(text, sheet, _ => {}) catch bad { outcome = "{bad.sheet} {bad.line}: {bad.reason}" }
+  expect outcome == if is_refused { "{sheet} {line}: {runs_together}" } else { "accepted" }
 }
 
 test "such a cell is refused even where it's harmless, or only moves a name" {
   cells = each(`",,"`, "\"\nred\n\"", "\",red\npied\"", `",",Pied,2019,`, `red,Pied,","`)
-  expect read_rows("ring,father,mother,colour,name,year,box\nC3,A1,B2,{cells}") fails BadRecords {
+  expect read_rows("ring,father,mother,colour,name,year,box\nC3,A1,B2,{cells}") fails Refusal {
     line: 2,
+    reason: runs_together,
     ..,
   }
 }

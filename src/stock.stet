@@ -1,12 +1,9 @@
 // The fancier's list of breeding birds, and the pairs that he wants to keep.
-import csv
 import ./cell { Cell }
 import ./pedigree { Id }
 import ./records { Records }
-import ./rows { BadRecords, Row, as_text, each_stock_row }
+import ./rows { Row, as_text, each_row }
 import ./subject { BadChoice, Subject }
-
-pub data BadStock { line: Size, reason: Text }
 
 pub data Couple { cock: Id, hen: Id }
 
@@ -26,13 +23,13 @@ pub type Stock {
   }
 
 pub fn Stock.read(bytes: [u8], records: Records) -> Stock {
-  text = as_text(bytes) catch not_utf8 {
+  text = as_text(bytes, :stock) catch not_utf8 {
     // An earlier line may have trouble of its own.
     _ = Stock.of(bytes.utf8_lossy(), records) catch bad {
       if bad.line < not_utf8.line { fail bad }
     }
 
-    fail BadStock { line: not_utf8.line, reason: not_utf8.reason }
+    fail not_utf8
   }
 
   Stock.of(text, records)
@@ -40,48 +37,36 @@ pub fn Stock.read(bytes: [u8], records: Records) -> Stock {
 
 fn Stock.of(text: Str, records: Records) -> Stock {
   var stock = Stock {}
-  each_stock_row(text, row => stock.add_row(row, records)) catch e {
-    match e {
-      BadStock(bad) => fail bad
-      BadRecords(bad) => fail BadStock { line: bad.line, reason: bad.reason }
-      csv.ParseError(bad) => fail BadStock { line: bad.line, reason: "{bad.kind.message()}" }
-    }
-  }
-
+  each_row(text, :stock, row => stock.add_row(row, records))
   stock
 }
 
 fn Stock.add_row(edit self, row: Row, records: Records) {
-  line = row.line
-  if Cell.read(row.ring).meaning is :blank {
-    fail BadStock { line, reason: "the ring can't be blank" }
-  }
+  if Cell.read(row.ring).meaning is :blank { fail row.refusal("the ring can't be blank") }
 
-  ring = ring_in(row.ring, records, line)
-  bird = records.find(ring) else fail BadStock { line, reason: BadChoice.not_found(ring).message() }
+  ring = ring_in(row.ring, records, row)
+  bird = records.find(ring) else fail row.refusal(BadChoice.not_found(ring).message())
   if @row_lines.get(bird) is some(earlier) {
-    fail BadStock { line, reason: "{ring} is already on line {earlier}" }
+    fail row.refusal("{ring} is already on line {earlier}")
   }
 
-  @row_lines[bird] = line
+  @row_lines[bird] = row.line
   @birds.push_unique(bird)
   if Cell.read(row.mate).meaning is :blank { return }
 
-  mate = ring_in(row.mate, records, line)
-  chosen = Subject.choose(records, ring, mate) catch bad {
-    fail BadStock { line, reason: bad.message() }
-  }
+  mate = ring_in(row.mate, records, row)
+  chosen = Subject.choose(records, ring, mate) catch bad { fail row.refusal(bad.message()) }
 
   :pairing(cock, hen) = chosen else panic("two rings make a pair")
-  @keep(Couple { cock, hen }, records, line)
+  @keep(Couple { cock, hen }, records, row)
 }
 
 // Returns a cell, with the bird's ring in place of a name.
-fn ring_in(cell: Str, records: Records, line: Size) -> Text {
-  records.name_book.ring_for(cell) catch unclear { fail BadStock { line, reason: unclear.reason } }
+fn ring_in(cell: Str, records: Records, row: Row) -> Text {
+  records.name_book.ring_for(cell) catch unclear { fail row.refusal(unclear.reason) }
 }
 
-fn Stock.keep(edit self, couple: Couple, records: Records, line: Size) {
+fn Stock.keep(edit self, couple: Couple, records: Records, row: Row) {
   proved require couple.cock != couple.hen
 
   for (bird, mate) in [(couple.cock, couple.hen), (couple.hen, couple.cock)] {
@@ -91,7 +76,7 @@ fn Stock.keep(edit self, couple: Couple, records: Records, line: Size) {
     // If neither bird has a sex, the row that first paired them has said which is the cock.
     if partner == mate { return }
     birds = records.pedigree.birds
-    fail BadStock { line, reason: "{birds[bird].ring} is already kept with {birds[partner].ring}" }
+    fail row.refusal("{birds[bird].ring} is already kept with {birds[partner].ring}")
   }
 
   @birds.push_unique(couple.cock)
