@@ -7,7 +7,7 @@ import ./cell { Cell, key_in }
 import ./lost_parents { LostParent, find_lost_parents, has_lost_parents_of }
 import ./names { NameBook, is_shared, ring_meant }
 import ./pedigree { Bird, Id, Parents, Pedigree, Sex }
-import ./rows { Refusal, Row, read_rows, refuse_ditto }
+import ./rows { Refusal, Row, read_rows }
 
 pub type Records {
   pub readonly pedigree: Pedigree,
@@ -98,7 +98,16 @@ pub fn Records.read(text: Str) -> Records {
       and every bird in result.pedigree.birds { has_sex_from(rows, bird) }
   }
 
-  Records.of(read_rows(text))
+  rows = read_rows(text) catch refusal {
+    // A parent that still looks like ditto gets a refusal of its own.
+    if refusal.garbled_row is some(row) {
+      for parent in [row.father, row.mother] { refuse_ditto(Cell.read(parent), row) }
+    }
+
+    fail refusal
+  }
+
+  Records.of(rows)
 }
 
 fn Records.of(rows: [Row]) -> Records {
@@ -327,6 +336,15 @@ fn parent_ring(written: Str, name_book: NameBook, row: Row) -> Text {
   parent = Cell.read(written)
   refuse_ditto(parent, row)
   name_book.look_up(parent) catch unclear { fail row.refusal(unclear.reason) }
+}
+
+// Taking ditto for unknown would make strangers of nestmates.
+fn refuse_ditto(parent: Cell, row: Row) {
+  if parent.may_be_ditto() {
+    reason =
+      "{parent.written} isn't a ring number. Write the parent's ring in full, or leave it blank"
+    fail row.refusal(reason)
+  }
 }
 
 // Finds or adds the parent with this ring, and notes its sex. Returns none if it's unknown.

@@ -233,6 +233,14 @@ test "a parent that's only symbols is unknown if they're all blanks, or else is 
   expect reason.ends_with(parent_is_ditto(""))
 }
 
+test "in a row that runs together, too many cells come first, and then a parent that's ditto" {
+  start = "ring,father,mother,notes\nA1,^\n"
+  expect refusal(start + `B2,A1,^,",",red`) == "3: there are more cells than headings"
+  expect refusal(start + `B2,do,^,","`) == "3: {parent_is_ditto("do")}"
+  expect refusal(start + `B2,A1,^,","`) == "3: {parent_is_ditto("^")}"
+  expect refusal(start + `B2,A1,,","`) == "3: {runs_together}"
+}
+
 test "no symbol can be a bird's own ring" (seed: u64) {
   var rng = random.new(seed)
   symbols = drawn_symbols(blank_symbols + other_symbols, 1 + rng.below(4), edit rng)

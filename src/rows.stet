@@ -1,10 +1,15 @@
 // Reads the rows of a fancier's CSV file, and finds each one's cells by the headings.
 import csv
 import unicode
-import ./cell { Cell, is_padding, visible }
+import ./cell { is_padding, visible }
 
 // What's wrong with the records or the stock list, in words for the fancier.
-pub data Refusal { sheet: Sheet, line: Size, reason: Text }
+pub data Refusal {
+  sheet: Sheet,
+  line: Size,
+  reason: Text,
+  garbled_row: Row? = none,  // If a bare quote may have run cells together, this is what was read.
+}
 
 pub fn Refusal.message(self) -> Text {
   match @sheet {
@@ -52,15 +57,6 @@ pub data Row {
 
 pub fn Row.refusal(self, reason: Str) -> Refusal { Refusal { sheet: @sheet, line: @line, reason } }
 
-// Taking ditto for unknown would make strangers of nestmates.
-pub fn refuse_ditto(parent: Cell, row: Row) {
-  if parent.may_be_ditto() {
-    reason =
-      "{parent.written} isn't a ring number. Write the parent's ring in full, or leave it blank"
-    fail row.refusal(reason)
-  }
-}
-
 pub fn read_rows(text: Str) -> List<Row> {
   var rows = List<Row>()
   each_row(text, :records, row => rows.push(row))
@@ -97,40 +93,43 @@ pub fn each_row<E>(text: Str, sheet: Sheet, handle: fn(Row) fails E) {
   var reader = csv.reader(text, separator)
   header = read_header(edit reader, sheet)
   columns = find_columns(header, sheet, reader.line)
-  if has_bare_ditto(reader.row, separator) { fail cells_run_together(sheet, reader.line) }
+  layout = Layout { sheet, separator, heading_count: header.size, columns }
+  _ = layout.current_row(reader)  // The headings have to pass as a row too.
   while next_row(edit reader, sheet) {
-    cells = reader.row.map(tidy)
-    is_run_together = has_bare_ditto(reader.row, separator)
-    if cells.all(cell => cell.is_empty()) and not is_run_together { continue }
-    if cells.size > header.size {
-      fail Refusal { sheet, line: reader.line, reason: "there are more cells than headings" }
-    }
-
-    row = Row.of(cells, columns, sheet, reader.line)
-    if is_run_together {
-      // A parent that still looks like ditto gets a refusal of its own.
-      refuse_ditto(Cell.read(row.father), row)
-      refuse_ditto(Cell.read(row.mother), row)
-      fail cells_run_together(sheet, row.line)
-    }
-
-    handle(row)
+    if layout.current_row(reader) is some(row) { handle(row) }
   }
 }
 
-// A bare quote opens a quoted cell, which runs on to the next quote. So that cell's text starts
-// with the separator or the line break that was meant to end it.
-fn has_bare_ditto(cells: [Text], separator: csv.Separator) -> Bool {
-  cell_ends: [Char; 3] = [Char(separator), '\r', '\n']
-  cells.any(cell => {
-    first = cell.chars.first_where(char => cell_ends.has(char) or not is_padding(char))
-    first is some(char) and cell_ends.has(char)
-  })
+// What a file's first row says about the others.
+data Layout {
+  sheet: Sheet,
+  separator: csv.Separator,
+  heading_count: Size,
+  columns: Map<Column, Size>,
 }
 
-fn cells_run_together(sheet: Sheet, line: Size) -> Refusal {
-  reason = `a " for ditto runs cells together. Write each in full, or leave it blank`
-  Refusal { sheet, line, reason }
+// Returns none if the row is empty, and refuses it if its cells may be under the wrong headings.
+fn Layout.current_row(self, reader: csv.Reader) -> Row? {
+  cells = reader.row.map(tidy)
+  may_be_garbled = reader.row.any(cell => may_follow_bare_quote(cell, @separator))
+  if cells.all(cell => cell.is_empty()) and not may_be_garbled { return none }
+
+  row = Row.of(cells, @columns, @sheet, reader.line)
+  if cells.size > @heading_count { fail row.refusal("there are more cells than headings") }
+  if may_be_garbled {
+    reason = `a " for ditto runs cells together. Write each in full, or leave it blank`
+    fail Refusal { ..row.refusal(reason), garbled_row: row }
+  }
+
+  row
+}
+
+// A bare quote opens a quoted cell, which runs on to the next quote. So that cell's text starts
+// with the separator or the line break that was meant to end it. An honest note may start so too.
+fn may_follow_bare_quote(cell: Str, separator: csv.Separator) -> Bool {
+  cell_ends: [Char; 3] = [Char(separator), '\r', '\n']
+  first = cell.chars.first_where(char => cell_ends.has(char) or not is_padding(char))
+  first is some(char) and cell_ends.has(char)
 }
 
 // Says that this is the cell in that column, or is blank if the row has none there.
