@@ -2,8 +2,7 @@
 import ./fraction { Fraction }
 import ./kinship { Kinships, is_kinship, same_copy_outcomes }
 import ./limit { Limit }
-import ./pedigree { Id, Parents, Pedigree }
-import ./records { has_sex }
+import ./pedigree { Id, Parents, Pedigree, has_sex }
 import ./stock { Stock }
 import ./subject { BadChoice }
 

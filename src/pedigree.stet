@@ -34,6 +34,11 @@ pub fn Bird.title(self) -> Text {
   if @name.is_empty() { @ring } else { "{@name} ({@ring})" }
 }
 
+pub spec fn has_sex(birds: [Bird], id: Id?, sex: Sex) -> Bool {
+  known = id else return true
+  known < birds.size and birds[known].sex == sex
+}
+
 pub type Pedigree { pub readonly birds: List<Bird> = [] }
   // Parents come before their young, so no bird is its own ancestor.
   claim every id, bird in @birds { bird.parents.come_before(id) }

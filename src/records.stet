@@ -1,13 +1,14 @@
 // Makes a pedigree from the rows of a fancier's records, and refuses those that can't be true.
 part proofs/records
 
-import graph
 import ./bird_key { BirdKey }
 import ./cell { Cell, key_in }
 import ./lost_parents { LostParent, find_lost_parents, has_lost_parents_of }
 import ./names { NameBook, is_shared, ring_meant }
-import ./pedigree { Bird, Id, Parents, Pedigree, Sex }
+import ./ordering
+import ./pedigree { Bird, Id, Parents, Pedigree, Sex, has_sex }
 import ./rows { Refusal, Row, read_rows }
+import ./sexes { gives_sex, has_sex_from, read_sex, sex_in }
 
 pub type Records {
   pub readonly pedigree: Pedigree,
@@ -49,11 +50,6 @@ pub spec fn is_own(bird: Bird, row: Row) -> Bool {
     and if sex_in(row.sex) is some(sex) { bird.sex == sex } else { true }
 }
 
-pub spec fn has_sex(birds: [Bird], id: Id?, sex: Sex) -> Bool {
-  known = id else return true
-  known < birds.size and birds[known].sex == sex
-}
-
 // Says that every row is kept, and that a bird with no row has been given no parents.
 pub spec fn Records.are_true_to(self, rows: [Row]) -> Bool {
   (every row in rows { @keeps(rows, row) }) and every bird in @pedigree.birds {
@@ -62,22 +58,6 @@ pub spec fn Records.are_true_to(self, rows: [Row]) -> Bool {
     } else {
       bird.parents.father is none and bird.parents.mother is none
     }
-  }
-}
-
-// Says that the bird's sex, if it has one, is given by its own row or by its being a parent.
-pub spec fn has_sex_from(rows: [Row], bird: Bird) -> Bool {
-  sex = bird.sex else return true
-  gives_sex(rows, key_in(bird.ring), sex)
-}
-
-pub spec fn gives_sex(rows: [Row], key: BirdKey?, sex: Sex) -> Bool {
-  opaque
-
-  any row in rows {
-    (key_in(row.ring) == key and sex_in(row.sex) == sex)
-      or (key_in(ring_meant(rows, row.father)) == key and sex == :cock)
-      or (key_in(ring_meant(rows, row.mother)) == key and sex == :hen)
   }
 }
 
@@ -128,7 +108,7 @@ fn Records.of(rows: [Row]) -> Records {
   name_book = NameBook.of(rows)
   register = link_parents(rows, name_book)
   lost_parents = find_lost_parents(rows, name_book)
-  records = Records.in_order(register, oldest_first(register.entries), name_book, lost_parents)
+  records = Records.in_order(register, register.oldest_first(), name_book, lost_parents)
   prove every entry in register.entries {
     is_placed(register.entries, entry, records.pedigree.birds, records.ids)
   }
@@ -304,23 +284,6 @@ fn Register.add_row(edit self, row: Row) {
   })
 }
 
-fn read_sex(row: Row) -> Sex? {
-  sex = sex_in(row.sex)
-  if sex is none and row.sex.lower_ascii() is not "" | "?" | "-" | "unknown" {
-    fail row.refusal("the sex has to be cock, hen or blank")
-  }
-
-  sex
-}
-
-fn sex_in(cell: Str) -> Sex? {
-  match cell.lower_ascii() {
-    "cock" | "c" | "male" | "m" => :cock
-    "hen" | "h" | "female" | "f" => :hen
-    else => none
-  }
-}
-
 // Returns a parent's cell, with the bird's ring in place of a name.
 fn parent_ring(written: Str, name_book: NameBook, row: Row) -> Text {
   claim if succeeds { result == ring_meant(name_book.rows, written) }
@@ -394,33 +357,18 @@ fn Register.parent(edit self, written: Str, sex: Sex, row: Row) -> Size? {
   position
 }
 
-// Orders the entries so that parents come before their young. Birds with as many generations of
-// descendants stay together, which keeps down the pairs that working out a kinship has to visit.
-fn oldest_first(entries: [Entry]) -> List<Size> {
+// Returns the entries' positions, with parents before their young.
+fn Register.oldest_first(self) -> List<Size> {
   claim if succeeds { result.all_distinct(position => position) }
   claim if succeeds {
-    every position in 0..entries.size { result.has(position) }
+    every position in 0..@entries.size { result.has(position) }
   }
 
   parents =
-    entries.map(entry => [entry.father, entry.mother].filter_map(id => id.map(at => Int(at))))
-  order = graph.Graph.of_lists(parents).reverse_toposort() catch cycle {
-    entry = entries[cycle.nodes[0]]
-    fail Refusal {
-      sheet: :records,
-      line: entry.line,
-      reason: "{entry.bird.ring} is its own ancestor",
-    }
+    @entries.map(entry => [entry.father, entry.mother].filter_map(id => id.map(at => Int(at))))
+  ordering.oldest_first(parents) catch cycle {
+    entry = @entries[cycle.position]
+    reason = "{entry.bird.ring} is its own ancestor"
+    fail Refusal { sheet: :records, line: entry.line, reason }
   }
-
-  var generations_below = List.filled(entries.size, 0)
-  for _, young in reverse order {
-    for parent in parents[young] {
-      generations_below[parent] = max(generations_below[parent], generations_below[young] + 1)
-    }
-  }
-
-  positions = order.map(position => Size(position))
-  proof has_none_twice(positions)
-  positions.sorted_by(position => -generations_below[position])
 }

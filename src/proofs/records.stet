@@ -53,12 +53,3 @@ proof fn row_is_kept(entries: [Entry], records: Records, rows: [Row], row: Row, 
     prove is_placed(entries, entries[mother], records.pedigree.birds, records.ids)
   }
 }
-
-// A list of n positions that has each one below n has none twice.
-proof fn has_none_twice(positions: [Size]) {
-  require every position in 0..positions.size { positions.has(position) }
-  claim positions.all_distinct(position => position)
-
-  numbers = positions.map(position => Int(position))
-  pigeonhole(range_list(0, positions.size), number => number, numbers)
-}
