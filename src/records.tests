@@ -4,6 +4,7 @@ import ./lofts { Hatch, bred }
 import ./messages {
   name_is_shared, own_ring_is_unknown, parent_is_ditto, parent_needs_row, runs_together,
 }
+import ./sexes { sex_in }
 
 const heading = "ring,father,mother\n"
 

@@ -1,24 +1,5 @@
-// The terms and lemmas that follow a row through the register and into the pedigree.
+// The terms and lemmas that follow an entry from the register into the pedigree.
 part of records
-
-// Says that an entry's parent is the one whose ring is written, and has that sex, or else that both
-// are unknown.
-spec fn is_link(entries: [Entry], written: Str, position: Size?, sex: Sex) -> Bool {
-  key = key_in(written) else return position is none
-  position is some(at)
-    and at < entries.size
-    and entries[at].key == key
-    and entries[at].bird.sex == sex
-}
-
-spec fn is_linked(entries: [Entry], entry: Entry, rows: [Row], row: Row) -> Bool {
-  is_link(entries, ring_meant(rows, row.father), entry.father, :cock)
-    and is_link(entries, ring_meant(rows, row.mother), entry.mother, :hen)
-}
-
-spec fn is_rowless(entry: Entry) -> Bool {
-  not entry.bird.has_row and entry.father is none and entry.mother is none
-}
 
 // Says that an entry has become a bird, and its parents' positions have become their ids.
 spec fn is_placed(entries: [Entry], entry: Entry, birds: [Bird], ids: Map<BirdKey, Id>) -> Bool {
