@@ -56,9 +56,9 @@ claim never uses save except [run]
 spec fn is_called(subject: Subject, records: Records, ring: Str, mate: Str?) -> Bool {
   rows = records.name_book.rows
   not is_shared(rows, ring) and match mate {
-    none => subject.is_named(records, ring_meant(rows, ring), none)
+    none => subject.has_rings(records, ring_meant(rows, ring), none)
     some(other) => not is_shared(rows, other)
-      and subject.is_named(records, ring_meant(rows, ring), ring_meant(rows, other))
+      and subject.has_rings(records, ring_meant(rows, ring), ring_meant(rows, other))
   }
 }
 

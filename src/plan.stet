@@ -4,7 +4,7 @@ part proofs/plan
 import ./fraction { Fraction }
 import ./kinship { Kinships }
 import ./limit { Limit }
-import ./matching { has_none_twice, is_matching }
+import ./matching { is_matching }
 import ./mates { Mating, chance_for, is_coefficient, suit, tosses_for }
 import ./pairing { Offers, are_chances, beats, best_pairs, pair_count, total_cost }
 import ./pedigree { Id, Pedigree }

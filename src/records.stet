@@ -117,9 +117,9 @@ fn Records.in_order(
 
 pub fn Records.find(self, ring: Str) -> Id? {
   // It finds the bird that has this ring, if there is one, and never another.
-  claim if result is not none { @names(ring, result) }
+  claim if result is not none { @is_ring_of(ring, result) }
   claim every id: Id {
-    if @names(ring, id) { result == id }
+    if @is_ring_of(ring, id) { result == id }
   }
 
   try @ids.get(try key_in(ring))
@@ -129,7 +129,7 @@ pub fn Records.find(self, ring: Str) -> Id? {
 pub fn Records.lost_parents_of(self, birds: Set<Id>) -> List<LostParent> {
   claim every lost in @lost_parents {
     every id: Id {
-      if @names(lost.chick, id) and birds.has(id) { result.has(lost) }
+      if @is_ring_of(lost.chick, id) and birds.has(id) { result.has(lost) }
     }
   }
 

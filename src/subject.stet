@@ -16,12 +16,12 @@ pub fn BadChoice.message(self) -> Text {
 }
 
 // Says that this is the bird with that ring, or else the pair with those two rings.
-pub spec fn Subject.is_named(self, records: Records, ring: Str, mate_ring: Str?) -> Bool {
+pub spec fn Subject.has_rings(self, records: Records, ring: Str, mate_ring: Str?) -> Bool {
   match self {
-    :bird(id) => mate_ring is none and records.names(ring, id)
+    :bird(id) => mate_ring is none and records.is_ring_of(ring, id)
     :pairing(cock, hen) => mate_ring is some(mate)
-      and ((records.names(ring, cock) and records.names(mate, hen))
-        or (records.names(ring, hen) and records.names(mate, cock)))
+      and ((records.is_ring_of(ring, cock) and records.is_ring_of(mate, hen))
+        or (records.is_ring_of(ring, hen) and records.is_ring_of(mate, cock)))
       and can_breed(records.pedigree, cock, hen)
   }
 }
@@ -36,16 +36,16 @@ pub spec fn can_breed(pedigree: Pedigree, cock: Id, hen: Id) -> Bool {
 }
 
 pub fn Subject.choose(records: Records, ring: Str, mate_ring: Str?) -> Subject {
-  claim if succeeds { result.is_named(records, ring, mate_ring) }
+  claim if succeeds { result.has_rings(records, ring, mate_ring) }
 
   // A bird that's on record is never refused, and nor is a pair that can breed.
   claim every subject: Subject {
-    if subject.is_named(records, ring, mate_ring) { succeeds }
+    if subject.has_rings(records, ring, mate_ring) { succeeds }
   }
 
   // If the records would allow either order, the first is the cock.
   claim if succeeds and result is :pairing(cock, hen) and can_breed(records.pedigree, hen, cock) {
-    records.names(ring, cock)
+    records.is_ring_of(ring, cock)
   }
 
   bird = records.find(ring) else fail BadChoice.not_found(ring)

@@ -6,7 +6,7 @@ pub spec fn has_key(birds: [Bird], id: Id, key: BirdKey) -> Bool {
 }
 
 // Says that `id` is the bird whose ring is written here, or is none if that stands for unknown.
-pub spec fn Records.names(self, written: Str, id: Id?) -> Bool {
+pub spec fn Records.is_ring_of(self, written: Str, id: Id?) -> Bool {
   key = key_in(written) else return id is none
   id is some(known) and has_key(@pedigree.birds, known, key)
 }
@@ -17,8 +17,8 @@ pub spec fn Records.keeps(self, rows: [Row], row: Row) -> Bool {
   id = @find(row.ring) else return false
   bird = @pedigree.birds.get(id) else return false
   is_own(bird, row)
-    and @names(ring_meant(rows, row.father), bird.parents.father)
-    and @names(ring_meant(rows, row.mother), bird.parents.mother)
+    and @is_ring_of(ring_meant(rows, row.father), bird.parents.father)
+    and @is_ring_of(ring_meant(rows, row.mother), bird.parents.mother)
     and has_sex(@pedigree.birds, bird.parents.father, :cock)
     and has_sex(@pedigree.birds, bird.parents.mother, :hen)
 }
