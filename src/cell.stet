@@ -10,13 +10,12 @@ pub type Meaning =
   | bird(BirdKey)           // A ring or a name
   | bird_or_ditto(BirdKey)  // A lone U+0345, which is a mark, but is also a case of the Greek ι
 
-pub type Cell { pub readonly written: Str, shown: Text, pub readonly meaning: Meaning }
-  claim @shown == visible(@written) and @meaning == meaning_of(@written, @shown)
+// `shown` is what was written, without its invisible characters.
+pub type Cell { pub readonly meaning: Meaning, shown: Text }
 
 pub fn Cell.read(written: Str) -> Cell {
   shown = visible(written)
-  meaning = meaning_of(written, shown)
-  Cell { written, shown, meaning }
+  Cell { meaning: meaning_of(written, shown), shown }
 }
 
 // The first rule that fits wins.
@@ -59,12 +58,13 @@ pub fn Cell.may_be_ditto(self) -> Bool { @meaning is :ditto | :bird_or_ditto(_) 
 
 // Returns the key of a name such as "Unknown Soldier" or "Why Not?", which may be meant for a bird,
 // though it stands for none.
-pub fn Cell.unknown_name(self) -> BirdKey? {
-  claim if result is not none { @key() is none }
+pub fn unknown_name_in(written: Str) -> BirdKey? {
+  claim if result is not none { key_in(written) is none }
 
-  if @meaning is :blank | :bird(_) | :bird_or_ditto(_) { return none }
+  cell = Cell.read(written)
+  if cell.meaning is :blank | :bird(_) | :bird_or_ditto(_) { return none }
 
-  name = BirdKey.of(@shown)
+  name = BirdKey.of(cell.shown)
   is_plain = words_for_unknown.has(name.text) or words_for_ditto.has(name.text)
   if is_plain or not name.text.chars.any(unicode.is_letter) { return none }
   name

@@ -52,7 +52,6 @@ pub fn find_lost_parents(rows: [Row], name_book: NameBook) -> List<LostParent> {
 fn why_lost(written: Str, name_book: NameBook) -> Cause? {
   claim (result is not none) == needs_warning(name_book.rows, written)
 
-  parent = Cell.read(written)
-  if parent.meaning is :doubted { return :doubted }
-  :unknown_name(try name_book.unknown_namesakes(parent))
+  if Cell.read(written).meaning is :doubted { return :doubted }
+  :unknown_name(try name_book.unknown_namesakes(written))
 }

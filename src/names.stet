@@ -1,6 +1,6 @@
 // The birds' names, and which ring each one stands for.
 import ./bird_key { BirdKey }
-import ./cell { Cell, key_in }
+import ./cell { key_in, unknown_name_in }
 import ./rows { Row }
 
 pub data UnclearName { reason: Text }
@@ -16,7 +16,7 @@ pub type NameBook {
 }
   claim lists_names(@positions, @rows, @rows.size)
   claim every name: BirdKey {
-    @unknown_names.has(name) == any row in @rows { Cell.read(row.name).unknown_name() == name }
+    @unknown_names.has(name) == any row in @rows { unknown_name_in(row.name) == name }
   }
 
 pub spec fn is_ring_in(rows: [Row], key: BirdKey) -> Bool {
@@ -59,8 +59,7 @@ pub spec fn is_shared(rows: [Row], written: Str) -> Bool {
 pub spec fn is_unknown_name(rows: [Row], written: Str) -> Bool {
   opaque
 
-  Cell.read(written).unknown_name() is some(name)
-    and any row in rows { Cell.read(row.name).unknown_name() == name }
+  unknown_name_in(written) is some(name) and any row in rows { unknown_name_in(row.name) == name }
 }
 
 // The ring of the bird with this name, or else just what's written.
@@ -88,12 +87,12 @@ pub fn NameBook.of(rows: [Row]) -> NameBook {
 
 fn find_unknown_names(rows: [Row]) -> Map<BirdKey, Namesakes> {
   claim every name: BirdKey {
-    result.has(name) == any row in rows { Cell.read(row.name).unknown_name() == name }
+    result.has(name) == any row in rows { unknown_name_in(row.name) == name }
   }
 
   var rings = Map<BirdKey, Namesakes>()
   for row in rows {
-    name = Cell.read(row.name).unknown_name() else continue
+    name = unknown_name_in(row.name) else continue
     rings.get_or_insert(name, Frozen.of(List<Text>())).edit_value(found => found.push(row.ring))
   }
 
@@ -101,13 +100,13 @@ fn find_unknown_names(rows: [Row]) -> Map<BirdKey, Namesakes> {
 }
 
 // Returns the rings of the birds that have this name, if it reads as unknown and there are any.
-pub fn NameBook.unknown_namesakes(self, cell: Cell) -> Namesakes? {
-  claim (result is not none) == is_unknown_name(@rows, cell.written)
-  claim if result is not none { key_in(cell.written) is none }
+pub fn NameBook.unknown_namesakes(self, written: Str) -> Namesakes? {
+  claim (result is not none) == is_unknown_name(@rows, written)
+  claim if result is not none { key_in(written) is none }
 
-  // Most records have no such name, and then no unknown parent needs a key.
+  // Most records have no such name, and then no parent needs to be read again.
   if @unknown_names.is_empty() { return none }
-  try @unknown_names.get(try cell.unknown_name())
+  try @unknown_names.get(try unknown_name_in(written))
 }
 
 // Tells the fancier what to write in place of a name that reads as unknown.
@@ -116,27 +115,24 @@ pub fn unknown_name_advice(written: Str, rings: Namesakes) -> Text {
 }
 
 // Returns the ring of the bird with this name. Anything that isn't a name comes back as it is.
-pub fn NameBook.look_up(self, cell: Cell) -> Text {
-  claim if succeeds { result == ring_meant(@rows, cell.written) }
-  claim fails == is_shared(@rows, cell.written)
+pub fn NameBook.look_up(self, written: Str) -> Text {
+  claim if succeeds { result == ring_meant(@rows, written) }
+  claim fails == is_shared(@rows, written)
 
   // It never gives one bird's ring for a name that another has too.
   claim if succeeds {
     every row in @rows {
-      if calls(@rows, cell.written, row) { result == row.ring }
+      if calls(@rows, written, row) { result == row.ring }
     }
   }
 
   // No bird's name can turn an unknown parent into a bird, or a ring that has a row into another.
-  claim if key_in(cell.written) is none { succeeds and result == cell.written }
+  claim if key_in(written) is none { succeeds and result == written }
   claim every row in @rows {
-    if key_in(cell.written) is some(key) and key_in(row.ring) == key {
-      succeeds and result == cell.written
-    }
+    if key_in(written) is some(key) and key_in(row.ring) == key { succeeds and result == written }
   }
 
-  written = cell.written
-  name = cell.key() else return written
+  name = key_in(written) else return written
   found = @positions.get(name) else return written
   if found.size > 1 {
     prove calls(@rows, written, @rows[found[0]]) and calls(@rows, written, @rows[found[1]])
@@ -151,13 +147,12 @@ pub fn NameBook.look_up(self, cell: Cell) -> Text {
 
 // Looks up a bird on the command line or in the stock list, where it can't be left unknown.
 pub fn NameBook.ring_for(self, written: Str) -> Text {
-  claim if succeeds { @look_up(Cell.read(written)) returns ring and result == ring }
+  claim if succeeds { @look_up(written) returns ring and result == ring }
   claim fails == (is_shared(@rows, written) or is_unknown_name(@rows, written))
 
-  cell = Cell.read(written)
-  if @unknown_namesakes(cell) is some(rings) {
+  if @unknown_namesakes(written) is some(rings) {
     fail UnclearName { reason: unknown_name_advice(written, rings) }
   }
 
-  @look_up(cell)
+  @look_up(written)
 }

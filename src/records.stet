@@ -2,7 +2,7 @@
 part terms/records, proofs/records
 
 import ./bird_key { BirdKey }
-import ./cell { Cell, key_in }
+import ./cell { key_in }
 import ./lost_parents { LostParent, find_lost_parents, has_lost_parents_of }
 import ./names { NameBook, ring_meant }
 import ./pedigree { Bird, Id, Parents, Pedigree, has_sex }
@@ -36,7 +36,7 @@ pub fn Records.read(text: Str) -> Records {
   rows = read_rows(text) catch refusal {
     // A parent that still looks like ditto gets a refusal of its own.
     if refusal.garbled_row is some(row) {
-      for parent in [row.father, row.mother] { refuse_ditto(Cell.read(parent), row) }
+      for parent in [row.father, row.mother] { refuse_ditto(parent, row) }
     }
 
     fail refusal

@@ -101,16 +101,13 @@ pub fn link_parents(rows: [Row], name_book: NameBook) -> Register {
 }
 
 fn Register.add_row(edit self, row: Row) {
+  line = row.line
   key = key_in(row.ring) else fail row.refusal("a bird's own ring can't be blank or unknown")
   if @positions.get(key) is some(earlier) {
     fail row.refusal("{row.ring} is already on line {@entries[earlier].line}")
   }
 
-  _ = @add(Entry {
-    key,
-    line: row.line,
-    bird: Bird { ring: row.ring, name: row.name, sex: read_sex(row) },
-  })
+  _ = @add(Entry { key, line, bird: Bird { ring: row.ring, name: row.name, sex: read_sex(row) } })
 }
 
 // Returns a parent's cell, with the bird's ring in place of a name.
@@ -125,16 +122,14 @@ fn parent_ring(written: Str, name_book: NameBook, row: Row) -> Text {
     succeeds and result == written
   }
 
-  parent = Cell.read(written)
-  refuse_ditto(parent, row)
-  name_book.look_up(parent) catch unclear { fail row.refusal(unclear.reason) }
+  refuse_ditto(written, row)
+  name_book.look_up(written) catch unclear { fail row.refusal(unclear.reason) }
 }
 
 // Taking ditto for unknown would make strangers of nestmates.
-pub fn refuse_ditto(parent: Cell, row: Row) {
-  if parent.may_be_ditto() {
-    reason =
-      "{parent.written} isn't a ring number. Write the parent's ring in full, or leave it blank"
+pub fn refuse_ditto(parent: Str, row: Row) {
+  if Cell.read(parent).may_be_ditto() {
+    reason = "{parent} isn't a ring number. Write the parent's ring in full, or leave it blank"
     fail row.refusal(reason)
   }
 }
@@ -170,11 +165,9 @@ fn Register.parent(edit self, written: Str, sex: Sex, row: Row) -> Size? {
     fail row.refusal(reason)
   }
 
-  position = @positions.get(key) else return @add(Entry {
-    key,
-    line: row.line,
-    bird: Bird { ring: written, sex, has_row: false },
-  })
+  line = row.line
+  position = @positions.get(key)
+    else return @add(Entry { key, line, bird: Bird { ring: written, sex, has_row: false } })
 
   edit bird = @entries[position].bird
   if bird.sex is some(recorded) and recorded != sex {
