@@ -7,9 +7,14 @@ pub type BirdKey { pub readonly text: Text, pub readonly has_gap: Bool }
 
 // `shown` has no invisible characters.
 pub fn BirdKey.of(shown: Str) -> BirdKey {
+  BirdKey { text: without_separators(fold_case(shown)), has_gap: has_gap(shown) }
+}
+
+fn fold_case(shown: Str) -> Text {
+  if shown.is_ascii() { return shown.lower_ascii() }
+
   // A Turkish İ folds to an i with a second dot, which mustn't count as an accent.
-  folded = unicode.name_key(shown).replace("i\u{307}", "i")
-  BirdKey { text: without_separators(folded), has_gap: has_gap(shown) }
+  unicode.name_key(shown).replace("i\u{307}", "i")
 }
 
 // Keeps what's significant. A break between two digits is kept as "-", as 1-23 isn't 12-3.
@@ -30,11 +35,23 @@ fn without_separators(text: Str) -> Text {
   kept
 }
 
-// Returns true if a symbol is repeated, as it is where digits are missing. "--" may be one dash.
-fn has_gap(written: Str) -> Bool {
-  runs = written.char_list().filter(char => not char.is_space()).chunks_by(char => char)
-  written.contains("…")
-    or runs.any(run => is_symbol(run[0]) and run.size > (if run[0] == '-' { 2 } else { 1 }))
+// Returns true if a symbol is repeated, as it is where digits are missing.
+fn has_gap(shown: Str) -> Bool {
+  var last = ' ', run_size = 0
+  for char in shown.chars {
+    if char.is_space() { continue }
+    run_size = if char == last { run_size + 1 } else { 1 }
+    last = char
+    if run_size >= shortest_gap(char) and is_symbol(char) { return true }
+  }
+
+  false
+}
+
+table shortest_gap(symbol: Char) -> Int {
+  '…'  => 1
+  '-'  => 3  // "--" may be one dash.
+  else => 2
 }
 
 // Returns true for a character that tells one ring or name from another.

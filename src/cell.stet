@@ -23,7 +23,7 @@ fn meaning_of(written: Str, shown: Str) -> Meaning {
   if written.chars.all(is_padding) { return :blank }
 
   has_word = shown.chars.any(is_letter_or_numeral)
-  if written.has('?') or written.contains("？") {
+  if has_question_mark(written) {
     return if has_word or shown.chars.any(is_common_ditto_mark) { :doubted } else { :unknown }
   }
 
@@ -56,6 +56,11 @@ pub fn key_in(written: Str) -> BirdKey? {
 
 pub fn Cell.may_be_ditto(self) -> Bool { @meaning is :ditto | :bird_or_ditto(_) }
 
+// The first test is only for speed, since this is asked of every parent.
+pub fn is_doubted(written: Str) -> Bool {
+  has_question_mark(written) and Cell.read(written).meaning is :doubted
+}
+
 // Returns the key of a name such as "Unknown Soldier" or "Why Not?", which may be meant for a bird,
 // though it stands for none.
 pub fn unknown_name_in(written: Str) -> BirdKey? {
@@ -79,8 +84,8 @@ const words_for_ditto: List<Text> = ["ditto", "dito", "do", "idem", "same", "asa
 // These count anywhere in a ring, as in "Unknown cock 2019" or "GB 19 XXXXX".
 const signs_of_unknown: List<Text> = ["unknown", "notknown", "xxxx"]
 
-// These stand for a part of a ring that isn't known. They're looked for as it was written, since
-// dropping them would make "GB 19 ****" the one bird "GB19".
+// These gaps stand for a part of a ring that isn't known. They're looked for as it was written,
+// since dropping them would make "GB 19 ****" the one bird "GB19".
 const masks: List<Text> = ["****", "....", "____", "----", "####"]
 
 // A ring with a mask in it is one too, since two rings that are half illegible needn't be the same.
@@ -88,8 +93,10 @@ fn is_placeholder(shown: Str, key: BirdKey) -> Bool {
   key.text.chars.all(char => char is '0' | '-' or is_mark(char))
     or words_for_unknown.has(key.text)
     or signs_of_unknown.any(sign => key.text.contains(sign))
-    or masks.any(mask => shown.contains(mask))
+    or (key.has_gap and masks.any(mask => shown.contains(mask)))
 }
+
+fn has_question_mark(written: Str) -> Bool { written.has('?') or written.contains("？") }
 
 // Beside a question mark, just these symbols make a guess. So "^?" is doubted, and "(?)" isn't.
 fn is_common_ditto_mark(char: Char) -> Bool {
@@ -105,6 +112,7 @@ pub fn is_padding(char: Char) -> Bool { char.is_space() or unicode.is_default_ig
 
 // Drops what can't be seen, such as a soft hyphen in a ring that was pasted from a web page.
 pub fn visible(written: Str) -> Text {
+  if written.is_ascii() { return written }
   unicode.split_where(written, unicode.is_default_ignorable).join("")
 }
 

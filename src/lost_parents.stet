@@ -1,5 +1,5 @@
 // Parents that count as unknown, though the fancier had a bird in mind. Each needs a warning.
-import ./cell { Cell }
+import ./cell { is_doubted }
 import ./names { NameBook, Namesakes, is_unknown_name, unknown_name_advice }
 import ./rows { Row }
 
@@ -22,7 +22,7 @@ pub spec fn has_lost_parents_of(lost: [LostParent], rows: [Row], row: Row) -> Bo
 }
 
 pub spec fn needs_warning(rows: [Row], parent: Str) -> Bool {
-  Cell.read(parent).meaning is :doubted or is_unknown_name(rows, parent)
+  is_doubted(parent) or is_unknown_name(rows, parent)
 }
 
 pub spec fn is_noted(lost: [LostParent], row: Row, written: Str) -> Bool {
@@ -52,6 +52,6 @@ pub fn find_lost_parents(rows: [Row], name_book: NameBook) -> List<LostParent> {
 fn why_lost(written: Str, name_book: NameBook) -> Cause? {
   claim (result is not none) == needs_warning(name_book.rows, written)
 
-  if Cell.read(written).meaning is :doubted { return :doubted }
+  if is_doubted(written) { return :doubted }
   :unknown_name(try name_book.unknown_namesakes(written))
 }
