@@ -51,16 +51,7 @@ pub fn link_parents(rows: [Row], name_book: NameBook) -> Register {
     every row in rows { has_clear_parents(rows, row) }
   }
 
-  var register = Register {}
-  for done, row in rows {
-    invariant every entry in register.entries { has_sex_from(rows, entry.bird) }
-    invariant register.entries.size == done
-    invariant every at in 0..done { is_own(register.entries[at].bird, rows[at]) }
-
-    register.add_row(row)
-    prove if sex_in(row.sex) is some(sex) { gives_sex(rows, key_in(row.ring), sex) }
-  }
-
+  var register = Register.of_rows(rows)
   for position, row in rows {
     invariant register.entries.size >= rows.size
     invariant every at in 0..rows.size { is_own(register.entries[at].bird, rows[at]) }
@@ -95,6 +86,27 @@ pub fn link_parents(rows: [Row], name_book: NameBook) -> Register {
     }
 
     prove is_linked(register.entries, register.entries[position], rows, row)
+  }
+
+  register
+}
+
+// Returns an entry for each row, with no parents yet.
+fn Register.of_rows(rows: [Row]) -> Register {
+  claim if succeeds {
+    result.entries.size == rows.size
+      and (every at in 0..rows.size { is_own(result.entries[at].bird, rows[at]) })
+      and every entry in result.entries { has_sex_from(rows, entry.bird) }
+  }
+
+  var register = Register {}
+  for done, row in rows {
+    invariant every entry in register.entries { has_sex_from(rows, entry.bird) }
+    invariant register.entries.size == done
+    invariant every at in 0..done { is_own(register.entries[at].bird, rows[at]) }
+
+    register.add_row(row)
+    prove if sex_in(row.sex) is some(sex) { gives_sex(rows, key_in(row.ring), sex) }
   }
 
   register
@@ -154,13 +166,12 @@ fn Register.parent(edit self, written: Str, sex: Sex, row: Row) -> Size? {
     was.bird.sex is none or was.bird.sex == sex
   }
 
-  ring = Cell.read(written)
-  key = try ring.key()
+  key = try key_in(written)
   has_row = @positions.get(key) is some(at) and @entries[at].bird.has_row
 
   // Anything short of a whole ring may be this fancier's way of writing "unknown", and mustn't
   // become one shared bird.
-  if not has_row and not ring.looks_whole() {
+  if not has_row and not Cell.read(written).looks_whole() {
     reason = "{written} isn't a ring number. Leave an unknown parent blank, or give it a row"
     fail row.refusal(reason)
   }
