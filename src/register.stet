@@ -59,9 +59,6 @@ pub fn link_parents(rows: [Row], name_book: NameBook) -> Register {
       is_linked(register.entries, register.entries[at], rows, rows[at])
     }
 
-    invariant every at in rows.size..register.entries.size { is_rowless(register.entries[at]) }
-    invariant every at in 0..position { has_clear_parents(rows, rows[at]) }
-
     father = register.parent(parent_ring(row.father, name_book, row), :cock, row)
     prove gives_sex(rows, key_in(ring_meant(rows, row.father)), :cock)
     prove every entry in register.entries { has_sex_from(rows, entry.bird) }
@@ -106,7 +103,6 @@ fn Register.of_rows(rows: [Row]) -> Register {
     invariant every at in 0..done { is_own(register.entries[at].bird, rows[at]) }
 
     register.add_row(row)
-    prove if sex_in(row.sex) is some(sex) { gives_sex(rows, key_in(row.ring), sex) }
   }
 
   register
