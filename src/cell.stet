@@ -54,6 +54,7 @@ pub fn key_in(written: Str) -> BirdKey? {
   Cell.read(written).key()
 }
 
+// A parent is refused if it may be ditto, even if it has a key.
 pub fn Cell.may_be_ditto(self) -> Bool { @meaning is :ditto | :bird_or_ditto(_) }
 
 // The first test is only for speed, since this is asked of every parent.
@@ -88,7 +89,8 @@ const signs_of_unknown: List<Text> = ["unknown", "notknown", "xxxx"]
 // since dropping them would make "GB 19 ****" the one bird "GB19".
 const masks: List<Text> = ["****", "....", "____", "----", "####"]
 
-// A ring with a mask in it is one too, since two rings that are half illegible needn't be the same.
+// Returns true for what's written in place of a bird that isn't known. That includes a ring with a
+// mask in it, since two rings that are half illegible needn't be the same.
 fn is_placeholder(shown: Str, key: BirdKey) -> Bool {
   key.text.chars.all(char => char is '0' | '-' or is_mark(char))
     or words_for_unknown.has(key.text)
