@@ -1,84 +1,57 @@
 # Pigeon Ancestry Fan
 
-Draws the ancestors of a pigeon, or of a proposed pair, as an SVG fan with a ring for each
-generation. Going clockwise, each father comes before his mate. A repeated ancestor is expanded only
-at its closest appearance, and curves join its other wedges to that one. Below the fan are the
-inbreeding coefficient, as an exact fraction, and what each ancestor contributes to it. Given
-your breeding birds, it also plans the season's pairs, or ranks one bird's mates.
+This program tells a pigeon fancier how inbred a bird is, or how inbred a pair's chicks would be. It
+reads your breeding records, and draws the ancestors as a fan that shows where the inbreeding comes
+from. Given a list of your breeding birds, it can also plan the season's pairs to keep it low.
 
-## Running it
+Its measure is the **inbreeding coefficient**. A chick gets one copy of each gene from its father
+and one from its mother, and the coefficient is the chance that both descend from the very same copy
+in an ancestor. It's 0% if the parents are unrelated, 6.25% if they're first cousins, and 25% if
+they're brother and sister. The program works it out as an exact fraction, from all your records.
+
+## Getting started
+Run this in the project's folder. It makes the program `tmp/main`, and the examples below then run
+as they're shown.
+
     stet build
-    tmp/main examples/loft.csv GB21N35801 GB22N46123 -o pair.svg    # a proposed pair, in either order
-    tmp/main examples/loft.csv "GB 24 N 60017" -g 4 > bird.svg      # one bird, and four generations
-    tmp/main examples/loft.csv "North Star" Lotte -o pair.svg       # a pair, by their names
 
-The fan has up to six generations unless you set `-g`. The coefficient always counts the whole
-pedigree. Open the file in a browser, where each wedge and each contribution has a tooltip.
-
-It exits with 1 if it refuses the records, the stock list or the birds, and with 2 for a wrong
-command line or a file that it can't read or write.
-
-## The records
-They're a CSV file in UTF-8, with a row for each bird, in any order. It needs the columns `ring`,
-`father` and `mother`, and may have `name` and `sex` (cock or hen). Other columns are ignored.
+Your records are a CSV file in UTF-8, with a row for each bird, in any order. The file needs the
+columns `ring`, `father` and `mother`, and may have `name` and `sex` (cock or hen). Other columns
+are ignored. Here are the headings and two rows of examples/loft.csv:
 
     ring,name,sex,father,mother
     GB09N10233,Old Smoky,cock,,GB07N41120
     GB07N41120,Mealy Queen,hen,,
 
-Leave an unknown parent blank, or write `?` or `unknown`. A parent needs no row of its own, but
-you'll get a warning, since a mistyped ring would hide a relationship. One that isn't written as a
-whole ring, such as `Old Red`, `GB 19 XXX` or `stray 2019`, has to be the ring or the name in a row,
-to say that it's one bird. Write each parent in full, since a ditto mark such as `"`, `,,` or `^`
-refuses the whole file.
+Leave an unknown parent blank, or write `?` or `unknown`. Write any other parent in full, and never
+as ditto. A bird's name can stand for its ring as a parent, on the command line and in a stock list.
 
-The words `ditto`, `dito`, `do`, `idem`, `same` and `as above` count as ditto marks, and no others
-do. They're matched whole, whatever their case, spaces and punctuation, so `-Do.-` is ditto, but
-`Same Again` isn't. As a name they stand for no bird, and they can't be a bird's own ring. Any other
-word, such as `ibid`, means the bird that has it as its ring or its name, and is refused if none has.
+## Drawing a fan
+Give the records and then two birds, in either order, to draw the fan of a proposed pair. These two
+commands save the same picture:
 
-A bare `"` opens a quoted cell, which swallows all up to the next `"`. So a quoted cell whose text
-begins, apart from spaces, with the file's separator or a line break refuses the file. That goes for
-any column of the records or the stock list, even for a true note such as `", and twice second"`.
-Other quoted cells are read as CSV, so `""` and `" "` are blank and never ditto, and a note such as
-`" but paler` still swallows the rows up to a later inch mark.
+    tmp/main examples/loft.csv GB21N35801 GB22N46123 -o pair.svg
+    tmp/main examples/loft.csv "North Star" "Morning Glory" -o pair.svg
 
-A doubted parent, such as `GB19N12345?`, counts as unknown. You'll get a warning with its line, if
-it's in the row of a bird that you name or of any of its ancestors.
+Open pair.svg in a browser. The fan has a ring for each generation, and going clockwise each father
+comes before his mate. A repeated ancestor is expanded only at its closest appearance, and curves
+join its other wedges to that one. Below the fan is the coefficient, which here is 11.52%, or
+exactly 59/512. A legend then says what each ancestor contributes to it, starting with Blue Boy's
+17/512. Each wedge and each contribution has a tooltip.
 
-The records can't show whether a ring is made up. So `stray 1`, `GB19N99999`, or `unk cock` with a
-row of its own, counts as one bird wherever it's written. Dashes or dots mean unknown, never ditto.
+Give one bird to draw its own fan. A fan has up to six generations unless you set `-g`, but the
+coefficient always counts the whole pedigree. Without `-o`, the picture is printed.
 
-## Calling birds by name
-A bird's `name` can stand for its ring on the command line, under `father` and `mother` in the
-records, and under `ring` and `mate` in the stock list. It's matched whole, and case, spaces and
-punctuation don't matter, so `st malo` is St. Malo, but `Malo` isn't. Every letter, vowel sign, tone
-mark and numeral counts, in any script, so राजा isn't राजू, and `Sprint` isn't `Sprint²`. A ring that
-has a row comes first, then a name, and then a ring that has no row.
-
-Birds may share a name, but using it is refused, with each of their rings.
-
-A name that reads as unknown or doubted, such as `Unknown Soldier`, `Max XXX` or `Why Not?`, stands
-for no bird. On the command line or in the stock list it's refused, with the ring of each bird that
-has it. As a parent it counts as unknown, and if a bird has it you're warned, for the same rows and
-in the same order as doubted parents. A doubted parent gets only its own warning.
-
-    pigeon-fan: line 4: Unknown Soldier counts as unknown. For the bird of that name, write its ring: A1
-
-There's no such warning, and no ring is given, for a name that has no letter, or is only `unknown`,
-`not known`, `unk`, `none`, `null`, `N/A` or `NN`. So always write the ring of a bird named `Na`.
+    tmp/main examples/loft.csv "GB 24 N 60017" -g 4 > bird.svg
 
 ## Planning the pairs
-    tmp/main examples/loft.csv --stock examples/stock.csv --max 6.25    # plan the pairs
-    tmp/main examples/loft.csv GB21N35801 --stock examples/stock.csv    # rank one bird's mates
+List your breeding birds in a second CSV file, the stock list, which is read as the records are. It
+needs the column `ring`, and may have `mate`. A mate that isn't blank makes a kept pair, which stays
+together whatever its coefficient. This plans the other cocks and hens, with no pair above 6.25%:
 
-The stock list is a CSV file of your breeding birds, read as the records are. It needs the column
-`ring`, and may have `mate`. A mate that isn't blank makes a kept pair, which stays whatever its
-coefficient.
+    tmp/main examples/loft.csv --stock examples/stock.csv --max 6.25
 
-The plan pairs the other cocks and hens. It makes as many pairs as it can with none above `--max`,
-and then the lowest total of their coefficients. A tie gives the earliest hen in your list to the
-first cock, and so on. A bird whose sex the records don't settle is spare, unless it's kept.
+It prints each pair with its coefficient, and then the birds that are left over:
 
     GB21N35801 (North Star) x DV16-0482-311 (Lotte): 1.76%, 35 of 62 known, exactly 9/512
     GB17N91544 (Red Admiral) x GB18N02219 (Snowdrop): 6.05%, 44 of 62 known, exactly 31/512
@@ -87,13 +60,96 @@ first cock, and so on. A bird whose sex the records don't settle is spare, unles
     spare unsexed: GB24N60017 (Young Hope)
     average: 4.62%
 
+The plan has as many pairs as `--max` allows, and among such plans it has the lowest total of their
+coefficients. A tie gives the earliest hen in your list to the first cock, and so on. A bird whose
+sex the records don't settle is spare, unless it's kept.
+
 Missing records make a pair look unrelated, so "known" says how many of the 62 places in the chick's
-five generations hold a known bird. Every stock bird counts as named for the warnings.
+five generations hold a known bird.
 
-With a ring, it lists each stock bird of the other sex that isn't above `--max`, kept or not, with
-the lowest coefficient first. `-o` saves either text, and `-g` changes nothing in it.
+## Ranking one bird's mates
+Give one bird with the stock list to see its possible mates:
 
-## How sure it is
+    tmp/main examples/loft.csv GB21N35801 --stock examples/stock.csv --max 12.5
+
+This lists each stock bird of the other sex that isn't above `--max`, kept or not, with the lowest
+coefficient first:
+
+    GB21N35801 (North Star) x DV16-0482-311 (Lotte): 1.76%, 35 of 62 known, exactly 9/512
+    GB21N35801 (North Star) x GB22N46123 (Morning Glory): 11.52%, 56 of 62 known, exactly 59/512
+    GB21N35801 (North Star) x GB18N02219 (Snowdrop): 11.62%, 50 of 62 known, exactly 119/1024
+
+In a plan or a ranking, you can leave out `--max` to allow any pair. `-o` saves the text, and `-g`
+changes nothing in it.
+
+## Warnings and refusals
+A parent that's lost from the pedigree can make the coefficient too low. So the program looks at the
+birds that you name, every stock bird and all their ancestors, and warns you of these:
+- A parent has no row of its own. That's allowed, but its ring may be mistyped.
+- A parent is doubted, as in `GB19N12345?`, and so counts as unknown.
+- A parent is written as a bird's name that reads as unknown, such as `Unknown Soldier`, and so
+  counts as unknown. The warning gives the ring to write in its place.
+
+It refuses records that can't be true, such as a bird that's its own ancestor, and gives the line.
+It exits with 1 if it refuses the records, the stock list or the birds, and with 2 for a wrong
+command line or a file that it can't read or write.
+
+## Limits
+### Parents
+- A parent that isn't written as a whole ring, such as `Old Red`, `GB 19 XXX` or `stray 2019`, has
+  to be the ring or the name in a row, to say that it's one bird. Otherwise the file is refused.
+- The records can't show whether a ring is made up. So `stray 1`, `GB19N99999`, or `unk cock` with a
+  row of its own, counts as one bird wherever it's written.
+- A parent written `A1 (dam unknown)` or `A1....` is unknown, with no warning.
+
+### Names
+- A name is matched whole. Case, spaces and most punctuation don't matter, so `st malo` is St. Malo,
+  but `Malo` isn't. Every letter, vowel sign, tone mark and numeral counts, in any script, so राजा
+  isn't राजू, and `Sprint` isn't `Sprint²`.
+- A repeated symbol or a `?` does matter in a name, so `Bingo` isn't `Bingo!!`.
+- Turkish `ı` doesn't match `I`, so `KIRMIZI` isn't Kırmızı.
+- If a name is spelled like a ring, a ring that has a row comes first, then the name, and then a
+  ring that has no row.
+- Birds may share a name, but using it is refused, with each of their rings.
+- A description under `name`, such as `Stray`, is a name, so each parent written `stray` is that
+  bird. A dittoed name isn't a shared one, as ditto under `name` stands for no bird.
+- A name that reads as unknown or doubted, such as `Unknown Soldier`, `Max XXX` or `Why Not?`,
+  stands for no bird. On the command line or in the stock list it's refused, with the ring of each
+  bird that has it.
+- No ring is given, in a warning or a refusal, if such a name has no letter, or is only `unknown`,
+  `not known`, `unk`, `none`, `null`, `N/A` or `NN`. So always write the ring of a bird named `Na`,
+  since as a parent that name is unknown, with no warning.
+
+### Ditto and quotes
+- A parent that's a ditto mark, such as `"`, `,,` or `^`, refuses the whole file. Dashes or dots
+  mean unknown, and never ditto.
+- The words `ditto`, `dito`, `do`, `idem`, `same` and `as above` count as ditto marks, and can't be
+  a bird's own ring. They're matched whole, whatever their case, spaces and punctuation, so `-Do.-`
+  is ditto, but `Same Again` isn't. No other word is ditto, so `ibid` is read as a ring or a name.
+- A bare `"` opens a quoted cell, which swallows all up to the next `"`. So a quoted cell whose text
+  begins, apart from spaces, with the file's separator or a line break refuses the file. That goes
+  for any column of either file, even for a true note such as `", and twice second"`.
+- Other quoted cells are read as CSV. So `""` and `" "` are blank and never ditto, and `" but paler`
+  or `"?` swallows the rows up to a later inch mark, with no warning.
+
+### The stock list and the picture
+- A stock column headed `mates` or `partner` is ignored, so its pairs aren't kept.
+- Beside an Arabic name, the ring 19-12345 shows as 12345-19 in the caption and the legend.
+
+### Size and speed
+- There's no limit on the records' size. A fan in a closed loft of 8,000 birds over 40 years takes
+  a second or two, by ring or by name. With 30,000 birds over 60 years, it takes 15 to 30 seconds
+  and 1.5 to 2 GB of memory.
+- Among 8,000 birds, a plan for fifty cocks and fifty hens takes about a second, and one for 500 of
+  each takes up to 15 seconds. A plan for 1,000 cocks and 1,000 hens takes a minute or two.
+
+## What is proved and what is only tested
+The program is written in Stet, whose compiler can prove that a rule holds for every input. A test
+only tries some inputs. These two commands run all the proofs and all the tests:
+
+    stet prove --thorough
+    stet test --thorough --scripts
+
 The proofs run from the cells of each row to the numbers and wedges that the picture is drawn from.
 They're about a run that finishes, and don't rule out a crash. They all rest on two jobs that are
 only tested, where a slip can give a wrong coefficient with no warning:
@@ -169,29 +225,25 @@ that passes that:
 isn't the records' file or the stock list.
 
 **Only tested:**
-- The two jobs at the top of this section, the words for headings and sexes, and which parents need
-  a row. Tests try every letter, mark and numeral in Unicode, and files with bare quotes in any cell.
-- That names are looked up for a stock list and a ranking, and that a name gives the very same
-  output, warnings and refusals as its ring. A test compares the two in generated lofts.
-- That true records are accepted, and what a refusal says.
-- The warnings about missing rows, doubted parents and names that read as unknown: whose lines are
-  looked at, which rings are given, and what's printed in what order.
-- The legend's order, and which ancestors beyond the fan get a row of their own.
-- Turning all of this into SVG, with its angles, curves and labels, and writing each number in its
-  place. Tests compare the percentages in the caption, the wedges and the legend with ones worked
-  out by hand, and a script reads them back from the built program's fans.
-- That a wedge has the number of its bird's row, that a curve with room is thicker the more its bird
-  contributes, and that the bars are in proportion. Tests read these back from generated pedigrees.
-- Reading the stock list and `--max`, handing them on, and the line that a refusal gives.
-- How ties are broken, the order of the lines, "known", the average, and writing the text. A script
+- Tests cover the two jobs at the top of this section, the words for headings and sexes, and which
+  parents need a row. They try every letter, mark and numeral in Unicode, and files with bare quotes
+  in any cell.
+- Names are looked up for a stock list and a ranking, and a name gives the very same output,
+  warnings and refusals as its ring. A test compares the two in generated lofts.
+- True records are accepted, and a refusal gives the right reason and the right line.
+- The warnings about missing rows, doubted parents and names that read as unknown are for the right
+  birds, give the right rings and come in the right order.
+- The legend is in order, and the right ancestors beyond the fan get a row of their own.
+- The SVG has the right angles, curves and labels, and each number is written in its place. Tests
+  compare the percentages in the caption, the wedges and the legend with ones worked out by hand,
+  and a script reads them back from the built program's fans. Both also check how many times the
+  legend says that a bird is drawn.
+- A wedge has the number of its bird's row, a curve with room is thicker the more its bird
+  contributes, and the bars are in proportion. Tests read these back from generated pedigrees.
+- The stock list and `--max` are read correctly, and are handed on to the plan or the ranking.
+- Ties, the order of the lines, "known", the average and the written text are right. A script
   compares the whole output with a model that tries every plan, for 400 small lofts.
-- That the whole picture or text is what's printed or saved, and that a failed save leaves the old
-  one.
+- The whole picture or text is what's printed or saved, and a failed save leaves the old one.
 
 The two definitions by coin tosses are tested too: the coefficient against passing genes down in
 every possible way, and the contributions against Wright's path formula.
-
-There's no limit on the records' size. A closed loft of 8,000 birds over 40 years takes about a
-second, by ring or by name, and one of 30,000 over 60 years about 15 seconds and 1.5 GB. Among 8,000
-birds, a plan for fifty cocks and fifty hens takes about a second, and one for 500 of each 10 to 15
-seconds.
