@@ -25,59 +25,63 @@
     other.
 
 ## Other rules
+### Reading the files
+- Cells may be separated by commas, semicolons, tabs or bars, and a row may leave off its last ones.
+  The separator is the one that gives the first row its needed headings, whatever later rows hold.
+- The headings may also be `ring number` or `band`, `sire` and `dam`. Case and invisible characters
+  don't matter in any heading of either file.
+- A sex may also be `c`, `h`, `male`, `female`, `m` or `f`, and is otherwise taken from being a
+  father or a mother.
+- The check for a bare `"` covers the headings too, and passes over any white space or invisible
+  characters after the quote. The line is its row's, and the records give it before any trouble with
+  their birds.
+- The records are refused whole, with a line number, if any row has more cells than headings, a sex
+  that can't be read, a shared name as a parent, or an own ring that's unknown or symbols alone. So
+  they are for a ring that has two rows, or a bird that's its own ancestor or of both sexes.
+
+### What a cell says
+- Rings and names are compared in one way, even a name that reads as unknown. Beyond what README.md
+  says of names, invisible characters are ignored, and `İ` is a capital of `i`, as `I` is. Accents
+  count, and `2`, `²`, `Ⅱ` and `02` all differ, as do `A` and `Ⓐ`. A break between two digits
+  counts, so `NL19-1234567` isn't `NL191234567`. So does a gap, which is `…`, `---` or any other
+  symbol twice in a row. One `*` is no gap, so `GB19N123*` is the bird GB19N123 if that has a row.
+- A parent with `?` or `？` is doubted if it also has a letter, a numeral or a ditto mark (a quote,
+  an apostrophe, `〃`, `,` or `^`), as `^?` and `ditto?` do. Otherwise it's unknown.
+- Any other parent with no letter or numeral is unknown if it holds nothing but spaces, dashes (or
+  minus signs), `.`, `…`, `*`, `_` and `#`, and is otherwise ditto. A word for ditto is one even
+  with a gap or a mask, as in `ditto…` or `----do----`.
+- A parent is also unknown if it has no letters and its digits are all 0, is `unk`, `none`, `null`,
+  `N/A` or `NN`, or has `unknown`, `not known` or a mask in it: four of `x`, `*`, `.`, `_`, `-` or
+  `#` in a row.
+- A parent doesn't look like a whole ring if it has no digit from 1 to 9, a number that's three or
+  more zeros, or only letters and a year ("GB 19", "stray 2019", and so "Blue 46" too). Nor does it
+  if it has a gap, `xx`, `〇` or a symbol such as `*` that isn't ordinary punctuation, or ends in a
+  dash, `.`, `_`, `#`, `/` or a digit and `x`.
+- A shared name isn't refused if it's also a ring with a row, since it then means that ring.
+
+### Warnings and refusals
+- Each parent that's doubted, or is a bird's name that reads as unknown, gets one warning with its
+  line, even beyond the outer ring. One that's both gets only the doubt's. These come after the
+  warnings about missing rows, in the file's order, with the father first.
+- A refusal of a bird that was called by its name gives its ring. For a name that's shared or reads
+  as unknown, the rings are in the records' order, with commas between them. The warning and the
+  refusal for a name that reads as unknown use the same words.
+- Two cocks, two hens, or a bird and itself are refused as a pair. If neither bird's sex is known,
+  the first is the cock.
+
+### The fan
 - An ancestor's contribution is Wright's: the part of the coefficient in which the father's and the
   mother's lines first meet in that ancestor, raised by its own inbreeding. So a bird that's
   repeated on one side only, or only behind another common ancestor, contributes 0.
 - Of two appearances that are equally close, the one nearer the father's end is expanded.
-- Case, spaces and punctuation don't matter in a ring, except that a break between two digits does.
-  So does a gap, which is `…`, `---` or any other symbol twice in a row. Invisible characters are
-  ignored. "NL19-1234567" and "NL191234567" are two rings, and so are "0482" and "482".
-- Names are compared in the same way, so `Lady 1-2` isn't `Lady 12`, and accents count. A name that
-  reads as unknown, doubted or ditto stands for no bird.
-- Every letter, accent, vowel sign, tone mark and numeral counts in a ring or a name, in any script.
-  So `2`, `²` and `Ⅱ` all differ, and so do `A` and `Ⓐ`. `İ` is a capital of `i`, as `I` is.
-- A name that reads as unknown is compared as any other, to find the rings for its warning or its
-  refusal. Both use the same words, with commas between the rings, in the records' order. A doubted
-  name such as `Why Not?` is refused with its rings too.
-- A name that's also a ring with a row means that ring, even if several birds share the name.
-- A refusal of a bird that was called by its name gives its ring. A shared name's refusal gives the
-  rings in the records' order. In any row of the records, it refuses the whole file.
-- One `*` is no mask, so "GB19N123*" is the bird GB19N123 if that has a row.
-- A parent with no letter, numeral or question mark is unknown if it holds nothing but spaces,
-  dashes (or minus signs), `.`, `…`, `*`, `_` and `#`. Any other may be ditto, and refuses the whole
-  file.
-- A word for ditto is one even with a gap or a mask, as in `ditto…` or `----do----`. With a question
-  mark it's doubted, as a ditto mark is.
-- A parent is also unknown if it has no letters and its digits are all 0, is `unk`, `none`, `null`,
-  `N/A` or `NN`, or has `?`, `？`, `unknown`, `not known` or a mask in it: four of `x`, `*`, `.`,
-  `_`, `-` or `#` in a row. A bird's own ring can't be unknown, or symbols alone.
-- A parent is doubted if it has `?` or `？` and also a letter, a numeral or a ditto mark (a quote, an
-  apostrophe, `〃`, `,` or `^`), as `"?` does. Each such cell gets one warning, if it's in the row of
-  a named bird or of any of its ancestors, drawn or not. These come after the warnings about missing
-  rows, in the file's order, with the father first. Every stock bird counts as named.
-- A parent that's neither the ring nor the name in any row is refused unless it looks like a whole
-  ring, as it may stand for unknown. It doesn't if it has no digit from 1 to 9, a number that's
-  three or more zeros, or only letters and a year ("GB 19", "stray 2019", and so "Blue 46" too). Nor
-  does it if it has a gap, `xx`, `〇` or a symbol such as `*` that isn't ordinary punctuation, or
-  ends in a dash, `.`, `_`, `#`, `/` or a digit and `x`.
-- The whole file is refused, with a line number, for a ring that has two rows, a bird that's its own
-  ancestor or of both sexes, a sex that can't be read, or a row with more cells than headings.
-- Cells may be separated by commas, semicolons, tabs or bars, and a row may leave off its last ones.
-  The separator is the one that gives the first row its needed headings, whatever later rows hold.
-- A quoted cell whose text begins with the file's separator or a line break refuses either file, in
-  any column, and even among the headings. Any white space or invisible characters before that are
-  passed over. The line is its row's, and the records give it before any trouble with their birds.
-- The headings may also be `ring number` or `band`, `sire` and `dam`, in any case. A sex may also be
-  `c`, `h`, `male`, `female`, `m` or `f`, and is otherwise taken from being a father or a mother.
-- Invisible characters are ignored in every heading of both files.
-- Two cocks, two hens, or a bird and itself are refused as a pair. If neither bird's sex is known,
-  the first is the cock.
 - If both of an ancestor's parents are unknown, no wedges are drawn for them.
 - A wedge cuts a name to 18 columns, and shows only the ring if it's crowded.
 - The legend lists each bird in the fan that contributes or is repeated, and each one beyond the fan
   that accounts for 1% of the coefficient or more. The other contributors are summed in one row.
 - Percentages are rounded to two places, but never to 0% or 100%. A contribution's exact fraction is
   left to its tooltip if it has more than 40 characters.
+
+### Plans and rankings
 - Stock order is the order in which the stock list first names its birds, ring before mate. A kept
   mate needs no row, but may have one, blank or naming its partner. If neither bird of a kept pair
   has a known sex, the cock is the `ring` of the first row that pairs them.
@@ -87,8 +91,7 @@
 - A `mate` that isn't blank has to be a bird on record, so `-`, `?` and `none` are refused.
 - Only the records settle a bird's sex for a ranking. An unsexed bird is refused as RING and is
   never listed as a mate, even if it's kept.
-- Of equally good plans, the one chosen has the earliest hen in stock order for the first cock, then
-  for the second, and so on. Having no hen comes last.
+- In breaking a tie between plans, birds go by stock order, and having no hen comes last.
 - A plan lists its pairs in their cocks' stock order, then its spare birds in stock order, and then
   the average of all pairs, if there are any. So a stock list with no birds gives no lines.
 - A ranking has the cock first in each line, even if RING is the hen. Ties are in stock order.
